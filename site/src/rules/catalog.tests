@@ -1,0 +1,35 @@
+import ./ports { gigabits }
+
+expect gigabits(125) == "12.5" and gigabits(40) == "4.0" and gigabits(0) == "0.0"
+
+test "a plug fits a socket of its own shape, and nothing else" {
+  plug = plug_in(:hdmi, 81)
+  expect plug.fits(socket_out(:hdmi, 40))
+  expect not plug.fits(socket_out(:display_port, 81))
+  expect not plug.fits(plug)
+}
+
+test "a part has one port that faces the laptop, and the rest face the screens" {
+  for part in Part.all {
+    ends = part.ports()
+    expect ends.size >= 2 and ends[0].flow != :output
+    expect ends[1..].all(end => end.flow != :input)
+    if ends.size > 2 { expect ends.all(end => end.flow != :either) }
+  }
+}
+
+test "every monitor has a digital socket that's fast enough for it" {
+  for monitor in Monitor.all {
+    expect monitor.ports().any(port => port.shape != :vga and port.rate >= monitor.native.rate)
+  }
+}
+
+test "the sockets of one device can be told apart by their labels" {
+  devices = Laptop.all.map(it => it.ports())
+    + Monitor.all.map(it => it.ports())
+    + Part.all.map(it => it.ports())
+  for ends in devices {
+    labels = ends.filter(end => end.fitting == :socket).map(end => end.label)
+    expect Set.of(labels).size == labels.size
+  }
+}
