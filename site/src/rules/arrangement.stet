@@ -1,0 +1,185 @@
+// The rules that everything the page proposes has to keep. The spec functions say them, and
+// `Arrangement.of` is the only way to get a value that's known to keep them.
+import ./desk { Desk, Link }
+
+// A desk on which every screen shows a sharp picture of its own.
+pub type Arrangement { pub readonly desk: Desk }
+  claim every_screen_is_reached(@desk)
+  claim plugs_match(@desk)
+  claim ports_are_used_once(@desk)
+  claim signals_run_forward(@desk)
+  claim no_link_is_overloaded(@desk)
+  claim pictures_are_separate(@desk)
+  claim nothing_is_analog(@desk)
+
+pub fn Arrangement.of(desk: Desk) -> Arrangement? {
+  claim (result is not none) == works(desk)
+  claim if result is some(arrangement) { arrangement.desk == desk }
+
+  is_working =
+    is_connected(desk) and is_well_plugged(desk) and has_bandwidth(desk) and has_pictures(desk)
+  if is_working { Arrangement { desk } } else { none }
+}
+
+fn is_connected(desk: Desk) -> Bool {
+  claim result == every_screen_is_reached(desk)
+
+  for number, screen in desk.screens {
+    chain = screen.chain
+    if chain.is_empty() or chain[0].from.device != :laptop(desk.laptop) { return false }
+    if chain[chain.size - 1].to.device != :screen(number, screen.monitor) { return false }
+    for i in 1..chain.size {
+      between = chain[i].from.device
+      if between is not :piece(_) or between != chain[i - 1].to.device { return false }
+    }
+  }
+
+  true
+}
+
+fn is_well_plugged(desk: Desk) -> Bool {
+  claim result
+    == (plugs_match(desk)
+      and signals_run_forward(desk)
+      and ports_are_used_once(desk)
+      and nothing_is_analog(desk))
+
+  desk.screens.all(screen => screen.chain.all(link => {
+    (from, to) = (link.from.port(), link.to.port())
+    from.fits(to)
+      and from.shape != :vga
+      and from.flow != :input
+      and to.flow != :output
+      and not is_contested(desk, link)
+  }))
+}
+
+fn is_contested(desk: Desk, link: Link) -> Bool {
+  desk.screens.any(screen => screen.chain.any(other => {
+    other != link and (other.touches(link.from) or other.touches(link.to))
+  }))
+}
+
+fn has_bandwidth(desk: Desk) -> Bool {
+  claim result == no_link_is_overloaded(desk)
+
+  desk.screens.all(screen => screen.chain.all(link => desk.need_on(link) <= link.rate()))
+}
+
+fn has_pictures(desk: Desk) -> Bool {
+  claim result == pictures_are_separate(desk)
+
+  desk.screens.count(screen => screen.uses_laptop_chip()) <= desk.laptop.pictures
+    and desk.screens.all(
+      screen => screen.chain.all(link => desk.screens_on(link) <= link.pictures())
+    )
+}
+
+pub spec fn works(desk: Desk) -> Bool {
+  every_screen_is_reached(desk)
+    and plugs_match(desk)
+    and ports_are_used_once(desk)
+    and signals_run_forward(desk)
+    and no_link_is_overloaded(desk)
+    and pictures_are_separate(desk)
+    and nothing_is_analog(desk)
+}
+
+// Each chain starts at the laptop, goes from piece to piece without a gap, and ends at its screen.
+spec fn every_screen_is_reached(desk: Desk) -> Bool {
+  every number, screen in desk.screens {
+    chain = screen.chain
+    chain.size > 0
+      and chain[0].from.device == :laptop(desk.laptop)
+      and chain[chain.size - 1].to.device == :screen(number, screen.monitor)
+      and every i in 1..chain.size {
+        chain[i].from.device is :piece(_) and chain[i].from.device == chain[i - 1].to.device
+      }
+  }
+}
+
+// Each link joins a plug and a socket of the same shape.
+spec fn plugs_match(desk: Desk) -> Bool {
+  every screen in desk.screens {
+    every link in screen.chain {
+      (from, to) = (link.from.port(), link.to.port())
+      from.shape == to.shape and (from.fitting == :plug) == (to.fitting == :socket)
+    }
+  }
+}
+
+// No two links have a plug or a socket in common.
+spec fn ports_are_used_once(desk: Desk) -> Bool {
+  every screen in desk.screens {
+    every a in screen.chain {
+      every other in desk.screens {
+        every b in other.chain {
+          a == b or (a.from != b.from and a.from != b.to and a.to != b.from and a.to != b.to)
+        }
+      }
+    }
+  }
+}
+
+// A picture never leaves by an input, or enters by an output.
+spec fn signals_run_forward(desk: Desk) -> Bool {
+  every screen in desk.screens {
+    every link in screen.chain {
+      link.from.port().flow is :output | :either and link.to.port().flow is :input | :either
+    }
+  }
+}
+
+// Both ends of a link carry what all of its screens need at their native resolutions. The socket
+// that feeds USB graphics is left out, since it sends data and not video.
+spec fn no_link_is_overloaded(desk: Desk) -> Bool {
+  every screen in desk.screens {
+    every link in screen.chain {
+      needed = desk.screens.sum(it => if it.chain.has(link) { it.monitor.native.rate } else { 0 })
+      needed <= link.to.port().rate
+        and (needed <= link.from.port().rate or link.to.device.is_usb_graphics())
+    }
+  }
+}
+
+// The laptop can draw a picture for each screen, and every link can keep its screens' apart.
+spec fn pictures_are_separate(desk: Desk) -> Bool {
+  desk.screens.count(screen => screen.uses_laptop_chip()) <= desk.laptop.pictures
+    and every screen in desk.screens {
+      every link in screen.chain {
+        sharers = desk.screens.count(it => it.chain.has(link))
+        sharers <= link.to.port().pictures
+          and (sharers <= link.from.port().pictures or link.to.device.is_usb_graphics())
+      }
+    }
+}
+
+spec fn nothing_is_analog(desk: Desk) -> Bool {
+  every screen in desk.screens {
+    every link in screen.chain {
+      link.from.port().shape != :vga and link.to.port().shape != :vga
+    }
+  }
+}
+
+// The harm that the rules are there to prevent: someone follows the advice, and one screen still
+// copies another, because they share a link that has room for just one picture.
+pub proof fn no_screen_is_left_copying(it: Arrangement, a: Int, b: Int, link: Link) {
+  require 0 <= a < b < it.desk.screens.size
+  require it.desk.screens[a].chain.has(link) and it.desk.screens[b].chain.has(link)
+  claim link.to.port().pictures >= 2
+
+  // One of the two screens is counted before position b, and the other from there on.
+  screens = it.desk.screens
+  proof count_join(screens[..b], screens[b..], screen => screen.chain.has(link))
+  prove screens[..b][a].chain.has(link) and screens[b..][0].chain.has(link)
+  prove screens[..b] + screens[b..] == screens
+  prove screens.count(screen => screen.chain.has(link)) >= 2
+}
+
+// And another: a screen is still blurry, because something on its way is too slow for it.
+pub proof fn no_screen_is_left_starved(it: Arrangement) {
+  claim every screen in it.desk.screens {
+    every link in screen.chain { link.to.port().rate >= screen.monitor.native.rate }
+  }
+}

@@ -1,0 +1,131 @@
+// What is plugged into what. A Desk can describe any wiring, including one that doesn't work.
+import ./catalog { Laptop, Monitor, Part }
+import ./ports { Port }
+
+pub const max_screens = 3
+
+// One physical part. Two of the same model are told apart by their serials, which count from 0.
+pub data Piece { part: Part, serial: Int = 0 }
+
+pub fn Piece.name(self) -> Text {
+  if @serial == 0 { @part.title } else { "{@part.title} #{@serial + 1}" }
+}
+
+// A screen's number is its place on the desk, counting from 0.
+pub type Device = laptop(Laptop) | piece(Piece) | screen(number: Int, monitor: Monitor)
+
+const laptop_ports = Laptop.all.map(laptop => laptop.ports())
+const part_ports = Part.all.map(part => part.ports())
+const monitor_ports = Monitor.all.map(monitor => monitor.ports())
+
+pub fn Device.ports(self) -> [Port] {
+  match self {
+    :laptop(laptop) => laptop_ports[Int(laptop)]
+    :piece(piece) => part_ports[Int(piece.part)]
+    :screen(_, monitor) => monitor_ports[Int(monitor)]
+  }
+}
+
+pub fn Device.jacks(self) -> List<Jack> {
+  List.filled_by(@ports().size, index => Jack { device: self, index })
+}
+
+pub fn Device.name(self) -> Text {
+  match self {
+    :laptop(laptop) => laptop.title
+    :piece(piece) => piece.name()
+    :screen(number, _) => "Screen {number + 1}"
+  }
+}
+
+pub fn Device.as_piece(self) -> Piece? {
+  if self is :piece(piece) { piece } else { none }
+}
+
+pub fn Device.is_usb_graphics(self) -> Bool {
+  self is :piece(piece) and piece.part.kind == :graphics
+}
+
+// One plug or socket of one device.
+pub data Jack { device: Device, index: Int } where 0 <= index < device.ports().size
+
+pub fn Jack.port(self) -> read Port { @device.ports()[@index] }
+
+// A plug in a socket. `from` is the side that's nearer to the laptop.
+pub data Link { from: Jack, to: Jack }
+
+pub fn Link.touches(self, jack: Jack) -> Bool { @from == jack or @to == jack }
+
+// The end that sets the link's rate. USB graphics is fed with plain data, so the video rate of the
+// socket that it's in doesn't matter.
+pub fn Link.slower_end(self) -> Jack {
+  is_to_slower = @to.device.is_usb_graphics() or @to.port().rate <= @from.port().rate
+  if is_to_slower { @to } else { @from }
+}
+
+// The end that sets how many separate pictures can pass.
+pub fn Link.narrower_end(self) -> Jack {
+  is_to_narrower = @to.device.is_usb_graphics() or @to.port().pictures <= @from.port().pictures
+  if is_to_narrower { @to } else { @from }
+}
+
+pub fn Link.rate(self) -> Int { @slower_end().port().rate }
+pub fn Link.pictures(self) -> Int { @narrower_end().port().pictures }
+
+// `chain` runs from the laptop to the screen. If something is loose, it begins at that piece
+// instead. Screens that share a dock have the same links in their chains, as far as that dock.
+pub data Screen { monitor: Monitor, chain: List<Link> = [] }
+
+pub fn Screen.need(self) -> Int { @monitor.native.rate }
+
+pub fn Screen.uses_laptop_chip(self) -> Bool {
+  not @chain.any(link => link.from.device.is_usb_graphics())
+}
+
+pub data Desk { laptop: Laptop, screens: List<Screen> = [] }
+
+// Each link once, however many screens share it.
+pub fn Desk.links(self) -> List<Link> {
+  var links = List<Link>()
+  for screen in @screens {
+    for link in screen.chain {
+      if not links.has(link) { links.push(link) }
+    }
+  }
+
+  links
+}
+
+// Each piece once, however many screens share it.
+pub fn Desk.pieces(self) -> List<Piece> {
+  var pieces = List<Piece>()
+  for screen in @screens {
+    for link in screen.chain {
+      if link.from.device is :piece(piece) and not pieces.has(piece) { pieces.push(piece) }
+    }
+  }
+
+  pieces
+}
+
+// What the screens that share a link need of it, at their native resolutions.
+pub fn Desk.need_on(self, link: Link) -> Int {
+  @screens.sum(screen => if screen.chain.has(link) { screen.need() } else { 0 })
+}
+
+pub fn Desk.screens_on(self, link: Link) -> Int { @screens.count(screen => screen.chain.has(link)) }
+
+pub fn Desk.is_taken(self, jack: Jack) -> Bool {
+  @screens.any(screen => screen.chain.any(link => link.touches(jack)))
+}
+
+// The links that lead up to a piece, which are none if its own plug is loose.
+pub fn Desk.chain_to(self, device: Device) -> List<Link> {
+  for screen in @screens {
+    if screen.chain.find_where(link => link.from.device == device) is some(at) {
+      return screen.chain[..at]
+    }
+  }
+
+  []
+}
