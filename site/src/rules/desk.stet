@@ -51,6 +51,11 @@ pub data Jack { device: Device, index: Int } where 0 <= index < device.ports().s
 
 pub fn Jack.port(self) -> read Port { @device.ports()[@index] }
 
+// The port by which a picture enters this piece, if it leaves by this one.
+pub fn Jack.upstream_end(self) -> Jack {
+  Jack { device: @device, index: if @index == 0 { 1 } else { 0 } }
+}
+
 // A plug in a socket. `from` is the side that's nearer to the laptop.
 pub data Link { from: Jack, to: Jack }
 

@@ -1,0 +1,150 @@
+// Works out what each screen shows, and what holds it back. Screens are served in order, so an
+// earlier one keeps its picture and its bandwidth when there isn't enough for a later one.
+import ./desk { Desk, Device, Jack, Link, Screen }
+import ./ports { Resolution }
+
+pub table Symptom | label: Str {
+  blank           | "Blank"
+  blurry          | "Blurry"
+  copying         | "Copying"
+}
+
+// `own` is a picture that's drawn for this screen, and `copy_of` has another screen's number.
+pub type Showing = nothing | own(Resolution) | copy_of(Int)
+
+// Each case names the port at fault. In `too_slow`, `taken` is what earlier screens already use.
+pub type Limit =
+  | no_cable(Device)
+  | loose(Jack)
+  | backward(Jack)
+  | no_video(Jack)
+  | too_few_pictures(Jack)
+  | chip_is_busy(Device)
+  | too_slow(jack: Jack, taken: Int)
+  | analog(Jack)
+
+pub fn Limit.device(self) -> Device {
+  match self {
+    :no_cable(device) | :chip_is_busy(device) => device
+    :loose(jack) | :backward(jack) | :no_video(jack) | :too_few_pictures(jack) => jack.device
+    :too_slow(jack, _) | :analog(jack) => jack.device
+  }
+}
+
+// The first limit explains what the screen shows. The others would be met once that was mended.
+pub data Finding { showing: Showing, limits: List<Limit> }
+
+pub fn Finding.symptom(self) -> Symptom? {
+  match @showing {
+    :nothing => :blank
+    :copy_of(_) => :copying
+    :own(_) => if @limits.is_empty() { none } else { :blurry }
+  }
+}
+
+// A picture that the laptop is already sending to an earlier screen.
+data Stream { number: Int, screen: Screen, resolution: Resolution }
+
+// Returns a finding for each screen.
+pub fn diagnose(desk: Desk) -> List<Finding> {
+  var streams = List<Stream>(), findings = List<Finding>()
+  for number, screen in desk.screens {
+    finding = examine(desk, number, streams)
+    if finding.showing is :own(resolution) { streams.push(Stream { number, screen, resolution }) }
+    findings.push(finding)
+  }
+
+  findings
+}
+
+fn examine(desk: Desk, number: Int, streams: [Stream]) -> Finding {
+  screen = desk.screens[number]
+  if screen.chain.is_empty() {
+    return Finding { showing: :nothing, limits: [:no_cable(:screen(number, screen.monitor))] }
+  }
+
+  ends = video_ends(screen.chain, streams)
+  breaks = breaks_in(screen.chain)
+    + ends.filter(end => end.rate() == 0).map(end => Limit.no_video(end.jack))
+  full = ends.reversed().filter(end => end.is_full())
+  chip = chip_limits(desk, screen, streams)
+  slow = ends
+    .filter(end => end.rate() > 0 and not end.is_full() and end.spare() < screen.need())
+    .sorted_by(end => end.spare())
+
+  showing: Showing = if not breaks.is_empty() {
+    :nothing
+  } else if full.first() is some(end) {
+    :copy_of(end.streams[0].number)
+  } else if not chip.is_empty() {
+    :nothing
+  } else {
+    best_picture(slow.first()?.spare() else screen.need())
+  }
+
+  limits = breaks
+    + full.map(end => Limit.too_few_pictures(end.jack))
+    + chip
+    + slow.map(end => Limit.too_slow(end.jack, end.taken()))
+    + analog_limits(screen.chain)
+  Finding { showing, limits: once_for_each_piece(limits) }
+}
+
+// A port on the way to a screen, with the earlier pictures that already pass through it.
+data End { jack: Jack, streams: List<Stream> }
+
+fn End.rate(self) -> Int { @jack.port().rate }
+fn End.taken(self) -> Int { @streams.sum(stream => Int(stream.resolution.rate)) }
+fn End.spare(self) -> Int { @rate() - @taken() }
+fn End.is_full(self) -> Bool { @streams.size >= @jack.port().pictures }
+
+// Every port that the video passes, in order. That leaves out a socket that feeds USB graphics.
+fn video_ends(chain: [Link], streams: [Stream]) -> List<End> {
+  var ends = List<End>()
+  for link in chain {
+    passing = streams.filter(stream => stream.screen.chain.has(link))
+    if not link.to.device.is_usb_graphics() { ends.push(End { jack: link.from, streams: passing }) }
+    ends.push(End { jack: link.to, streams: passing })
+  }
+
+  ends
+}
+
+// A loose plug, and any one-way piece that's the wrong way round.
+fn breaks_in(chain: [Link]) -> List<Limit> {
+  var limits = List<Limit>()
+  if chain[0].from.device is :piece(_) { limits.push(:loose(chain[0].from.upstream_end())) }
+  for link in chain {
+    if link.from.port().flow == :input { limits.push(:backward(link.from)) }
+  }
+
+  limits
+}
+
+fn chip_limits(desk: Desk, screen: Screen, streams: [Stream]) -> List<Limit> {
+  drawn = streams.count(stream => stream.screen.uses_laptop_chip())
+  is_busy = screen.uses_laptop_chip() and drawn >= desk.laptop.pictures
+  if is_busy { [:chip_is_busy(:laptop(desk.laptop))] } else { [] }
+}
+
+// The blame goes to the last piece that's analog, which is the cable at the screen.
+fn analog_limits(chain: [Link]) -> List<Limit> {
+  link = chain.last_where(link => link.from.port().shape == :vga) else return []
+  [:analog(link.from)]
+}
+
+fn best_picture(rate: Int) -> Showing {
+  :own(Resolution.all.last_where(resolution => resolution.rate <= rate) else return :nothing)
+}
+
+// One reason is enough to replace a piece. The laptop stays, so each of its limits is worth
+// knowing.
+fn once_for_each_piece(limits: [Limit]) -> List<Limit> {
+  var kept = List<Limit>()
+  for limit in limits {
+    device = limit.device()
+    if device is not :piece(_) or not kept.any(it => it.device() == device) { kept.push(limit) }
+  }
+
+  kept
+}

@@ -1,0 +1,81 @@
+import ./wiring { backward, docked, one_screen, via, wire }
+
+// What the last screen shows, and the names of the devices that hold it back.
+fn last_screen(desk: Desk) -> (Showing, List<Text>) {
+  finding = diagnose(desk)[desk.screens.size - 1]
+  (finding.showing, finding.limits.map(limit => limit.device().name()))
+}
+
+test "a good cable gives a sharp picture" {
+  desk = one_screen(:heron, "HDMI", [via(:hdmi)], :draft, "HDMI")
+  expect last_screen(desk) == (:own(:quad_hd), [])
+  expect diagnose(desk)[0].symptom() is none
+}
+
+test "a screen is blank if its cable is missing, loose or backward" {
+  expect last_screen(one_screen(:heron, "", [], :clerk, "HDMI")) == (:nothing, ["Screen 1"])
+  loose = one_screen(:heron, "", [via(:c_hdmi_adapter), via(:hdmi)], :clerk, "HDMI")
+  expect last_screen(loose) == (:nothing, ["USB-C-to-HDMI adapter"])
+  turned =
+    one_screen(:heron, "HDMI", [via(:hdmi), backward(:dp_hdmi_adapter)], :clerk, "DisplayPort")
+  expect last_screen(turned) == (:nothing, ["DisplayPort-to-HDMI adapter"])
+  expect diagnose(turned)[0].limits[0] is :backward(_)
+}
+
+test "a screen is blank behind a port or a cable that has no video" {
+  data_port = one_screen(:heron, "right USB-C", [via(:usb_c)], :vista, "USB-C")
+  expect last_screen(data_port) == (:nothing, ["Heron 14"])
+  charging = one_screen(:heron, "left USB-C", [via(:charging)], :vista, "USB-C")
+  expect last_screen(charging) == (:nothing, ["USB-C charging cable"])
+}
+
+test "the slowest piece sets the resolution, and those that are slow too come after it" {
+  desk = one_screen(:dodo, "HDMI", [via(:thin_hdmi)], :vista, "HDMI 2")
+  expect last_screen(desk) == (:own(:hd), ["Thin HDMI cable", "Dodo 15", "Screen 1"])
+}
+
+test "the second screen on a dock gets what the first leaves" {
+  desk = docked(:heron, "left USB-C", :draft, :draft)
+  expect diagnose(desk)[0].symptom() is none
+  expect last_screen(desk) == (:own(:full_hd), ["Harbor dock"])
+  expect diagnose(desk)[1].limits[0] is :too_slow(_, 56)
+}
+
+test "a screen is blank if too little is left for even the smallest picture" {
+  var desk =
+    one_screen(:heron, "left USB-C", [via(:usb_c), via(:anchor), via(:dp)], :vista, "DisplayPort")
+  wire(edit desk, "left USB-C", [via(:usb_c), via(:anchor, out: 3), via(:hdmi)], :clerk, "HDMI")
+  expect last_screen(desk) == (:nothing, ["Heron 14"])  // 13.0 - 12.5 leaves 0.5.
+}
+
+test "a dock copies the picture when the laptop's port sends just one" {
+  expect last_screen(docked(:kestrel, "left USB-C", :clerk, :clerk))
+    == (:copy_of(0), ["Kestrel Pro"])
+}
+
+test "a splitter copies the screen that shares it, and not another on the same dock" {
+  var desk = one_screen(:osprey, "USB-C", [via(:harbor), via(:dp)], :clerk, "DisplayPort")
+  wire(edit desk, "USB-C", [via(:harbor, out: 2), via(:splitter), via(:hdmi)], :clerk, "HDMI")
+  third = [via(:harbor, out: 2), via(:splitter, out: 2), via(:hdmi, serial: 1)]
+  wire(edit desk, "USB-C", third, :clerk, "HDMI")
+  expect last_screen(desk) == (:copy_of(1), ["HDMI splitter", "Harbor dock"])
+}
+
+test "a blank screen takes nothing from the next" {
+  var desk = one_screen(:finch, "rear USB-C", [via(:charging)], :vista, "USB-C")
+  wire(edit desk, "front USB-C", [via(:c_to_hdmi)], :clerk, "HDMI")
+  expect last_screen(desk) == (:own(:full_hd), [])
+}
+
+test "a screen is blank once the laptop's chip has no picture left" {
+  var desk = one_screen(:finch, "rear USB-C", [via(:usb_c)], :vista, "USB-C")
+  wire(edit desk, "front USB-C", [via(:c_to_hdmi)], :clerk, "HDMI")
+  expect diagnose(desk)[1]
+    == Finding { showing: :nothing, limits: [:chip_is_busy(:laptop(:finch))] }
+}
+
+test "VGA is blurry even at the right resolution" {
+  desk = one_screen(:heron, "HDMI", [via(:hdmi_vga_adapter), via(:vga)], :ledger, "VGA")
+  expect last_screen(desk) == (:own(:full_hd), ["VGA cable"])
+  expect diagnose(desk)[0].symptom() == :blurry
+}
