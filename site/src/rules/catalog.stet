@@ -1,5 +1,6 @@
 // The company's equipment. Every model and price is made up, though the rates are close to those of
 // the real standards.
+import json { Json }
 import ./ports { Port, Resolution, adapter, one_way, plug_in, socket_in, socket_out, two_way }
 
 // `pictures` is how many outside screens the laptop's own graphics chip can draw.
@@ -104,6 +105,8 @@ pub table Part     | title: Str                     | kind: Kind | price: Dollar
   spark            | "Spark graphics adapter"       | :graphics  | 49             | "Has a blue light"
   beacon           | "Beacon graphics dock"         | :graphics  | 139            | "Has a blue light"
 }
+
+pub Part is Json
 
 // A part's first port is the one that's meant to face the laptop.
 pub fn Part.ports(self) -> List<Port> {

@@ -61,21 +61,18 @@ pub data Link { from: Jack, to: Jack }
 
 pub fn Link.touches(self, jack: Jack) -> Bool { @from == jack or @to == jack }
 
-// The end that sets the link's rate. USB graphics is fed with plain data, so the video rate of the
-// socket that it's in doesn't matter.
-pub fn Link.slower_end(self) -> Jack {
-  is_to_slower = @to.device.is_usb_graphics() or @to.port().rate <= @from.port().rate
-  if is_to_slower { @to } else { @from }
+// A link carries what the weaker of its ends does. But USB graphics is fed with plain data, so the
+// socket that it's in doesn't limit it.
+pub fn Link.rate(self) -> Int {
+  rate = @to.port().rate
+  if @to.device.is_usb_graphics() { rate } else { min(rate, @from.port().rate) }
 }
 
-// The end that sets how many separate pictures can pass.
-pub fn Link.narrower_end(self) -> Jack {
-  is_to_narrower = @to.device.is_usb_graphics() or @to.port().pictures <= @from.port().pictures
-  if is_to_narrower { @to } else { @from }
+// How many separate pictures can pass.
+pub fn Link.pictures(self) -> Int {
+  pictures = @to.port().pictures
+  if @to.device.is_usb_graphics() { pictures } else { min(pictures, @from.port().pictures) }
 }
-
-pub fn Link.rate(self) -> Int { @slower_end().port().rate }
-pub fn Link.pictures(self) -> Int { @narrower_end().port().pictures }
 
 // `chain` runs from the laptop to the screen. If something is loose, it begins at that piece
 // instead. Screens that share a dock have the same links in their chains, as far as that dock.
@@ -103,6 +100,13 @@ pub fn Desk.links(self) -> List<Link> {
 
 // Each piece once, however many screens share it.
 pub fn Desk.pieces(self) -> List<Piece> {
+  claim every later in 0..result.size { not result[..later].has(result[later]) }
+  claim every piece: Piece {
+    result.has(piece) == any screen in @screens {
+      any link in screen.chain { link.from.device == :piece(piece) }
+    }
+  }
+
   var pieces = List<Piece>()
   for screen in @screens {
     for link in screen.chain {

@@ -1,0 +1,31 @@
+// The service desk's spare parts.
+import json { Json }
+import ./catalog { Part }
+
+pub type Cupboard { counts: Map<Part, Size> = Map() }
+pub Cupboard is Json
+
+pub fn Cupboard.holding(parts: [Part]) -> Cupboard {
+  var cupboard = Cupboard {}
+  for part in parts { cupboard.set(part, cupboard.count(part) + 1) }
+  cupboard
+}
+
+// What the cupboard holds until someone changes it.
+pub fn Cupboard.usual() -> Cupboard {
+  Cupboard.holding([
+    :thin_hdmi, :thin_hdmi, :hdmi, :hdmi, :hdmi, :dp, :dp, :charging, :charging, :usb_c, :vga, :vga,
+    :vga, :vga, :hdmi_dvi, :dp_to_hdmi, :c_to_dp, :c_hdmi_adapter, :dp_hdmi_adapter, :splitter,
+  ])
+}
+
+pub fn Cupboard.count(self, part: Part) -> Size { @counts.get(part) else 0 }
+
+pub fn Cupboard.set(edit self, part: Part, count: Size) {
+  claim @count(part) == count
+  claim every other: Part { other == part or @count(other) == (old self).count(other) }
+
+  @counts[part] = count
+}
+
+pub fn Cupboard.total(self) -> Int { Part.all.sum(part => Int(@count(part))) }
