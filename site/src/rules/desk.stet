@@ -4,6 +4,9 @@ import ./ports { Port }
 
 pub const max_screens = 3
 
+// The most cables, adapters and docks that are traced or tried between the laptop and a screen.
+pub const max_pieces = 5
+
 // One physical part. Two of the same model are told apart by their serials, which count from 0.
 pub data Piece { part: Part, serial: Int = 0 }
 
@@ -55,6 +58,10 @@ pub fn Jack.port(self) -> read Port { @device.ports()[@index] }
 pub fn Jack.upstream_end(self) -> Jack {
   Jack { device: @device, index: if @index == 0 { 1 } else { 0 } }
 }
+
+// Whether this is the end of a cable whose two ends are alike, by which no picture need ever enter,
+// since turning the cable round would change nothing.
+pub fn Jack.is_twin_end(self) -> Bool { @index == 1 and @port() == @device.ports()[0] }
 
 // A plug in a socket. `from` is the side that's nearer to the laptop.
 pub data Link { from: Jack, to: Jack }
@@ -126,6 +133,16 @@ pub fn Desk.screens_on(self, link: Link) -> Int { @screens.count(screen => scree
 
 pub fn Desk.is_taken(self, jack: Jack) -> Bool {
   @screens.any(screen => screen.chain.any(link => link.touches(jack)))
+}
+
+// The sockets of the laptop, and of the docks that are in use, which nothing is plugged into.
+pub fn Desk.free_outputs(self) -> List<Jack> {
+  devices = [Device.laptop(@laptop)] + @pieces().map(piece => Device.piece(piece))
+  devices
+    .flat_map(device => device.jacks())
+    .filter(
+      jack => jack.port().flow == :output and jack.port().fitting == :socket and not @is_taken(jack)
+    )
 }
 
 // The links that lead up to a piece, which are none if its own plug is loose.

@@ -123,8 +123,21 @@ pub fn Job.cheapest(self, tried: [Desk]) -> Plan? {
     }
   }
 
+  claim if result is some(plan) and plan.buys() {
+    every desk in tried {
+      not (solves(self, desk) and needs_only_existing_parts(self, desk))
+    }
+  }
+
   var best: Plan? = none
-  for desk in tried {
+  for at, desk in tried {
+    invariant if best is some(plan) { plan.buys() == (plan.cost.spent > 0) }
+    invariant every earlier in tried[..at] {
+      if solves(self, earlier) and needs_only_existing_parts(self, earlier) {
+        best is some(plan) and not plan.buys()
+      }
+    }
+
     plan = @plan(desk) else continue
     if best is some(so_far) and so_far.cost <= plan.cost { continue }
     best = plan

@@ -1,0 +1,30 @@
+// Decides what to tell the service desk.
+import ./desk { Desk }
+import ./plan { Job, Plan, needs_only_existing_parts, solves }
+import ./search { search }
+
+// Returns none if nothing that was tried works, even with new parts.
+pub fn advise(job: Job) -> Plan? {
+  claim if result is some(plan) { solves(job, plan.desk()) }
+
+  // Buying is advised only when no arrangement that was tried with existing parts works.
+  claim if result is some(plan) and plan.buys() {
+    every desk in tried_with_existing_parts(job) {
+      not (solves(job, desk) and needs_only_existing_parts(job, desk))
+    }
+  }
+
+  // Nobody is sent to the cupboard for more than it holds.
+  claim if result is some(plan) and not plan.buys() { needs_only_existing_parts(job, plan.desk()) }
+
+  // Nobody whose desk already works is told to buy something, or that nothing can be done.
+  claim if solves(job, job.present) { result is some(plan) and not plan.buys() }
+
+  if job.cheapest(tried_with_existing_parts(job)) is some(plan) { return plan }
+  job.cheapest(search(job, :whole_catalog))
+}
+
+// The present wiring comes first, so that it wins a tie.
+fn tried_with_existing_parts(job: Job) -> List<Desk> {
+  [job.present] + search(job, :existing_parts)
+}

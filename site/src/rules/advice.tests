@@ -1,0 +1,51 @@
+import ./catalog { Laptop, Monitor, Part }
+import ./cupboard { Cupboard }
+import ./desk { Screen }
+import ./wiring { backward, docked, one_screen, via, wire }
+
+// The models that are taken from the cupboard, and those that are bought.
+fn advised(present: Desk, spares: [Part]) -> (List<Part>, List<Part>)? {
+  plan = try advise(Job(present, Cupboard.holding(spares)))
+  (plan.pieces_from(:cupboard).map(it => it.part), plan.pieces_from(:shop).map(it => it.part))
+}
+
+test "a desk that works is left as it is, though it could do with less" {
+  present = docked(:heron, "left USB-C", :draft, :clerk)
+  plan = advise(Job(present, Cupboard.usual())) else panic("it works")
+  expect plan.desk() == present and plan.cost.new_links == 0
+}
+
+test "moving one plug is preferred to fetching anything" {
+  plan = advise(Job(docked(:heron, "left USB-C", :draft, :draft), Cupboard.usual()))
+    else panic("the laptop has HDMI")
+  var moved = one_screen(:heron, "left USB-C", [via(:harbor), via(:dp)], :draft, "DisplayPort")
+  wire(edit moved, "HDMI", [via(:hdmi)], :draft, "HDMI")
+  expect plan.desk() == moved and plan.cost.new_links == 1
+}
+
+test "two spares are combined before one part is bought" {
+  present = one_screen(:finch, "rear USB-C", [via(:charging)], :vista, "USB-C")
+  expect advised(present, [:c_dp_adapter, :dp]) == some(([:c_dp_adapter, :dp], []))
+  expect advised(present, [:dp]) == some(([:dp], [:c_dp_adapter]))  // $17
+  expect advised(present, []) == some(([], [:c_to_dp]))             // $19
+}
+
+test "a one-way spare isn't advised the wrong way round" {
+  present = one_screen(:heron, "HDMI", [backward(:dp_to_hdmi)], :clerk, "DisplayPort")
+  expect advised(present, [:dp_to_hdmi]) == some(([], [:hdmi]))
+}
+
+test "one spare doesn't serve two screens" {
+  var present = one_screen(:kestrel, "", [], :clerk, "HDMI")
+  wire(edit present, "", [], :clerk, "HDMI")
+  expect advised(present, [:c_to_dp]) == some(([:c_to_dp], [:hdmi]))
+}
+
+test "a laptop that draws one picture needs USB graphics for a second" {
+  expect advised(docked(:finch, "rear USB-C", :clerk, :clerk), [:anchor, :usb_c])
+    == some(([], [:beacon]))
+}
+
+test "nothing is advised when the laptop has no port that's fast enough" {
+  expect advised(one_screen(:dodo, "HDMI", [via(:hdmi)], :vista, "HDMI 1"), Part.all) is none
+}

@@ -1,0 +1,150 @@
+// Looks for arrangements, by wiring one screen after another outward from the laptop. It gives up
+// on a branch once that can't work, or can't beat the best so far. Nothing here is trusted, since
+// plan.stet checks and prices whatever it finds.
+import ./catalog { Part }
+import ./desk { Desk, Device, Jack, Link, Piece, Screen, max_pieces }
+import ./plan { Cost, Job }
+import ./ports { Port }
+
+pub type Scope = existing_parts | whole_catalog
+
+// Returns the arrangements that were found, each cheaper than the one before.
+pub fn search(job: Job, scope: Scope) -> List<Desk> {
+  var state = Search {
+    job,
+    scope,
+    entries: entries(job, scope),
+    present_links: job.present.links(),
+    desk: Desk { laptop: job.present.laptop },
+  }
+
+  state.wire_next_screen(Cost {})
+  state.found
+}
+
+// A port by which a picture can enter a part.
+data Entry { part: Part, index: Int, port: Port }
+
+// What's owned or cheap comes first, so that a good answer is found early and cuts the rest short.
+fn entries(job: Job, scope: Scope) -> List<Entry> {
+  var found = List<Entry>()
+  for part in Part.all.sorted_by(part => (job.owned(part) == 0, part.price)) {
+    if scope == :existing_parts and job.owned(part) == 0 { continue }
+    for jack in Device.piece(Piece { part }).jacks() {
+      if jack.port().flow == :output or jack.is_twin_end() { continue }
+      found.push(Entry { part, index: jack.index, port: jack.port() })
+    }
+  }
+
+  found
+}
+
+// `desk` has the screens that are wired so far, and `chain` is what's built of the next one's.
+// `in_use` has the pieces of both.
+type Search {
+  job: Job,
+  scope: Scope,
+  entries: List<Entry>,
+  present_links: List<Link>,
+  desk: Desk,
+  chain: List<Link> = [],
+  in_use: List<Piece> = [],
+  best: Cost? = none,
+  found: List<Desk> = [],
+}
+
+fn Search.wire_next_screen(edit self, cost: Cost) {
+  if @desk.screens.size == @job.present.screens.size {
+    @best = cost
+    @found.push(@desk)
+    return
+  }
+
+  for jack in @desk.free_outputs() {
+    @chain = @desk.chain_to(jack.device)
+    if @chain.all(link => @has_room(link)) { @go_on_from(jack, cost) }
+  }
+}
+
+// Tries the screen itself at the end of the chain, and then each piece that fits there.
+fn Search.go_on_from(edit self, open: Jack, cost: Cost) {
+  number = @desk.screens.size
+  for socket in Device.screen(number, @job.present.screens[number].monitor).jacks() {
+    @try_screen(Link { from: open, to: socket }, cost)
+  }
+
+  if @chain.size >= max_pieces { return }
+  for at in 0..@entries.size {
+    if not @entries[at].port.fits(open.port()) { continue }
+    (part, index) = (@entries[at].part, @entries[at].index)
+    for piece in @unused(part) {
+      @try_piece(piece, Link { from: open, to: Jack { device: :piece(piece), index } }, cost)
+    }
+  }
+}
+
+fn Search.try_screen(edit self, link: Link, cost: Cost) {
+  if not @can_add(link) { return }
+  total = @within_budget(cost, link) else return
+
+  monitor = @job.present.screens[@desk.screens.size].monitor
+  chain = copy @chain
+  @desk.screens.push(Screen { monitor, chain: chain + [link] })
+  @wire_next_screen(total)
+  _ = @desk.screens.pop()
+  @chain = chain
+}
+
+fn Search.try_piece(edit self, piece: Piece, link: Link, cost: Cost) {
+  if not @can_add(link) { return }
+  total = @within_budget(@with_piece(cost, piece), link) else return
+
+  @chain.push(link)
+  @in_use.push(piece)
+  for exit in link.to.device.jacks() {
+    if exit != link.to { @go_on_from(exit, total) }
+  }
+
+  _ = @in_use.pop()
+  _ = @chain.pop()
+}
+
+// Each such piece on the desk is worth trying, since one may be plugged in where it's needed. A
+// new one is fetched only when those have run out.
+fn Search.unused(self, part: Part) -> List<Piece> {
+  on_desk = @job.pieces.filter(piece => piece.part == part and not @in_use.has(piece))
+  if on_desk.is_empty() { [Piece { part, serial: @used(part) }] } else { on_desk }
+}
+
+fn Search.used(self, part: Part) -> Int { @in_use.count(piece => piece.part == part) }
+
+fn Search.with_piece(self, cost: Cost, piece: Piece) -> Cost {
+  match @job.source(piece.part, @used(piece.part)) {
+    :desk => cost
+    :cupboard => Cost { ..cost, from_stock: cost.from_stock + piece.part.price }
+    :shop => Cost { ..cost, spent: cost.spent + piece.part.price }
+  }
+}
+
+// Adds a link to the cost, and returns none if the branch is then too dear to go on with.
+fn Search.within_budget(self, cost: Cost, link: Link) -> Cost? {
+  if @scope == :existing_parts and cost.spent > 0 { return none }
+  total = Cost { ..cost, new_links: cost.new_links + Int(not @present_links.has(link)) }
+  if @best is some(best) and best <= total { none } else { total }
+}
+
+fn Search.can_add(self, link: Link) -> Bool {
+  from = link.from.port()
+  if not from.fits(link.to.port()) or from.shape == :vga or not @has_room(link) { return false }
+
+  // USB graphics only ever fits the laptop's own sockets, so the first link settles who draws.
+  first = @chain.first() else link
+  first.to.device.is_usb_graphics()
+    or @desk.screens.count(screen => screen.uses_laptop_chip()) < @desk.laptop.pictures
+}
+
+// Whether the next screen's picture can pass, beside those that already do.
+fn Search.has_room(self, link: Link) -> Bool {
+  need = @job.present.screens[@desk.screens.size].need()
+  @desk.need_on(link) + need <= link.rate() and @desk.screens_on(link) < link.pictures()
+}
