@@ -41,9 +41,7 @@ pub fn Device.name(self) -> Text {
   }
 }
 
-pub fn Device.as_piece(self) -> Piece? {
-  if self is :piece(piece) { piece } else { none }
-}
+pub fn Device.has_branches(self) -> Bool { @ports().size > 2 }
 
 pub fn Device.is_usb_graphics(self) -> Bool {
   self is :piece(piece) and piece.part.kind == :graphics
@@ -137,12 +135,9 @@ pub fn Desk.is_taken(self, jack: Jack) -> Bool {
 
 // The sockets of the laptop, and of the docks that are in use, which nothing is plugged into.
 pub fn Desk.free_outputs(self) -> List<Jack> {
-  devices = [Device.laptop(@laptop)] + @pieces().map(piece => Device.piece(piece))
-  devices
-    .flat_map(device => device.jacks())
-    .filter(
-      jack => jack.port().flow == :output and jack.port().fitting == :socket and not @is_taken(jack)
-    )
+  docks = @pieces().map(piece => Device.piece(piece)).filter(device => device.has_branches())
+  jacks = Device.laptop(@laptop).jacks() + docks.flat_map(dock => dock.jacks())
+  jacks.filter(jack => jack.port().flow == :output and not @is_taken(jack))
 }
 
 // The links that lead up to a piece, which are none if its own plug is loose.
