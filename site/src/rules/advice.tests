@@ -49,3 +49,10 @@ test "a laptop that draws one picture needs USB graphics for a second" {
 test "nothing is advised when the laptop has no port that's fast enough" {
   expect advised(one_screen(:dodo, "HDMI", [via(:hdmi)], :vista, "HDMI 1"), Part.all) is none
 }
+
+test "a cable that works isn't moved to another screen, only to be replaced by its twin" {
+  var present = one_screen(:heron, "", [], :ledger, "DVI")
+  wire(edit present, "HDMI", [via(:hdmi_dvi)], :ledger, "DVI")
+  plan = advise(Job(present, Cupboard.holding([:hdmi_dvi, :c_hdmi_adapter]))) else panic("it works")
+  expect plan.desk().screens[1] == present.screens[1]
+}

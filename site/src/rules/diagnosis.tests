@@ -1,3 +1,5 @@
+import ./arrangement { Arrangement }
+import ./traced { desk_from }
 import ./wiring { backward, docked, one_screen, via, wire }
 
 // What the last screen shows, and the names of the devices that hold it back.
@@ -78,4 +80,11 @@ test "VGA is blurry even at the right resolution" {
   desk = one_screen(:heron, "HDMI", [via(:hdmi_vga_adapter), via(:vga)], :ledger, "VGA")
   expect last_screen(desk) == (:own(:full_hd), ["VGA cable"])
   expect diagnose(desk)[0].symptom() == :blurry
+}
+
+test "the diagnosis finds fault with just those desks that break a proved rule" (seed: u16) {
+  desk = desk_from(seed)
+  findings = diagnose(desk)
+  expect findings.all(finding => finding.symptom() is none) == (Arrangement.of(desk) is not none)
+  expect findings.all(finding => (finding.symptom() is none) == finding.limits.is_empty())
 }

@@ -109,11 +109,13 @@ fn Search.try_piece(edit self, piece: Piece, link: Link, cost: Cost) {
   _ = @chain.pop()
 }
 
-// Each such piece on the desk is worth trying, since one may be plugged in where it's needed. A
-// new one is fetched only when those have run out.
+// Each such piece on the desk is worth trying, since one may be plugged in where it's needed. So is
+// a new one, which lets the desk's stay where they are for a later screen. It comes last, so that
+// it never wins a tie and leaves one of those idle.
 fn Search.unused(self, part: Part) -> List<Piece> {
-  on_desk = @job.pieces.filter(piece => piece.part == part and not @in_use.has(piece))
-  if on_desk.is_empty() { [Piece { part, serial: @used(part) }] } else { on_desk }
+  on_desk = @job.pieces.filter(piece => piece.part == part)
+  fetched = @in_use.count(piece => piece.part == part and not on_desk.has(piece))
+  on_desk.filter(piece => not @in_use.has(piece)) + [Piece { part, serial: on_desk.size + fetched }]
 }
 
 fn Search.used(self, part: Part) -> Int { @in_use.count(piece => piece.part == part) }

@@ -1,0 +1,85 @@
+// Compares the search with a slow one that skips nothing, on generated desks.
+import random
+import ./advice { advise }
+import ./arrangement { Arrangement }
+import ./cupboard { Cupboard }
+import ./diagnosis { diagnose }
+import ./traced { desk_from }
+
+fn job_from(seed: u16) -> Job {
+  var rng = random.new(Int(seed) + 70_000)
+  spares = List.filled_by(rng.below(6), _ => Part.all[rng.below(Part.all.size)])
+  Job(desk_from(seed), Cupboard.holding(spares))
+}
+
+// Every way to reach the next screen from `open` with plugs that fit and face forward, whether or
+// not the picture gets through.
+fn every_chain(so_far: [Link], open: Jack, screen: Device, pool: [Piece]) -> List<List<Link>> {
+  var chains = List<List<Link>>()
+  for device in [screen] + pool.map(piece => Device.piece(piece)) {
+    for entry in device.jacks() {
+      if not entry.port().fits(open.port()) or entry.port().flow == :output { continue }
+      chain = so_far + [Link { from: open, to: entry }]
+      if device == screen { chains.push(chain) }
+      if device == screen or chain.size > max_pieces { continue }
+      rest = pool.filter(piece => Device.piece(piece) != device)
+      for exit in device.jacks() {
+        if exit != entry { chains += every_chain(chain, exit, screen, rest) }
+      }
+    }
+  }
+
+  chains
+}
+
+// The lowest cost of any wiring of the parts that the job owns, as plan.stet judges them.
+fn lowest_cost(job: Job) -> Cost? {
+  laptop = job.present.laptop
+  pool =
+    Part.all.flat_map(part => List.filled_by(job.owned(part), serial => Piece { part, serial }))
+  var desks: List<Desk> = [Desk { laptop }]
+  for number, screen in job.present.screens {
+    end = Device.screen(number, screen.monitor)
+    chains = Device.laptop(laptop).jacks().flat_map(jack => every_chain([], jack, end, pool))
+
+    // A desk whose first screens don't work can't be mended by adding more.
+    desks = desks.flat_map(desk => chains.filter_map(chain => {
+      screens = desk.screens + [Screen { monitor: screen.monitor, chain }]
+      Arrangement.of(Desk { laptop, screens })?.desk
+    }))
+  }
+
+  desks.filter_map(desk => job.plan(desk)?.cost).min()
+}
+
+test "the search finds the cheapest wiring of the existing parts, if there is one" (seed: u16) {
+  set_time_limit(120s)
+  job = job_from(seed)
+  expect job.cheapest(search(job, :existing_parts))?.cost == lowest_cost(job)
+}
+
+test "no one or two parts that cost less than the advised ones would do" (seed: u8) {
+  set_time_limit(120s)
+  job = job_from(seed)
+  spent = advise(job)?.cost.spent else Int.max_value()
+  var baskets: List<List<Part>> = Part.all.map(part => [part])
+  for at, first in Part.all { baskets += Part.all[at..].map(second => [first, second]) }
+
+  for basket in baskets {
+    if basket.sum(part => Int(part.price)) >= spent { continue }
+    var cupboard = copy job.cupboard
+    for part in basket { cupboard.set(part, cupboard.count(part) + 1) }
+    expect search(Job(job.present, cupboard), :existing_parts).is_empty()
+  }
+}
+
+test "all that the search finds is sound, and the pieces it calls the desk's are there" (
+  seed: u16,
+) {
+  job = job_from(seed)
+  for desk in search(job, :whole_catalog) {
+    plan = job.plan(desk) else panic("the search found an arrangement that doesn't work")
+    expect plan.items.all(item => (item.source == :desk) == job.pieces.has(item.piece))
+    expect diagnose(desk).all(finding => finding.symptom() is none)
+  }
+}
