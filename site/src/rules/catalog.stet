@@ -93,9 +93,9 @@ pub table Part     | title: Str                     | kind: Kind | price: Dollar
   hdmi_to_dp       | "HDMI-to-DisplayPort cable"    | :cable     | 34             | "Bulky plug, marked Active"
   c_to_hdmi        | "USB-C-to-HDMI cable"          | :cable     | 22             | "Metal plugs"
   c_to_dp          | "USB-C-to-DisplayPort cable"   | :cable     | 19             | "Metal plugs"
-  c_hdmi_adapter   | "USB-C-to-HDMI adapter"        | :adapter   | 15             | "On a short white lead"
-  c_dp_adapter     | "USB-C-to-DisplayPort adapter" | :adapter   | 17             | "On a short gray lead"
-  dp_hdmi_adapter  | "DisplayPort-to-HDMI adapter"  | :adapter   | 7              | "A small black block"
+  c_hdmi_adapter   | "USB-C-to-HDMI adapter"        | :adapter   | 15             | "On a short lead"
+  c_dp_adapter     | "USB-C-to-DisplayPort adapter" | :adapter   | 17             | "On a short lead"
+  dp_hdmi_adapter  | "DisplayPort-to-HDMI adapter"  | :adapter   | 7              | "Its plug has a latch"
   hdmi_vga_adapter | "HDMI-to-VGA adapter"          | :adapter   | 9              | "Has a blue socket"
   splitter         | "HDMI splitter"                | :dock      | 13             | "Marked 1 in, 2 out"
   dp_hub           | "DisplayPort hub"              | :dock      | 45             | "Marked Multi-Stream"

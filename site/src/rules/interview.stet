@@ -81,6 +81,12 @@ pub fn Interview.choices(self) -> List<Answer> {
   }
 }
 
+// Whether this piece, as the answer to the present question, would face the screen by its first
+// port.
+pub fn Interview.would_turn(self, piece: Piece) -> Bool {
+  @question is :next_device(open) and @mates_on(:piece(piece), open).any(jack => jack.index == 0)
+}
+
 fn monitors() -> List<Answer> { Monitor.all.map(monitor => Answer.monitor(monitor)) }
 fn sockets(jacks: [Jack]) -> List<Answer> { jacks.map(jack => Answer.socket(jack)) }
 

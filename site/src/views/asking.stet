@@ -1,0 +1,44 @@
+// One question of the interview.
+import icons { Icon }
+import ../drawings/connectors { Connector }
+import ../rules/interview { Interview }
+import ../words/questions
+import ./choices { Choices }
+import ./links { link_to }
+
+pub view Asking(interview: Interview) {
+  <Trail interview={interview}/>
+  <div class="asking">
+    <section key={interview.address()}>
+      <header>
+        if interview.question is :next_device(open) {
+          <div class="open-end"><Connector port={open.port()}/></div>
+        }
+        <hgroup>
+          <h1 tabindex="-1" autofocus>{questions.prompt(interview.question)}</h1>
+          <p>{questions.hint(interview.question)}</p>
+        </hgroup>
+      </header>
+      <Choices interview={interview}/>
+    </section>
+  </div>
+}
+
+// The answers so far. Each is a link back to its question.
+pub view Trail(interview: Interview) {
+  <nav class="trail" aria-label="Your answers">
+    if not interview.so_far.is_empty() {
+      <a class="button small" href={link_to(interview.address_at(interview.so_far.size - 1))}>
+        <Icon name={icons.arrow_left}/>"Back"
+      </a>
+    }
+    <ol>
+      for at, exchange in interview.so_far key at {
+        label = questions.label(exchange.question, exchange.answer)
+        <li class.starts-screen={exchange.question is :monitor(_)}>
+          <a href={link_to(interview.address_at(at))} aria-label="Change {label}">{label}</a>
+        </li>
+      }
+    </ol>
+  </nav>
+}
