@@ -31,3 +31,14 @@ test "a damaged link goes on from its last good answer" {
   tab.click("Vista 32")
   expect tab.texts(css(".trail li")) == ["Blank", "Heron 14", "Vista 32"]
 }
+
+test "the diagram grows with each answer, and marks where the tracing has got to" {
+  tab = open_tab("/?answers=blurry.heron.draft.2.dp.harbor")
+  expect tab.texts(css(".node strong"))
+    == ["Heron 14", "Harbor dock", "DisplayPort cable", "Screen 1"]
+  expect tab.texts(css(".node:has(.flag) strong")) == ["Harbor dock"]
+  tab.click("Heron 14")
+  tab.click("Right USB-C")
+  expect tab.texts(css(".joint")) == ["right USB-C", "DisplayPort", "DisplayPort"]
+  expect tab.count(css(".flag")) == 0
+}

@@ -1,4 +1,7 @@
 .asking { display: grid; gap: 2rem; align-items: start }
+@media (min-width: 60rem) {
+  .asking:has(:global(figure)) { grid-template-columns: 1fr 24rem }
+}
 
 section > header { display: flex; align-items: center; gap: 1rem; margin-bottom: 1.25rem }
 h1 { margin: 0; font-size: clamp(1.3rem, 2.4vw, 1.75rem); line-height: 1.2; outline: none }

@@ -1,7 +1,8 @@
 // One question of the interview.
 import icons { Icon }
 import ../drawings/connectors { Connector }
-import ../rules/interview { Interview }
+import ../drawings/diagram { Diagram, Flag }
+import ../rules/interview { Interview, Question }
 import ../words/questions
 import ./choices { Choices }
 import ./links { link_to }
@@ -21,7 +22,21 @@ pub view Asking(interview: Interview) {
       </header>
       <Choices interview={interview}/>
     </section>
+    if interview.question is not :symptom | :laptop {
+      <Diagram desk={interview.desk} label="The desk so far" flags={pointer(interview.question)}/>
+    }
   </div>
+}
+
+// Marks the device that a question is about.
+fn pointer(question: Question) -> List<Flag> {
+  device = match question {
+    :screen_socket(screen) => screen
+    :next_device(open) | :its_socket(open, _) => open.device
+    else => return []
+  }
+
+  [Flag { device, text: "You're here", tone: :asked }]
 }
 
 // The answers so far. Each is a link back to its question.

@@ -1,0 +1,122 @@
+// A desk, drawn as cards joined by wires. It runs across where there's room, and otherwise upward.
+import ../rules/desk { Desk, Device, Link }
+import ../rules/diagnosis { Finding }
+import ../rules/ports { gigabits }
+import ./layout { Node, Wire, lay_out }
+import ./machines { Face, LaptopDrawing, MonitorDrawing }
+import ./parts { PartDrawing }
+
+pub type Tone = asked | fault | warning | stock | shop
+
+// A few words that are pinned to a device's card.
+pub data Flag { device: Device, text: Text, tone: Tone }
+
+// Without `findings`, the screens are off and the wires have no figures.
+pub view Diagram(desk: Desk, label: Str, findings: [Finding] = [], flags: [Flag] = []) {
+  live layout = lay_out(desk)
+
+  <figure class="diagram dark" aria-label={label}>
+    <div class="board" style.--columns={@layout.columns} style.--lanes={@layout.lanes}>
+      <svg class="wires" viewBox="0 0 1 1" preserveAspectRatio="none" aria-hidden="true">
+        <g class="turn">
+          <g transform="scale({1.0 / F64(@layout.columns)} {1.0 / F64(@layout.lanes)})">
+            for at, wire in @layout.wires key at {
+              <Strands wire={wire} pictures={pictures_on(desk, findings, wire.link)}/>
+            }
+          </g>
+        </g>
+      </svg>
+      for node in @layout.nodes key node.device.name() {
+        flag = flags.first_where(it => it.device == node.device)
+        <Card node={node} findings={findings} flag={flag}/>
+      }
+      for at, wire in @layout.wires key at {
+        <Joint wire={wire} need={if findings.is_empty() { none } else { desk.need_on(wire.link) }}/>
+      }
+    </div>
+  </figure>
+}
+
+// The pictures that pass through a link, each by the number of the screen that it's drawn for.
+fn pictures_on(desk: Desk, findings: [Finding], link: Link) -> List<Int> {
+  var pictures = Set<Int>()
+  for number, finding in findings {
+    if not desk.screens[number].chain.has(link) { continue }
+    match finding.showing {
+      :own(_) => pictures.add(number)
+      :copy_of(other) => pictures.add(other)
+      :nothing => {}
+    }
+  }
+
+  pictures.keys()
+}
+
+view Strands(wire: Wire, pictures: [Int]) {
+  if pictures.is_empty() { <path class="idle" d={wire.path()}/> }
+  for at, picture in pictures key picture {
+    path = wire.path(shift: 0.045 * (F64(at) - F64(pictures.size - 1) / 2.0))
+    <path class="strand picture-{picture}" d={path}/>
+    <path class="pulse" d={path}/>
+  }
+}
+
+view Card(node: Node, findings: [Finding], flag: Flag?) {
+  <div
+    class="node"
+    class.is-screen={node.device is :screen(_, _)}
+    data-tone={flag?.tone.name}
+    style.--column={node.column}
+    style.--lane={node.lane}
+  >
+    match node.device {
+      :laptop(laptop) => <LaptopDrawing laptop={laptop}/>
+      :piece(piece) => <PartDrawing part={piece.part} is_turned={node.is_turned}/>
+      :screen(number, _) => <MonitorDrawing face={face(number, findings)}/>
+    }
+    <strong>{node.device.name()}</strong>
+    if node.device is :screen(number, monitor) {
+      <small>
+        "{monitor.title} · {if findings.get(number) is some(it) { outcome(it) } else { monitor.native.label }}"
+      </small>
+    }
+    if flag is some(pinned) { <span class="flag">{pinned.text}</span> }
+  </div>
+}
+
+fn face(number: Int, findings: [Finding]) -> Face {
+  finding = findings.get(number) else return :off
+  match finding.showing {
+    :nothing => :no_signal
+    :copy_of(other) => :sharp(other)
+    :own(_) => if finding.symptom() is none { :sharp(number) } else { :soft(number) }
+  }
+}
+
+fn outcome(finding: Finding) -> Text {
+  match finding.showing {
+    :nothing => "blank"
+    :copy_of(other) => "copy of {other + 1}"
+    :own(size) => if finding.symptom() is none { size.label } else { "blurry {size.label}" }
+  }
+}
+
+// Names the socket where two devices meet, and compares what's needed there with what it carries.
+view Joint(wire: Wire, need: Int?) {
+  live (column, lane) = wire.middle()
+  live socket = if wire.link.from.port().fitting == :socket { wire.link.from } else { wire.link.to }
+  live rate = wire.link.rate()
+
+  <div
+    class="joint"
+    class.over={(need else 0) > @rate}
+    style.--column={@column}
+    style.--lane={@lane}
+  >
+    <span>{@socket.port().label}</span>
+    if need is some(needed) {
+      <span class="meter" style.--filled="{min(100, 100 * needed / max(1, @rate))}%"></span>
+      <span class="figures">"{gigabits(needed)} of {gigabits(@rate)}"</span>
+    }
+  </div>
+}

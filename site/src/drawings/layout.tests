@@ -1,0 +1,30 @@
+import ../rules/traced { desk_from }
+import ../rules/wiring { one_screen, via, wire }
+
+test "screens that share a dock are side by side, with the dock between them" {
+  var desk = one_screen(:osprey, "USB-C", [via(:harbor), via(:dp)], :clerk, "DisplayPort")
+  wire(edit desk, "HDMI", [via(:premium_hdmi)], :clerk, "HDMI")
+  wire(edit desk, "USB-C", [via(:harbor, out: 2), via(:hdmi)], :clerk, "HDMI")
+  expect lay_out(desk).nodes.map(node => (node.device.name(), node.column, node.lane)) == [
+    ("Osprey 16", 0, 1.0),
+    ("Harbor dock", 1, 0.5),
+    ("DisplayPort cable", 2, 0.0),
+    ("Premium HDMI cable", 2, 2.0),
+    ("HDMI cable", 2, 1.0),
+    ("Screen 1", 3, 0.0),
+    ("Screen 3", 3, 1.0),
+    ("Screen 2", 3, 2.0),
+  ]
+}
+
+test "no two devices overlap, and every wire runs toward the screens" (seed: u16) {
+  layout = lay_out(desk_from(seed))
+  for at, node in layout.nodes {
+    expect 0 <= node.column < layout.columns
+    expect layout.nodes[..at].all(
+      it => it.column != node.column or (it.lane - node.lane).abs() >= 1.0
+    )
+  }
+
+  expect layout.wires.all(wire => wire.from.column < wire.to.column)
+}
