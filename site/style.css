@@ -21,3 +21,5 @@
 .top .name { display: flex; align-items: center; gap: 0.5rem; color: inherit; font-weight: 650; text-decoration: none }
 .top .name svg { flex: none; width: 1.4rem; height: 1.4rem; color: var(--primary-text) }
 main { padding-block: 0.5rem 4rem }
+
+.eyebrow { margin: 0 0 0.3rem; color: var(--primary-text); font-size: 0.8rem; font-weight: 700; letter-spacing: 0.06em; text-transform: uppercase }

@@ -1,6 +1,7 @@
 import icons { Icon }
 import ./rules/interview { Interview }
-import ./views/asking { Asking }
+import ./views/asking { Asking, Trail }
+import ./views/verdict { Verdict }
 
 view Page(answers: Text = "") at "/" {
   live interview = Interview.read(answers)
@@ -9,5 +10,12 @@ view Page(answers: Text = "") at "/" {
   <header class="top">
     <a class="name" href="/"><Icon name={icons.monitor_x}/>"Why the Second Screen Fails"</a>
   </header>
-  <main><Asking interview={@interview}/></main>
+  <main>
+    <Trail interview={@interview}/>
+    if @interview.question == :finished {
+      <Verdict desk={@interview.desk} reported={@interview.symptom}/>
+    } else {
+      <Asking interview={@interview}/>
+    }
+  </main>
 }

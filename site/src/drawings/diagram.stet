@@ -11,7 +11,8 @@ pub type Tone = asked | fault | warning | stock | shop
 // A few words that are pinned to a device's card.
 pub data Flag { device: Device, text: Text, tone: Tone }
 
-// Without `findings`, the screens are off and the wires have no figures.
+// Without `findings`, the screens are off and the wires have no figures. A device gets the
+// first of its flags.
 pub view Diagram(desk: Desk, label: Str, findings: [Finding] = [], flags: [Flag] = []) {
   live layout = lay_out(desk)
 

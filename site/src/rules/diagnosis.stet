@@ -1,5 +1,6 @@
 // Works out what each screen shows, and what holds it back. Screens are served in order, so an
 // earlier one keeps its picture and its bandwidth when there isn't enough for a later one.
+import ./catalog { Laptop }
 import ./desk { Desk, Device, Jack, Link, Screen }
 import ./ports { Resolution }
 
@@ -19,13 +20,14 @@ pub type Limit =
   | backward(Jack)
   | no_video(Jack)
   | too_few_pictures(Jack)
-  | chip_is_busy(Device)
+  | chip_is_busy(Laptop)
   | too_slow(jack: Jack, taken: Int)
   | analog(Jack)
 
 pub fn Limit.device(self) -> Device {
   match self {
-    :no_cable(device) | :chip_is_busy(device) => device
+    :no_cable(screen) => screen
+    :chip_is_busy(laptop) => :laptop(laptop)
     :loose(jack) | :backward(jack) | :no_video(jack) | :too_few_pictures(jack) => jack.device
     :too_slow(jack, _) | :analog(jack) => jack.device
   }
@@ -124,7 +126,7 @@ fn breaks_in(chain: [Link]) -> List<Limit> {
 fn chip_limits(desk: Desk, screen: Screen, streams: [Stream]) -> List<Limit> {
   drawn = streams.count(stream => stream.screen.uses_laptop_chip())
   is_busy = screen.uses_laptop_chip() and drawn >= desk.laptop.pictures
-  if is_busy { [:chip_is_busy(:laptop(desk.laptop))] } else { [] }
+  if is_busy { [:chip_is_busy(desk.laptop)] } else { [] }
 }
 
 // The blame goes to the last piece that's analog, which is the cable at the screen.

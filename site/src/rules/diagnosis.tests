@@ -72,8 +72,7 @@ test "a blank screen takes nothing from the next" {
 test "a screen is blank once the laptop's chip has no picture left" {
   var desk = one_screen(:finch, "rear USB-C", [via(:usb_c)], :vista, "USB-C")
   wire(edit desk, "front USB-C", [via(:c_to_hdmi)], :clerk, "HDMI")
-  expect diagnose(desk)[1]
-    == Finding { showing: :nothing, limits: [:chip_is_busy(:laptop(:finch))] }
+  expect diagnose(desk)[1] == Finding { showing: :nothing, limits: [:chip_is_busy(:finch)] }
 }
 
 test "VGA is blurry even at the right resolution" {

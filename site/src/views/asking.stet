@@ -8,7 +8,6 @@ import ./choices { Choices }
 import ./links { link_to }
 
 pub view Asking(interview: Interview) {
-  <Trail interview={interview}/>
   <div class="asking">
     <section key={interview.address()}>
       <header>

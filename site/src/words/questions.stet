@@ -1,20 +1,7 @@
 // The wording of the interview.
-import ../rules/desk { Device, Jack }
 import ../rules/diagnosis { Symptom }
 import ../rules/interview { Answer, Question }
-
-// A device's name in the middle of a sentence.
-pub fn the(device: Device) -> Text {
-  match device {
-    :screen(number, _) => "screen {number + 1}"
-    else => "the {device.name()}"
-  }
-}
-
-// A port's name without its device's, such as "left USB-C socket".
-pub fn port_name(jack: Jack) -> Text { "{jack.port().label} {jack.port().fitting.name}" }
-
-pub fn capitalized(text: Str) -> Text { text[..1].upper_ascii() + text[1..] }
+import ./names { capitalized, port_name, the }
 
 pub fn prompt(question: Question) -> Text {
   match question {

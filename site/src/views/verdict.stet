@@ -1,0 +1,59 @@
+// Why the screens look as they do.
+import ../drawings/diagram { Diagram, Flag }
+import ../rules/desk { Desk }
+import ../rules/diagnosis { Finding, Symptom, diagnose }
+import ../rules/ports { Resolution }
+import ../words/causes
+
+pub view Verdict(desk: Desk, reported: Symptom) {
+  live findings = diagnose(desk)
+
+  <section id="verdict" aria-label="Diagnosis">
+    <p class="eyebrow">"Why it fails"</p>
+    <h1 tabindex="-1" autofocus>{causes.headline(@findings, reported)}</h1>
+    if not @findings.any(finding => finding.symptom() == reported) {
+      <p class="alert warning">
+        "This wiring doesn't explain a {reported.name} screen. {causes.setting_to_check(reported)}"
+      </p>
+    }
+    <Diagram desk={desk} label="The desk as it is" findings={@findings} flags={blame(@findings)}/>
+    <p class="legend">
+      "Each colored strand is one picture. Each label gives the gigabits a second that its screens need, of those that the link carries."
+    </p>
+    <ul class="findings">
+      for number, finding in @findings key number {
+        <Explanation
+          number={number}
+          finding={finding}
+          native={desk.screens[number].monitor.native}
+        />
+      }
+    </ul>
+  </section>
+}
+
+// A device that's the main limit of any screen is flagged as that, and not as a lesser one.
+pub fn blame(findings: [Finding]) -> List<Flag> {
+  var flags = List<Flag>()
+  for finding in findings {
+    device = finding.limits.first()?.device() else continue
+    flags.push(Flag { device, text: "The limit", tone: :fault })
+  }
+
+  for limit in findings.flat_map(finding => finding.limits) {
+    flags.push(Flag { device: limit.device(), text: "Also in the way", tone: :warning })
+  }
+
+  flags
+}
+
+view Explanation(number: Int, finding: Finding, native: Resolution) {
+  <li class="picture-{number}" class.fine={finding.limits.is_empty()}>
+    <h2>"Screen {number + 1} {causes.effect(finding, native)}"</h2>
+    if finding.limits.is_empty() { <p>"Everything on its way carries what it needs."</p> }
+    for at, limit in finding.limits key at {
+      if at == 1 { <h3>"Also in the way"</h3> }
+      <p><b>"{causes.cause(limit)}."</b>" {causes.reason(limit, native)}"</p>
+    }
+  </li>
+}

@@ -1,0 +1,64 @@
+import test_tabs { css, open_tab }
+
+with test_tabs
+
+test "an overloaded dock is named, with the figures that show it" {
+  tab = open_tab("/?answers=blurry.heron.draft.2.dp.harbor.laptop.1.draft.1.hdmi.harbor.none")
+  expect tab.texts(css("h1")) == ["The Harbor dock is too slow to share"]
+  expect tab.texts(css(".findings h2"))
+    == ["Screen 1 is sharp at 1440p", "Screen 2 drops from 1440p to 1080p"]
+  expect tab.has_text(
+    css(".findings"),
+    "It carries 9.8 Gb/s. Other screens take 5.6, which leaves 4.2. A 1440p picture needs 5.6.",
+  )
+  expect tab.texts(css("#verdict .figures"))
+    == ["11.2 of 9.8", "5.6 of 8.6", "5.6 of 17.2", "5.6 of 8.1", "5.6 of 8.1"]
+  expect tab.texts(css("#verdict .over .figures")) == ["11.2 of 9.8"]
+  expect tab.texts(css("#verdict [data-tone=fault] strong")) == ["Harbor dock"]
+  expect tab.texts(css("#verdict .node small")) == ["Draft 27 · 1440p", "Draft 27 · blurry 1080p"]
+  expect tab.count(css("#verdict .strand.picture-0")) == 3
+    and tab.count(css("#verdict .strand.picture-1")) == 3
+  expect tab.count(css("#verdict .soft")) == 1 and tab.count(css("#verdict .alert")) == 0
+}
+
+test "a copy is drawn with the first screen's picture and strand" {
+  tab = open_tab("/?answers=copying.finch.clerk.2.dp.harbor.laptop.1.clerk.1.hdmi.harbor.none")
+  expect tab.texts(css(".findings b")) == [
+    "The Finch Air's rear USB-C socket passes only one picture.",
+    "The Finch Air draws only one picture for monitors.",
+  ]
+  expect tab.texts(css(".findings h2"))[1] == "Screen 2 copies screen 1"
+  expect tab.count(css("#verdict .scene-0")) == 2
+  expect tab.count(css("#verdict .strand.picture-0")) == 5
+    and tab.count(css("#verdict .strand")) == 5
+}
+
+test "a backward cable is named, and no picture is drawn through it" {
+  tab = open_tab("/?answers=blank.heron.clerk.2.dp_to_hdmi.laptop.none")
+  expect tab.texts(css("h1")) == ["The DisplayPort-to-HDMI cable is the wrong way round"]
+  expect tab.has_text(
+    css(".findings"),
+    "It turns DisplayPort into HDMI, and can't do the reverse. Here its HDMI end faces the laptop.",
+  )
+  expect tab.count(css("#verdict .idle")) == 2 and tab.count(css("#verdict .no-signal")) == 1
+}
+
+test "a lesser limit is flagged apart from the main one" {
+  tab = open_tab("/?answers=blurry.heron.vista.1.thin_hdmi.laptop.none")
+  expect tab.texts(css("#verdict [data-tone=fault] strong")) == ["Thin HDMI cable"]
+  expect tab.texts(css("#verdict [data-tone=warning] strong")) == ["Heron 14"]
+}
+
+test "the headline is about the screen that was complained of" {
+  wiring = "heron.draft.1.thin_hdmi.laptop.clerk.2.dp.harbor.none.none"
+  expect open_tab("/?answers=blurry.{wiring}").texts(css("h1"))
+    == ["The Thin HDMI cable is too slow"]
+  expect open_tab("/?answers=blank.{wiring}").texts(css("h1"))
+    == ["The Harbor dock isn't plugged in"]
+}
+
+test "when the wiring doesn't explain the complaint, a setting is suggested" {
+  tab = open_tab("/?answers=copying.heron.clerk.1.hdmi.laptop.none")
+  expect tab.texts(css("h1")) == ["The cables and adapters are fine"]
+  expect tab.has_text(css("#verdict .alert"), "choose to extend the desktop")
+}

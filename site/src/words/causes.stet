@@ -1,0 +1,81 @@
+// The wording of a diagnosis.
+import ../rules/desk { Jack }
+import ../rules/diagnosis { Finding, Limit, Symptom }
+import ../rules/ports { Resolution, gigabits }
+import ./names { capitalized, full_name, port_name, the }
+
+// The finding to lead with is one that matches the complaint, or else any that has a fault.
+pub fn headline(findings: [Finding], reported: Symptom) -> Text {
+  matching = findings.filter(finding => finding.symptom() == reported)
+  limit = (matching + findings).flat_map(finding => finding.limits).first()
+    else return "The cables and adapters are fine"
+  cause(limit)
+}
+
+pub fn cause(limit: Limit) -> Text {
+  capitalized(match limit {
+    :no_cable(screen) => "{the(screen)} has no cable"
+    :loose(jack) => "{the(jack.device)} isn't plugged in"
+    :backward(jack) => "{the(jack.device)} is the wrong way round"
+    :no_video(jack) => "{culprit(jack)} carries no video"
+    :too_few_pictures(jack) => "{culprit(jack)} passes only {pictures(jack.port().pictures)}"
+    :chip_is_busy(laptop) =>
+      "the {laptop.title} draws only {pictures(laptop.pictures)} for monitors"
+    :too_slow(jack, 0) => "{culprit(jack)} is too slow"
+    :too_slow(jack, _) => "{culprit(jack)} is too slow to share"
+    :analog(jack) => "{the(jack.device)} is analog"
+  })
+}
+
+// A whole part is blamed, unless another socket of the same device might do better.
+fn culprit(jack: Jack) -> Text {
+  is_whole_part = jack.device is :piece(_) and (jack.index == 0 or not jack.device.has_branches())
+  if is_whole_part { the(jack.device) } else { full_name(jack) }
+}
+
+fn pictures(count: Int) -> Text {
+  if count == 1 { "one picture" } else { "{count} pictures" }
+}
+
+// Says more about a limit, for a screen whose own resolution is `native`.
+pub fn reason(limit: Limit, native: Resolution) -> Text {
+  match limit {
+    :no_cable(_) => "Nothing is plugged into any of its sockets."
+    :loose(jack) => "Its {port_name(jack)} isn't connected to anything."
+    :backward(jack) => {
+      (from, to) = (jack.port().shape.label, jack.upstream_end().port().shape.label)
+      "It turns {from} into {to}, and can't do the reverse. Here its {to} end faces the laptop."
+    }
+    :no_video(_) => "The plug fits, but it's only for power and data."
+    :too_few_pictures(_) => "Any more screens behind it can only be given a copy."
+    :chip_is_busy(_) => "Only USB graphics can add another, and an ordinary dock can't."
+    :too_slow(jack, taken) => {
+      rate = jack.port().rate
+      left = if taken == 0 {
+        ""
+      } else {
+        " Other screens take {gigabits(taken)}, which leaves {gigabits(rate - taken)}."
+      }
+
+      "It carries {gigabits(rate)} Gb/s.{left} A {native.label} picture needs {gigabits(native.rate)}."
+    }
+    :analog(_) => "VGA smears each pixel into the next, whatever the resolution."
+  }
+}
+
+// What comes of it, as the end of a sentence that begins with the screen's name.
+pub fn effect(finding: Finding, native: Resolution) -> Text {
+  match finding.showing {
+    :nothing => "stays blank"
+    :copy_of(other) => "copies screen {other + 1}"
+    :own(size) if size != native => "drops from {native.label} to {size.label}"
+    :own(_) => if finding.limits.is_empty() { "is sharp at {native.label}" } else { "looks soft" }
+  }
+}
+
+// What to try when the wiring doesn't explain the complaint.
+pub table setting_to_check(reported: Symptom) -> Str {
+  :blank   => "Check that the monitor is switched on, and that its menu is set to the socket that's in use."
+  :blurry  => "In the laptop's display settings, choose the monitor's own resolution, and check the scaling."
+  :copying => "In the laptop's display settings, choose to extend the desktop, and not to mirror it."
+}
