@@ -1,7 +1,7 @@
 import icons { Icon }
 import ./rules/interview { Interview }
 import ./views/asking { Asking, Trail }
-import ./views/verdict { Verdict }
+import ./views/report { Report }
 
 view Page(answers: Text = "") at "/" {
   live interview = Interview.read(answers)
@@ -13,7 +13,7 @@ view Page(answers: Text = "") at "/" {
   <main>
     <Trail interview={@interview}/>
     if @interview.question == :finished {
-      <Verdict desk={@interview.desk} reported={@interview.symptom}/>
+      <Report desk={@interview.desk} reported={@interview.symptom}/>
     } else {
       <Asking interview={@interview}/>
     }

@@ -1,5 +1,7 @@
 // Decides what to tell the service desk.
-import ./desk { Desk }
+import ./catalog { Laptop, Monitor }
+import ./cupboard { Cupboard }
+import ./desk { Desk, Screen }
 import ./plan { Job, Plan, needs_only_existing_parts, solves }
 import ./search { search }
 
@@ -27,4 +29,12 @@ pub fn advise(job: Job) -> Plan? {
 // The present wiring comes first, so that it wins a tie.
 fn tried_with_existing_parts(job: Job) -> List<Desk> {
   [job.present] + search(job, :existing_parts)
+}
+
+// The first monitor that nothing could be found for, even as the laptop's only one.
+pub fn hopeless_monitor(laptop: Laptop, screens: [Screen]) -> Monitor? {
+  screens.map(screen => screen.monitor).first_where(monitor => {
+    alone = Desk { laptop, screens: [Screen { monitor }] }
+    advise(Job(alone, Cupboard.holding([]))) is none
+  })
 }

@@ -1,6 +1,4 @@
-import ./catalog { Laptop, Monitor, Part }
-import ./cupboard { Cupboard }
-import ./desk { Screen }
+import ./catalog { Part }
 import ./wiring { backward, docked, one_screen, via, wire }
 
 // The models that are taken from the cupboard, and those that are bought.

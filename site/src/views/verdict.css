@@ -1,4 +1,5 @@
-h1 { margin: 0 0 1.1rem; font-size: clamp(1.5rem, 3.2vw, 2.25rem); line-height: 1.15; outline: none }
+header { display: flex; flex-wrap: wrap; align-items: end; justify-content: space-between; gap: 0.75rem 1.5rem; margin-bottom: 1.1rem }
+h1 { margin: 0; font-size: clamp(1.5rem, 3.2vw, 2.25rem); line-height: 1.15; outline: none }
 .alert { margin: 0 0 1.1rem }
 .legend { margin: 0.6rem 0.25rem 1.1rem; color: var(--muted-foreground); font-size: 0.8rem }
 

@@ -5,12 +5,18 @@ import ../rules/diagnosis { Finding, Symptom, diagnose }
 import ../rules/ports { Resolution }
 import ../words/causes
 
-pub view Verdict(desk: Desk, reported: Symptom) {
+// The children go beside the headline.
+pub view Verdict(desk: Desk, reported: Symptom, children: view()) {
   live findings = diagnose(desk)
 
   <section id="verdict" aria-label="Diagnosis">
-    <p class="eyebrow">"Why it fails"</p>
-    <h1 tabindex="-1" autofocus>{causes.headline(@findings, reported)}</h1>
+    <header>
+      <hgroup>
+        <p class="eyebrow">"Diagnosis"</p>
+        <h1 tabindex="-1" autofocus>{causes.headline(@findings, reported)}</h1>
+      </hgroup>
+      children()
+    </header>
     if not @findings.any(finding => finding.symptom() == reported) {
       <p class="alert warning">
         "This wiring doesn't explain a {reported.name} screen. {causes.setting_to_check(reported)}"

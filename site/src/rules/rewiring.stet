@@ -1,0 +1,27 @@
+// The steps that turn one desk into another.
+import ./desk { Desk, Link, Piece }
+
+// Removing a piece undoes all of its links.
+pub type Step = remove(Piece) | unplug(Link) | plug(Link)
+
+// Whatever is in the way comes out before anything goes in.
+pub fn steps(from: Desk, to: Desk) -> List<Step> {
+  (before, after) = (from.links(), to.links())
+  removed = left_over(from, to)
+  unplugged = before.filter(link => not after.has(link) and not involves(link, removed))
+  plugged = after.filter(link => not before.has(link))
+
+  removed.map(piece => Step.remove(piece))
+    + unplugged.map(link => Step.unplug(link))
+    + plugged.map(link => Step.plug(link))
+}
+
+// The pieces that the new desk has no use for.
+pub fn left_over(from: Desk, to: Desk) -> List<Piece> {
+  kept = to.pieces()
+  from.pieces().filter(piece => not kept.has(piece))
+}
+
+fn involves(link: Link, pieces: [Piece]) -> Bool {
+  pieces.any(piece => link.from.device == :piece(piece) or link.to.device == :piece(piece))
+}

@@ -1,0 +1,78 @@
+// The arrangement that's advised, and how to get there.
+import ../drawings/diagram { Diagram, Flag }
+import ../drawings/parts { PartDrawing }
+import ../rules/desk { Desk, Piece }
+import ../rules/diagnosis { diagnose }
+import ../rules/plan { Plan }
+import ../rules/rewiring { left_over, steps }
+import ../words/remedies
+
+pub view Fix(present: Desk, plan: Plan) {
+  <section id="fix" aria-label="The fix">
+    <p class="eyebrow">"The fix"</p>
+    <h2>{remedies.headline(plan)}</h2>
+    <p class="why">{remedies.justification(plan)}</p>
+    <Diagram
+      desk={plan.desk()}
+      label="The desk once it's fixed"
+      findings={diagnose(plan.desk())}
+      flags={sources(plan)}
+    />
+    <div class="details">
+      <div class="panel">
+        <h3>"Steps"</h3>
+        <ol class="steps">
+          for at, step in steps(present, plan.desk()) key at {
+            <li>{remedies.instruction(step)}</li>
+          }
+        </ol>
+      </div>
+      <Parts present={present} plan={plan}/>
+    </div>
+  </section>
+}
+
+pub view NoFix(present: Desk) {
+  <section id="fix" aria-label="The fix">
+    <p class="eyebrow">"The fix"</p>
+    <h2>{remedies.no_fix}</h2>
+    <p class="why">{remedies.why_no_fix(present)}</p>
+  </section>
+}
+
+fn sources(plan: Plan) -> List<Flag> {
+  plan.items.filter_map(item => match item.source {
+    :desk => none
+    :cupboard => Flag { device: :piece(item.piece), text: "From the cupboard", tone: :stock }
+    :shop => Flag {
+      device: :piece(item.piece),
+      text: "Buy for ${item.piece.part.price}",
+      tone: :shop,
+    }
+  })
+}
+
+view Parts(present: Desk, plan: Plan) {
+  <div class="panel">
+    <h3>"Parts"</h3>
+    <ul class="parts">
+      for piece in plan.pieces_from(:shop) key piece.name() {
+        <PartRow piece={piece} note="Buy for ${piece.part.price}"/>
+      }
+      for piece in plan.pieces_from(:cupboard) key piece.name() {
+        <PartRow piece={piece} note="From the cupboard"/>
+      }
+      for piece in left_over(present, plan.desk()) key piece.name() {
+        <PartRow piece={piece} note="No longer needed, so it goes in the cupboard"/>
+      }
+    </ul>
+    <p class="total">"To spend"<strong>"${plan.cost.spent}"</strong></p>
+  </div>
+}
+
+view PartRow(piece: Piece, note: Str) {
+  <li>
+    <div class="thumb"><PartDrawing part={piece.part}/></div>
+    <div class="what"><strong>{piece.name()}</strong><small>{note}</small></div>
+  </li>
+}
