@@ -1,14 +1,21 @@
 import icons { Icon }
+import widgets/toasts
 import ./rules/interview { Interview }
+import ./stock
 import ./views/asking { Asking, Trail }
 import ./views/report { Report }
+import ./views/shelves { Shelves }
 
 view Page(answers: Text = "") at "/" {
+  var is_cupboard_open = false
   live interview = Interview.read(answers)
 
   <title>"Why the Second Screen Fails"</title>
   <header class="top">
     <a class="name" href="/"><Icon name={icons.monitor_x}/>"Why the Second Screen Fails"</a>
+    <button aria-label="Cupboard" on.click={@is_cupboard_open = true}>
+      <Icon name={icons.archive}/>"Cupboard"<span class="badge">"{stock.contents.total()}"</span>
+    </button>
   </header>
   <main>
     <Trail interview={@interview}/>
@@ -18,4 +25,6 @@ view Page(answers: Text = "") at "/" {
       <Asking interview={@interview}/>
     }
   </main>
+  if @is_cupboard_open { <Shelves on.close={@is_cupboard_open = false}/> }
+  <toasts.ToastList/>
 }

@@ -68,12 +68,7 @@ pub fn Monitor.ports(self) -> List<Port> {
 
 // A dock is any box with several outputs. USB graphics draws pictures of its own from plain USB
 // data, so it needs neither a video port nor the laptop's graphics chip.
-pub table Kind | label: Str {
-  cable        | "Cables"
-  adapter      | "Adapters"
-  dock         | "Docks and splitters"
-  graphics     | "USB graphics"
-}
+pub type Kind = cable | adapter | dock | graphics
 
 pub type Dollars = Int where 1 <= it <= 1000
 

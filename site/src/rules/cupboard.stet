@@ -7,7 +7,7 @@ pub Cupboard is Json
 
 pub fn Cupboard.holding(parts: [Part]) -> Cupboard {
   var cupboard = Cupboard {}
-  for part in parts { cupboard.set(part, cupboard.count(part) + 1) }
+  for part in parts { cupboard.put_in(part) }
   cupboard
 }
 
@@ -26,6 +26,16 @@ pub fn Cupboard.set(edit self, part: Part, count: Size) {
   claim every other: Part { other == part or @count(other) == (old self).count(other) }
 
   @counts[part] = count
+}
+
+pub fn Cupboard.put_in(edit self, part: Part) { @set(part, @count(part) + 1) }
+
+// Returns false if there's none.
+pub fn Cupboard.take_out(edit self, part: Part) -> Bool {
+  count = @count(part)
+  if count == 0 { return false }
+  @set(part, count - 1)
+  true
 }
 
 pub fn Cupboard.total(self) -> Int { Part.all.sum(part => Int(@count(part))) }

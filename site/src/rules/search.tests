@@ -68,7 +68,7 @@ test "no one or two parts that cost less than the advised ones would do" (seed: 
   for basket in baskets {
     if basket.sum(part => Int(part.price)) >= spent { continue }
     var cupboard = copy job.cupboard
-    for part in basket { cupboard.set(part, cupboard.count(part) + 1) }
+    for part in basket { cupboard.put_in(part) }
     expect search(Job(job.present, cupboard), :existing_parts).is_empty()
   }
 }

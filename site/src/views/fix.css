@@ -21,6 +21,7 @@ li { display: flex; gap: 0.75rem; margin: 0 }
   text-align: center;
 }
 
+.parts { outline: none }
 .parts li { flex-wrap: wrap; align-items: center }
 .thumb { flex: none; width: 6rem; padding: 0.25rem; border-radius: 0.5rem; background: var(--tile) }
 .what { display: grid; flex: 1 1 9rem; line-height: 1.3 }

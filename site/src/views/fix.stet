@@ -5,6 +5,7 @@ import ../rules/desk { Desk, Piece }
 import ../rules/diagnosis { diagnose }
 import ../rules/plan { Plan }
 import ../rules/rewiring { left_over, steps }
+import ../stock
 import ../words/remedies
 
 pub view Fix(present: Desk, plan: Plan) {
@@ -55,12 +56,23 @@ fn sources(plan: Plan) -> List<Flag> {
 view Parts(present: Desk, plan: Plan) {
   <div class="panel">
     <h3>"Parts"</h3>
-    <ul class="parts">
+    <ul class="parts" tabindex="-1">
       for piece in plan.pieces_from(:shop) key piece.name() {
         <PartRow piece={piece} note="Buy for ${piece.part.price}"/>
       }
-      for piece in plan.pieces_from(:cupboard) key piece.name() {
-        <PartRow piece={piece} note="From the cupboard"/>
+      spares = plan.pieces_from(:cupboard)
+      for at, piece in spares key piece.name() {
+        // Those of this model that are listed above it have been found.
+        found = spares[..at].count(it => it.part == piece.part)
+        <PartRow piece={piece} note="From the cupboard">
+          <button
+            class="small"
+            aria-label="{piece.name()} isn't there"
+            on.click={stock.correct(piece.part, found)}
+          >
+            "It isn't there"
+          </button>
+        </PartRow>
       }
       for piece in left_over(present, plan.desk()) key piece.name() {
         <PartRow piece={piece} note="No longer needed, so it goes in the cupboard"/>
@@ -70,9 +82,10 @@ view Parts(present: Desk, plan: Plan) {
   </div>
 }
 
-view PartRow(piece: Piece, note: Str) {
+view PartRow(piece: Piece, note: Str, children: view()) {
   <li>
     <div class="thumb"><PartDrawing part={piece.part}/></div>
     <div class="what"><strong>{piece.name()}</strong><small>{note}</small></div>
+    children()
   </li>
 }

@@ -1,15 +1,15 @@
 // What's shown once the whole desk has been traced.
 import icons { Icon }
 import ../rules/advice { advise }
-import ../rules/cupboard { Cupboard }
 import ../rules/desk { Desk }
 import ../rules/diagnosis { Symptom }
 import ../rules/plan { Job }
+import ../stock
 import ./fix { Fix, NoFix }
 import ./verdict { Verdict }
 
 pub view Report(desk: Desk, reported: Symptom) {
-  live advice = advise(Job(desk, Cupboard.usual()))
+  live advice = advise(Job(desk, stock.contents))
   live needs_fixing = @advice?.desk() != desk
 
   <Verdict desk={desk} reported={reported}>

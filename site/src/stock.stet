@@ -1,0 +1,36 @@
+// The cupboard, which is kept in this browser and shared by its tabs.
+import storage
+import widgets/toasts
+import ./rules/catalog { Part }
+import ./rules/cupboard { Cupboard }
+
+live saved = storage.slot("cupboard", Cupboard.usual())
+
+pub live contents = @saved.value
+
+pub fn set_count(part: Part, count: Size) { @saved.change(it => it.set(part, count)) }
+
+pub fn add_one(part: Part) { @saved.change(it => it.put_in(part)) }
+
+pub fn remove_one(part: Part) { @saved.change(it => _ = it.take_out(part)) }
+
+// For when the list promised more than the shelf holds.
+pub action correct(part: Part, found: Size) {
+  overlap if running
+
+  listed = @contents.count(part)
+  set_count(part, found)
+  if await toasts.show_with_button("{part.title}: {found} in the cupboard.", "Undo") {
+    set_count(part, listed)
+  }
+}
+
+pub action reset() {
+  overlap if running
+
+  before = copy @contents
+  @saved.set(Cupboard.usual())
+  if await toasts.show_with_button("The cupboard has its usual stock.", "Undo") {
+    @saved.set(before)
+  }
+}

@@ -1,0 +1,89 @@
+import test_tabs { css, open_tab }
+
+with test_tabs
+
+const backward_cable = "/?answers=blank.heron.clerk.2.dp_to_hdmi.laptop.none"
+
+test "a part's row gives its rate, its price and its stock" {
+  tab = open_tab("/")
+  tab.click("Cupboard")
+  tab.type("Search the parts", "harbor")
+  expect tab.texts(css("tbody .title small")) == ["Passes 2 pictures"]
+  expect tab.texts(css("tbody td"))[1..3] == ["9.8", "$89"]
+  expect tab.value("Harbor dock in stock") == "0" and tab.is_disabled("One fewer Harbor dock")
+}
+
+test "counts are kept after a reload, and a reset can be undone" {
+  tab = open_tab("/")
+  expect tab.texts(css(".top .badge")) == ["20"]
+  tab.click("Cupboard")
+  tab.click("One more Premium HDMI cable")
+  tab.click("One more Premium HDMI cable")
+  tab.click("One fewer HDMI cable")
+  tab.reload()
+  tab.click("Cupboard")
+  expect tab.value("Premium HDMI cable in stock") == "2" and tab.value("HDMI cable in stock") == "2"
+  tab.click("Reset the stock")
+  expect tab.texts(css(".top .badge")) == ["20"]
+  tab.click("Undo")
+  expect tab.texts(css(".top .badge")) == ["21"]
+}
+
+test "a count that isn't a whole number of parts is refused" {
+  tab = open_tab("/")
+  tab.click("Cupboard")
+  for typed in ["-1", "2.5", "lots", "", "99999999999999999999"] {
+    tab.type("HDMI cable in stock", typed)
+    tab.press("enter")
+    expect tab.texts(css(".top .badge")) == ["20"]
+  }
+
+  tab.type("HDMI cable in stock", "40")
+  tab.press("enter")
+  expect tab.texts(css(".top .badge")) == ["57"]
+}
+
+test "as spares turn out to be missing, the fix moves on to others, and only then to the shop" {
+  tab = open_tab(backward_cable)
+  tab.click("HDMI cable isn't there")
+  expect tab.texts(css("#fix h2")) == ["Take one USB-C-to-DisplayPort cable from the cupboard"]
+  tab.click("USB-C-to-DisplayPort cable isn't there")
+  expect tab.texts(css("#fix h2")) == ["Buy one HDMI cable, for $8"]
+}
+
+test "marking a spare as missing can be undone" {
+  tab = open_tab(backward_cable)
+  tab.click("HDMI cable isn't there")
+  expect tab.texts(css(".top .badge")) == ["17"]
+  tab.click("Undo")
+  expect tab.texts(css(".top .badge")) == ["20"]
+  expect tab.texts(css("#fix h2")) == ["Take one HDMI cable from the cupboard"]
+}
+
+test "when the second of two spares is missing, the first is still counted" {
+  tab = open_tab("/?answers=blank.kestrel.clerk.none.clerk.none.clerk.none")
+  tab.click("HDMI cable #2 isn't there")
+  expect tab.texts(css(".top .badge")) == ["18"]
+}
+
+test "a fix follows the stock that another tab enters" {
+  ticket = open_tab("/?answers=copying.finch.clerk.2.dp.harbor.laptop.1.clerk.1.hdmi.harbor.none")
+  expect ticket.texts(css("#fix h2")) == ["Buy one Beacon graphics dock, for $139"]
+  storeroom = open_tab("/")
+  storeroom.click("Cupboard")
+  storeroom.type("Search the parts", "beacon")
+  storeroom.click("One more Beacon graphics dock")
+  expect ticket.texts(css("#fix h2")) == ["Take one Beacon graphics dock from the cupboard"]
+}
+
+test "absurdly large counts don't break the page" {
+  tab = open_tab(backward_cable)
+  tab.click("Cupboard")
+  for part in ["HDMI cable", "Thin HDMI cable"] {
+    tab.type("{part} in stock", "72057594037927936")
+    tab.press("enter")
+  }
+
+  tab.reload()
+  expect tab.texts(css("#fix h2")) == ["Take one HDMI cable from the cupboard"]
+}
