@@ -20,7 +20,7 @@ view Page(answers: Text = "") at "/" {
   <main>
     <Trail interview={@interview}/>
     if @interview.question == :finished {
-      <Report desk={@interview.desk} reported={@interview.symptom}/>
+      <Report desk={@interview.desk} reported={@interview.symptom} answers={@interview.address()}/>
     } else {
       <Asking interview={@interview}/>
     }

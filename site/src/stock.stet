@@ -14,6 +14,11 @@ pub fn add_one(part: Part) { @saved.change(it => it.put_in(part)) }
 
 pub fn remove_one(part: Part) { @saved.change(it => _ = it.take_out(part)) }
 
+// Returns false, and changes nothing, if a part that's to be taken isn't there.
+pub fn exchange(taken: [Part], returned: [Part]) -> Bool {
+  @saved.change(it => it.exchange(taken, returned))
+}
+
 // For when the list promised more than the shelf holds.
 pub action correct(part: Part, found: Size) {
   overlap if running

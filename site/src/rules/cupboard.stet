@@ -38,4 +38,37 @@ pub fn Cupboard.take_out(edit self, part: Part) -> Bool {
   true
 }
 
+// Does all of it, or else returns false and does none, if a part that's to be taken isn't there.
+pub fn Cupboard.exchange(edit self, taken: [Part], returned: [Part]) -> Bool {
+  claim result == every part: Part { taken.count(it => it == part) <= (old self).count(part) }
+  claim if not result { identical(self, old self) }
+  claim if result {
+    every part: Part {
+      @count(part)
+        == (old self).count(part) - taken.count(it => it == part) + returned.count(it => it == part)
+    }
+  }
+
+  var after = copy self
+  for at, part in taken {
+    invariant every other: Part {
+      after.count(other) == @count(other) - taken[..at].count(it => it == other)
+    }
+
+    if not after.take_out(part) { return false }
+  }
+
+  for at, part in returned {
+    invariant every other: Part {
+      after.count(other)
+        == @count(other) - taken.count(it => it == other) + returned[..at].count(it => it == other)
+    }
+
+    after.put_in(part)
+  }
+
+  self = after
+  true
+}
+
 pub fn Cupboard.total(self) -> Int { Part.all.sum(part => Int(@count(part))) }

@@ -126,9 +126,8 @@ fn Interview.after_screen(self) -> Question {
 // earlier screen has met needs no more tracing.
 fn Interview.connect(edit self, from: Jack, to: Jack) -> Question {
   known = @earlier()
-  last = @desk.screens.size - 1
-  @desk.screens[last].chain =
-    known.chain_to(from.device) + [Link { from, to }] + @desk.screens[last].chain
+  edit screen = @desk.screens[@desk.screens.size - 1]
+  screen.chain = known.chain_to(from.device) + [Link { from, to }] + copy screen.chain
   if known.free_outputs().has(from) { @after_screen() } else { :next_device(from.upstream_end()) }
 }
 

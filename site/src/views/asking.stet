@@ -2,10 +2,10 @@
 import icons { Icon }
 import ../drawings/connectors { Connector }
 import ../drawings/diagram { Diagram, Flag }
+import ../links { link_to }
 import ../rules/interview { Interview, Question }
 import ../words/questions
 import ./choices { Choices }
-import ./links { link_to }
 
 pub view Asking(interview: Interview) {
   <div class="asking">

@@ -3,10 +3,10 @@ import icons { Icon }
 import ../drawings/connectors { Connector }
 import ../drawings/machines { LaptopDrawing, MonitorDrawing, SocketStrip }
 import ../drawings/parts { PartDrawing }
+import ../links { link_to }
 import ../rules/diagnosis { Symptom }
 import ../rules/interview { Answer, Interview }
 import ../words/questions
-import ./links { link_to }
 
 pub view Choices(interview: Interview) {
   <ul class="choices" class.few={interview.question == :symptom}>

@@ -5,10 +5,13 @@ import ../rules/desk { Desk }
 import ../rules/diagnosis { Symptom }
 import ../rules/plan { Job }
 import ../stock
+import ../ticket
+import ../words/note
 import ./fix { Fix, NoFix }
 import ./verdict { Verdict }
 
-pub view Report(desk: Desk, reported: Symptom) {
+// `answers` is the address of the interview.
+pub view Report(desk: Desk, reported: Symptom, answers: Str) {
   live advice = advise(Job(desk, stock.contents))
   live needs_fixing = @advice?.desk() != desk
 
@@ -23,4 +26,15 @@ pub view Report(desk: Desk, reported: Symptom) {
     some(plan) => if @needs_fixing { <Fix present={desk} plan={plan}/> }
     none => <NoFix present={desk}/>
   }
+  <footer class="row">
+    if @advice is some(plan) and @needs_fixing {
+      <button class="primary" on.click={ticket.close(desk, plan, answers)}>
+        <Icon name={icons.check}/>"It's fixed, so update the cupboard"
+      </button>
+    }
+    <button on.click={ticket.copy_note(note.write(desk, reported, @advice))}>
+      <Icon name={icons.clipboard}/>"Copy a note for the ticket"
+    </button>
+    <a class="button ghost" href="/">"Trace another desk"</a>
+  </footer>
 }

@@ -17,10 +17,8 @@ pub view Verdict(desk: Desk, reported: Symptom, children: view()) {
       </hgroup>
       children()
     </header>
-    if not @findings.any(finding => finding.symptom() == reported) {
-      <p class="alert warning">
-        "This wiring doesn't explain a {reported.name} screen. {causes.setting_to_check(reported)}"
-      </p>
+    if causes.unexplained(@findings, reported) is some(doubt) {
+      <p class="alert warning">{doubt}</p>
     }
     <Diagram desk={desk} label="The desk as it is" findings={@findings} flags={blame(@findings)}/>
     <p class="legend">

@@ -73,8 +73,13 @@ pub fn effect(finding: Finding, native: Resolution) -> Text {
   }
 }
 
-// What to try when the wiring doesn't explain the complaint.
-pub table setting_to_check(reported: Symptom) -> Str {
+// What to try instead, if no screen should look as the complaint says.
+pub fn unexplained(findings: [Finding], reported: Symptom) -> Text? {
+  if findings.any(finding => finding.symptom() == reported) { return none }
+  "This wiring doesn't explain a {reported.name} screen. {setting_to_check(reported)}"
+}
+
+table setting_to_check(reported: Symptom) -> Str {
   :blank   => "Check that the monitor is switched on, and that its menu is set to the socket that's in use."
   :blurry  => "In the laptop's display settings, choose the monitor's own resolution, and check the scaling."
   :copying => "In the laptop's display settings, choose to extend the desktop, and not to mirror it."

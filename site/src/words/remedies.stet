@@ -12,7 +12,6 @@ pub fn headline(plan: Plan) -> Text {
   }
 
   if not spares.is_empty() { return "Take {counted(spares)} from the cupboard" }
-  if plan.cost.new_links == 0 { return "Leave the wiring as it is" }
   "Replug what's already on the desk"
 }
 

@@ -1,0 +1,76 @@
+import json
+import test_tabs { css, open_tab }
+import ./rules/cupboard { Cupboard }
+
+with test_tabs
+
+// The fix takes an HDMI cable from the cupboard, and leaves a DisplayPort-to-HDMI cable over.
+const backward_cable = "/?answers=blank.heron.clerk.2.dp_to_hdmi.laptop.none"
+const close_button = "It's fixed, so update the cupboard"
+
+fn saved_count(tab: test_tabs.BrowserTab, part: Part) -> Int? {
+  json.try_decode<Cupboard>(try tab.stored(:local, "cupboard"))?.count(part)
+}
+
+test "closing a ticket books the spare out and the old cable in, once" {
+  tab = open_tab("/?answers=blank.heron.clerk.2.dp_to_hdmi.laptop")
+  tab.click("No more screens")
+  tab.click(close_button)
+  expect tab.is_visible("Ticket closed: 1 out of the cupboard, 1 in.") and tab.address() == "/"
+  expect saved_count(tab, :hdmi) == 2 and saved_count(tab, :dp_to_hdmi) == 2
+  tab.back()
+  expect tab.is_visible("No more screens") and not tab.is_visible(close_button)
+}
+
+test "a part that's bought isn't taken from the cupboard" {
+  tab = open_tab("/?answers=copying.finch.clerk.2.dp.harbor.laptop.1.clerk.1.hdmi.harbor.none")
+  tab.click(close_button)
+  expect tab.is_visible("Ticket closed: 0 out of the cupboard, 0 in.")
+  expect tab.texts(css(".top .badge")) == ["20"]
+}
+
+test "Undo puts the stock back and reopens the ticket" {
+  tab = open_tab(backward_cable)
+  tab.click(close_button)
+  tab.click("Undo")
+  expect saved_count(tab, :hdmi) == 3 and saved_count(tab, :dp_to_hdmi) == 1
+  expect tab.address() == backward_cable
+}
+
+test "Undo is refused once another tab has used what was put back" {
+  tab = open_tab(backward_cable)
+  tab.click(close_button)
+  tab.store(:local, "cupboard", json.encode(Cupboard.holding([:hdmi])))
+  tab.click("Undo")
+  expect tab.is_visible("That can't be undone, since a part that was put back has gone.")
+  expect saved_count(tab, :hdmi) == 1
+}
+
+test "two tabs can't both take the last spare" {
+  (first, second) = (open_tab(backward_cable), open_tab(backward_cable))
+  first.store(:local, "cupboard", json.encode(Cupboard.holding([:hdmi])))
+  first.click(close_button)
+  expect second.texts(css("#fix h2")) == ["Buy one HDMI cable, for $8"]
+}
+
+test "the note has the diagnosis, the parts and the steps" {
+  tab = open_tab(backward_cable)
+  tab.click("Copy a note for the ticket")
+  expect tab.copied() == """
+    Reported: a blank screen on a desk with the Heron 14.
+    Screen 1 (Clerk 24) stays blank.
+    - The DisplayPort-to-HDMI cable is the wrong way round. It turns DisplayPort into HDMI, and can't do the reverse. Here its HDMI end faces the laptop.
+
+    Fix: Take one HDMI cable from the cupboard.
+    - From the cupboard: HDMI cable
+    1. Take out the DisplayPort-to-HDMI cable.
+    2. Plug the HDMI cable into the Heron 14's HDMI socket.
+    3. Plug the HDMI cable into screen 1's HDMI socket.
+    """
+}
+
+test "a double click closes the ticket once" {
+  tab = open_tab(backward_cable)
+  tab.double_click(close_button)
+  expect saved_count(tab, :hdmi) == 2
+}

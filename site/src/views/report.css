@@ -1,0 +1,1 @@
+footer { margin-top: 1.5rem }
