@@ -3,6 +3,7 @@ import widgets/toasts
 import ./rules/interview { Interview }
 import ./stock
 import ./views/asking { Asking, Trail }
+import ./views/home { Home }
 import ./views/report { Report }
 import ./views/shelves { Shelves }
 
@@ -18,11 +19,15 @@ view Page(answers: Text = "") at "/" {
     </button>
   </header>
   <main>
-    <Trail interview={@interview}/>
-    if @interview.question == :finished {
-      <Report desk={@interview.desk} reported={@interview.symptom} answers={@interview.address()}/>
-    } else {
-      <Asking interview={@interview}/>
+    if @interview.question != :symptom { <Trail interview={@interview}/> }
+    match @interview.question {
+      :symptom => <Home interview={@interview}/>
+      :finished => <Report
+        desk={@interview.desk}
+        reported={@interview.symptom}
+        answers={@interview.address()}
+      />
+      else => <Asking interview={@interview}/>
     }
   </main>
   if @is_cupboard_open { <Shelves on.close={@is_cupboard_open = false}/> }

@@ -21,7 +21,7 @@ pub view Asking(interview: Interview) {
       </header>
       <Choices interview={interview}/>
     </section>
-    if interview.question is not :symptom | :laptop {
+    if interview.question != :laptop {
       <Diagram desk={interview.desk} label="The desk so far" flags={pointer(interview.question)}/>
     }
   </div>
@@ -38,14 +38,12 @@ fn pointer(question: Question) -> List<Flag> {
   [Flag { device, text: "You're here", tone: :asked }]
 }
 
-// The answers so far. Each is a link back to its question.
+// The answers so far, of which there is at least one. Each is a link back to its question.
 pub view Trail(interview: Interview) {
   <nav class="trail" aria-label="Your answers">
-    if not interview.so_far.is_empty() {
-      <a class="button small" href={link_to(interview.address_at(interview.so_far.size - 1))}>
-        <Icon name={icons.arrow_left}/>"Back"
-      </a>
-    }
+    <a class="button small" href={link_to(interview.address_at(interview.so_far.size - 1))}>
+      <Icon name={icons.arrow_left}/>"Back"
+    </a>
     <ol>
       for at, exchange in interview.so_far key at {
         label = questions.label(exchange.question, exchange.answer)
