@@ -33,3 +33,11 @@ test "the sockets of one device can be told apart by their labels" {
     expect Set.of(labels).size == labels.size
   }
 }
+
+// The search and the rule about a link's rate both count on this.
+test "USB graphics fits no socket but a laptop's" {
+  sockets = Part.all.flat_map(part => part.ports()[1..])
+  for part in Part.all.filter(it => it.kind == :graphics) {
+    expect not sockets.any(socket => socket.fits(part.ports()[0]))
+  }
+}

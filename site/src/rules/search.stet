@@ -1,7 +1,7 @@
 // Looks for arrangements, by wiring one screen after another outward from the laptop. It gives up
 // on a branch once that can't work, or can't beat the best so far. Nothing here is trusted, since
 // plan.stet checks and prices whatever it finds.
-import ./catalog { Part }
+import ./catalog { Monitor, Part }
 import ./desk { Desk, Device, Jack, Link, Piece, Screen, max_pieces }
 import ./plan { Cost, Job }
 import ./ports { Port }
@@ -13,13 +13,21 @@ pub fn search(job: Job, scope: Scope) -> List<Desk> {
   var state = Search {
     job,
     scope,
+    order: hardest_first(job.present.screens),
     entries: entries(job, scope),
     present_links: job.present.links(),
+    graphics_outlay: graphics_outlay(job),
     desk: Desk { laptop: job.present.laptop },
   }
 
   state.wire_next_screen(Cost {})
   state.found
+}
+
+// The screens' numbers. The one that needs the most has the fewest ways to be wired, so beginning
+// with it finds dead ends early.
+fn hardest_first(screens: [Screen]) -> List<Int> {
+  List.filled_by(screens.size, number => number).sorted_by(number => -screens[number].need())
 }
 
 // A port by which a picture can enter a part.
@@ -39,13 +47,27 @@ fn entries(job: Job, scope: Scope) -> List<Entry> {
   found
 }
 
-// `desk` has the screens that are wired so far, and `chain` is what's built of the next one's.
-// `in_use` has the pieces of both.
+// The least that has to be spent on USB graphics, because there are more screens than the laptop
+// can draw. Without this, every way to wire the other screens would look free until the very end.
+fn graphics_outlay(job: Job) -> Int {
+  laptop = job.present.laptop
+  if job.present.screens.size <= laptop.pictures { return 0 }
+  fitting = Part.all.filter(part => {
+    part.kind == :graphics and laptop.ports().any(socket => socket.fits(part.ports()[0]))
+  })
+
+  fitting.map(part => if job.owned(part) > 0 { 0 } else { Int(part.price) }).min() else 0
+}
+
+// `desk` has the screens that are wired so far, in `order`, and `chain` is what's built of the next
+// one's. `in_use` has the pieces of both.
 type Search {
   job: Job,
   scope: Scope,
+  order: List<Int>,
   entries: List<Entry>,
   present_links: List<Link>,
+  graphics_outlay: Int,
   desk: Desk,
   chain: List<Link> = [],
   in_use: List<Piece> = [],
@@ -56,7 +78,7 @@ type Search {
 fn Search.wire_next_screen(edit self, cost: Cost) {
   if @desk.screens.size == @job.present.screens.size {
     @best = cost
-    @found.push(@desk)
+    @found.push(@finished_desk())
     return
   }
 
@@ -66,10 +88,18 @@ fn Search.wire_next_screen(edit self, cost: Cost) {
   }
 }
 
+fn Search.next_number(self) -> Int { @order[@desk.screens.size] }
+fn Search.next_monitor(self) -> Monitor { @job.present.screens[@next_number()].monitor }
+
+fn Search.finished_desk(self) -> Desk {
+  var desk = copy @desk
+  for at, number in @order { desk.screens[number] = @desk.screens[at] }
+  desk
+}
+
 // Tries the screen itself at the end of the chain, and then each piece that fits there.
 fn Search.go_on_from(edit self, open: Jack, cost: Cost) {
-  number = @desk.screens.size
-  for socket in Device.screen(number, @job.present.screens[number].monitor).jacks() {
+  for socket in Device.screen(@next_number(), @next_monitor()).jacks() {
     @try_screen(Link { from: open, to: socket }, cost)
   }
 
@@ -87,7 +117,7 @@ fn Search.try_screen(edit self, link: Link, cost: Cost) {
   if not @can_add(link) { return }
   total = @within_budget(cost, link) else return
 
-  monitor = @job.present.screens[@desk.screens.size].monitor
+  monitor = @next_monitor()
   chain = copy @chain
   @desk.screens.push(Screen { monitor, chain: chain + [link] })
   @wire_next_screen(total)
@@ -130,9 +160,11 @@ fn Search.with_piece(self, cost: Cost, piece: Piece) -> Cost {
 
 // Adds a link to the cost, and returns none if the branch is then too dear to go on with.
 fn Search.within_budget(self, cost: Cost, link: Link) -> Cost? {
-  if @scope == :existing_parts and cost.spent > 0 { return none }
   total = Cost { ..cost, new_links: cost.new_links + Int(not @present_links.has(link)) }
-  if @best is some(best) and best <= total { none } else { total }
+  has_graphics = link.to.device.is_usb_graphics() or @in_use.any(it => it.part.kind == :graphics)
+  least = Cost { ..total, spent: total.spent + (if has_graphics { 0 } else { @graphics_outlay }) }
+  if @scope == :existing_parts and least.spent > 0 { return none }
+  if @best is some(best) and best <= least { none } else { total }
 }
 
 fn Search.can_add(self, link: Link) -> Bool {
@@ -147,6 +179,6 @@ fn Search.can_add(self, link: Link) -> Bool {
 
 // Whether the next screen's picture can pass, beside those that already do.
 fn Search.has_room(self, link: Link) -> Bool {
-  need = @job.present.screens[@desk.screens.size].need()
+  need = @next_monitor().native.rate
   @desk.need_on(link) + need <= link.rate() and @desk.screens_on(link) < link.pictures()
 }
