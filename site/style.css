@@ -19,7 +19,10 @@
 .top, main { width: min(100% - 2rem, 76rem); margin-inline: auto }
 .top { display: flex; align-items: center; justify-content: space-between; gap: 1rem; padding-block: 1rem }
 .top .name { display: flex; align-items: center; gap: 0.5rem; color: inherit; font-weight: 650; text-decoration: none }
+.top button { flex: none }
+.top .badge { background: var(--card) }
 .top .name svg { flex: none; width: 1.4rem; height: 1.4rem; color: var(--primary-text) }
 main { padding-block: 0.5rem 4rem }
+main > .alert { margin-bottom: 1rem }
 
 .eyebrow { margin: 0 0 0.3rem; color: var(--primary-text); font-size: 0.8rem; font-weight: 700; letter-spacing: 0.06em; text-transform: uppercase }

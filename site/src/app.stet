@@ -19,6 +19,11 @@ view Page(answers: Text = "") at "/" {
     </button>
   </header>
   <main>
+    if stock.is_unreadable {
+      <p class="alert warning">
+        "The saved cupboard couldn't be read, so the usual stock is assumed."
+      </p>
+    }
     if @interview.question != :symptom { <Trail interview={@interview}/> }
     match @interview.question {
       :symptom => <Home interview={@interview}/>

@@ -1,4 +1,6 @@
 import test_tabs { css, open_tab }
+import ./rules/traced { interview_from }
+import ./samples { Sample }
 
 with test_tabs
 
@@ -41,4 +43,45 @@ test "the diagram grows with each answer, and marks where the tracing has got to
   tab.click("Right USB-C")
   expect tab.texts(css(".joint")) == ["right USB-C", "DisplayPort", "DisplayPort"]
   expect tab.count(css(".flag")) == 0
+}
+
+test "any traced desk is drawn whole, and its fix has no link in the red" {
+  set_time_limit(120s)
+  interview = interview_from(u16(each(0..40)))
+  desk = interview.desk
+  tab = open_tab("/?answers={interview.address()}")
+  expect tab.count(css("#verdict .node")) == 1 + desk.pieces().size + desk.screens.size
+  expect tab.count(css("#verdict .joint")) == desk.links().size
+  expect tab.count(css("#fix .over, #fix .idle, #fix .soft, #fix .no-signal")) == 0
+}
+
+test "a saved cupboard that can't be read is reported" {
+  tab = open_tab("/")
+  expect tab.count(css(".alert")) == 0
+  tab.store(:local, "cupboard", `{"counts":[["hdmi",-3]]}`)
+  expect tab.texts(css(".alert"))
+    == ["The saved cupboard couldn't be read, so the usual stock is assumed."]
+}
+
+test "on a phone, everything fits, and each new heading is in sight" {
+  set_time_limit(120s)
+  tab = open_tab("/")
+  tab.resize(360, 700)
+  clicks = [
+    "Ticket from Walt, Facilities",
+    "Back",
+    "HDMI splitter",
+    "It's fixed, so update the cupboard",
+  ]
+  for target in clicks {
+    tab.click(target)
+    expect not tab.overflows_horizontally(css("html"))
+    heading = tab.bounding_box(css("h1"))
+    expect 0.0 <= heading.y < 600.0
+  }
+}
+
+test "clicking at random breaks nothing" {
+  set_time_limit(120s)
+  open_tab("/?answers={each("", Sample.backward_cable.answers)}").run_random_steps(30)
 }

@@ -7,6 +7,7 @@ import ./rules/cupboard { Cupboard }
 live saved = storage.slot("cupboard", Cupboard.usual())
 
 pub live contents = @saved.value
+pub live is_unreadable = @saved.is_unreadable
 
 pub fn set_count(part: Part, count: Size) { @saved.change(it => it.set(part, count)) }
 

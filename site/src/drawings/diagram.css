@@ -1,5 +1,6 @@
 .diagram {
   container-type: inline-size;
+  overflow-x: auto;
   margin: 0;
   padding: 0.75rem 0.25rem;
   border-radius: 1.1rem;
@@ -8,7 +9,7 @@
 }
 
 /* Upward is the default: the laptop is at the bottom, and the screens are along the top. */
-.board { position: relative; height: calc(var(--columns) * var(--pitch, 9.75rem)); max-width: calc(var(--lanes) * 14rem); margin-inline: auto }
+.board { position: relative; height: calc(var(--columns) * var(--pitch, 10.5rem)); max-width: calc(var(--lanes) * 14rem); margin-inline: auto }
 .board:not(:has(.meter)) { --pitch: 8.5rem }
 .wires { position: absolute; inset: 0; width: 100%; height: 100%; max-width: none; overflow: visible }
 .turn { transform: matrix(0, -1, 1, 0, 0, 1) }
@@ -85,7 +86,7 @@ path { fill: none; vector-effect: non-scaling-stroke; stroke-linecap: round }
 
 /* Where there's room, it runs across, from the laptop on the left. */
 @container (min-width: 58rem) {
-  .board { height: calc(var(--lanes) * 9.5rem); max-width: calc(var(--columns) * 19rem) }
+  .board { height: calc(var(--lanes) * 9.5rem); min-width: calc(var(--columns) * 10.7rem); max-width: calc(var(--columns) * 19rem) }
   .turn { transform: none }
   .node, .joint {
     left: calc((var(--column) + 0.5) / var(--columns) * 100%);

@@ -32,7 +32,7 @@ pub view Diagram(desk: Desk, label: Str, findings: [Finding] = [], flags: [Flag]
         <Card node={node} findings={findings} flag={flag}/>
       }
       for at, wire in @layout.wires key at {
-        <Joint wire={wire} need={if findings.is_empty() { none } else { desk.need_on(wire.link) }}/>
+        <Joint wire={wire} desk={desk} has_figures={not findings.is_empty()}/>
       }
     </div>
   </figure>
@@ -43,11 +43,7 @@ fn pictures_on(desk: Desk, findings: [Finding], link: Link) -> List<Int> {
   var pictures = Set<Int>()
   for number, finding in findings {
     if not desk.screens[number].chain.has(link) { continue }
-    match finding.showing {
-      :own(_) => pictures.add(number)
-      :copy_of(other) => pictures.add(other)
-      :nothing => {}
-    }
+    pictures.add(finding.picture(number) else continue)
   }
 
   pictures.keys()
@@ -103,21 +99,30 @@ fn outcome(finding: Finding) -> Text {
 }
 
 // Names the socket where two devices meet, and compares what's needed there with what it carries.
-view Joint(wire: Wire, need: Int?) {
+view Joint(wire: Wire, desk: Desk, has_figures: Bool) {
   live (column, lane) = wire.middle()
   live socket = if wire.link.from.port().fitting == :socket { wire.link.from } else { wire.link.to }
-  live rate = wire.link.rate()
+  live (need, rate) = (desk.need_on(wire.link), wire.link.rate())
+  live is_crowded = desk.screens_on(wire.link) > wire.link.pictures()
 
   <div
     class="joint"
-    class.over={(need else 0) > @rate}
+    class.over={has_figures and (@need > @rate or @is_crowded)}
     style.--column={@column}
     style.--lane={@lane}
   >
     <span>{@socket.port().label}</span>
-    if need is some(needed) {
-      <span class="meter" style.--filled="{min(100, 100 * needed / max(1, @rate))}%"></span>
-      <span class="figures">"{gigabits(needed)} of {gigabits(@rate)}"</span>
+    if has_figures {
+      <span class="meter" style.--filled="{min(100, 100 * @need / max(1, @rate))}%"></span>
+      <span class="figures">
+        if @rate == 0 {
+          "No video"
+        } else if @is_crowded {
+          {wire.link.pictures().with_noun("picture", "pictures")}
+        } else {
+          "{gigabits(@need)} of {gigabits(@rate)}"
+        }
+      </span>
     }
   </div>
 }

@@ -44,6 +44,15 @@ pub fn Finding.symptom(self) -> Symptom? {
   }
 }
 
+// The number of the screen whose picture this one shows, given its own.
+pub fn Finding.picture(self, number: Int) -> Int? {
+  match @showing {
+    :nothing => none
+    :copy_of(other) => other
+    :own(_) => number
+  }
+}
+
 // A picture that the laptop is already sending to an earlier screen.
 data Stream { number: Int, screen: Screen, resolution: Resolution }
 

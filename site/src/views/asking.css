@@ -16,3 +16,9 @@ li + li::before { content: "›" / ""; margin: 0 0.45rem }
 li a { color: inherit; text-decoration: none }
 li a:hover { color: var(--primary-text); text-decoration: underline }
 li.starts-screen a { color: var(--foreground); font-weight: 600 }
+
+/* A phone has room for one line, which scrolls, and starts at the latest answer. */
+@media (max-width: 40rem) {
+  .answers { display: flex; flex-direction: row-reverse; overflow-x: auto; scrollbar-width: none }
+  ol { flex: none; flex-wrap: nowrap; margin-inline-end: auto; white-space: nowrap }
+}

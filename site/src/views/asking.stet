@@ -44,13 +44,15 @@ pub view Trail(interview: Interview) {
     <a class="button small" href={link_to(interview.address_at(interview.so_far.size - 1))}>
       <Icon name={icons.arrow_left}/>"Back"
     </a>
-    <ol>
-      for at, exchange in interview.so_far key at {
-        label = questions.label(exchange.question, exchange.answer)
-        <li class.starts-screen={exchange.question is :monitor(_)}>
-          <a href={link_to(interview.address_at(at))} aria-label="Change {label}">{label}</a>
-        </li>
-      }
-    </ol>
+    <div class="answers">
+      <ol>
+        for at, exchange in interview.so_far key at {
+          label = questions.label(exchange.question, exchange.answer)
+          <li class.starts-screen={exchange.question is :monitor(_)}>
+            <a href={link_to(interview.address_at(at))} aria-label="Change {label}">{label}</a>
+          </li>
+        }
+      </ol>
+    </div>
   </nav>
 }

@@ -54,3 +54,9 @@ small { color: var(--muted-foreground) }
 .monitor-vista { width: 84% }
 .socket { width: 90% }
 .pair { display: grid; grid-template-columns: 1fr 1fr; gap: 0.5rem; width: min(92%, 15rem) }
+
+/* The answer that ends the interview is a bar under the others. */
+.last-word { grid-column: 1 / -1 }
+.last-word .choice { flex-direction: row; flex-wrap: wrap; align-items: center; justify-content: center; gap: 0 0.6rem; padding: 0.8rem; border-color: var(--primary) }
+.choices .last-word .choice .drawing { aspect-ratio: auto; margin: 0; padding: 0; background: none; color: var(--primary-text) }
+.last-word .drawing > :global(svg[stroke]) { width: 1.5rem; height: 1.5rem }

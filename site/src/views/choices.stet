@@ -12,7 +12,7 @@ pub view Choices(interview: Interview) {
   <ul class="choices" class.few={interview.question == :symptom}>
     for answer in interview.choices() key answer.word() {
       label = questions.label(interview.question, answer)
-      <li>
+      <li class.last-word={answer == :nothing and interview.question is :monitor(_)}>
         <a
           class="choice"
           class.known={is_known(interview, answer)}

@@ -28,4 +28,5 @@ li { display: flex; gap: 0.75rem; margin: 0 }
 .what strong { font-weight: 600 }
 .what small { color: var(--muted-foreground) }
 .total { display: flex; justify-content: space-between; margin: 0.8rem 0 0; padding-top: 0.7rem; border-top: 1px solid var(--border) }
-.parts:not(:has(li)) + .total { margin: 0; padding: 0; border: 0 }
+.none { margin: 0; color: var(--muted-foreground) }
+.none + .parts:has(li) { margin-top: 0.6rem }

@@ -56,6 +56,9 @@ fn sources(plan: Plan) -> List<Flag> {
 view Parts(present: Desk, plan: Plan) {
   <div class="panel">
     <h3>"Parts"</h3>
+    if plan.items.all(item => item.source == :desk) {
+      <p class="none">"There's nothing to fetch."</p>
+    }
     <ul class="parts" tabindex="-1">
       for piece in plan.pieces_from(:shop) key piece.name() {
         <PartRow piece={piece} note="Buy for ${piece.part.price}"/>

@@ -4,10 +4,12 @@ hgroup p { margin: 0.5rem 0 0; color: var(--muted-foreground); font-size: 1.05re
 h2 { margin: 0 0 0.75rem; font-size: 1.2rem }
 
 /* The example is too tall for a phone. Elsewhere it goes between the headline and the question. */
-.example { display: none }
+.example { display: none; position: relative }
 @media (min-width: 62rem) {
   .example { display: block; grid-row: 2 }
 }
+
+.caption { position: absolute; top: 0.8rem; left: 1.1rem; z-index: 1; margin: 0; color: #a9b8c6; font-size: 0.8rem }
 
 .samples { display: grid; grid-template-columns: repeat(auto-fill, minmax(min(20rem, 100%), 1fr)); gap: 1rem; margin: 0; padding: 0; list-style: none }
 li { margin: 0 }

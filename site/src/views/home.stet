@@ -15,7 +15,7 @@ pub view Home(interview: Interview) {
 
   <div class="home">
     <hgroup>
-      <h1 tabindex="-1">"Every plug fits. So why doesn't it work?"</h1>
+      <h1 tabindex="-1" autofocus>"Every plug fits. So why doesn't it work?"</h1>
       <p>
         "Trace the cables from each screen back to the laptop. You'll see which piece is the limit, and the cheapest way round it from the cupboard."
       </p>
@@ -25,6 +25,7 @@ pub view Home(interview: Interview) {
       <Choices interview={interview}/>
     </section>
     <section class="example">
+      <p class="caption">"For example"</p>
       <Diagram
         desk={@example}
         label="An example of a traced desk"

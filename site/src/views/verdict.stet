@@ -22,7 +22,7 @@ pub view Verdict(desk: Desk, reported: Symptom, children: view()) {
     }
     <Diagram desk={desk} label="The desk as it is" findings={@findings} flags={blame(@findings)}/>
     <p class="legend">
-      "Each colored strand is one picture. Each label gives the gigabits a second that its screens need, of those that the link carries."
+      "Each colored strand is one picture. “5.6 of 8.1” means that a link's screens need 5.6 Gb/s, and it carries 8.1."
     </p>
     <ul class="findings">
       for number, finding in @findings key number {
@@ -52,7 +52,9 @@ pub fn blame(findings: [Finding]) -> List<Flag> {
 }
 
 view Explanation(number: Int, finding: Finding, native: Resolution) {
-  <li class="picture-{number}" class.fine={finding.limits.is_empty()}>
+  live picture = finding.picture(number)
+
+  <li data-picture={@picture} class.fine={finding.limits.is_empty()}>
     <h2>"Screen {number + 1} {causes.effect(finding, native)}"</h2>
     if finding.limits.is_empty() { <p>"Everything on its way carries what it needs."</p> }
     for at, limit in finding.limits key at {

@@ -28,6 +28,7 @@ test "a copy is drawn with the first screen's picture and strand" {
     "The Finch Air draws only one picture for monitors.",
   ]
   expect tab.texts(css(".findings h2"))[1] == "Screen 2 copies screen 1"
+  expect tab.texts(css("#verdict .over .figures")) == ["1 picture"]
   expect tab.count(css("#verdict .scene-0")) == 2
   expect tab.count(css("#verdict .strand.picture-0")) == 5
     and tab.count(css("#verdict .strand")) == 5
