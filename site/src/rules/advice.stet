@@ -2,7 +2,7 @@
 import ./catalog { Laptop, Monitor }
 import ./cupboard { Cupboard }
 import ./desk { Desk, Screen }
-import ./plan { Job, Plan, needs_only_existing_parts, solves }
+import ./plan { Job, Plan, is_in_stock, needs_only_existing_parts, solves }
 import ./search { search }
 
 // Returns none if nothing that was tried works, even with new parts.
@@ -16,7 +16,8 @@ pub fn advise(job: Job) -> Plan? {
     }
   }
 
-  // Nobody is sent to the cupboard for more than it holds.
+  // Nobody is sent to the cupboard for more than it holds, or left a part short.
+  claim if result is some(plan) { is_in_stock(job, plan.items) }
   claim if result is some(plan) and not plan.buys() { needs_only_existing_parts(job, plan.desk()) }
 
   // Nobody whose desk already works is told to buy something, or that nothing can be done.

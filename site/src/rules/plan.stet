@@ -63,9 +63,18 @@ pub spec fn needs_only_existing_parts(job: Job, desk: Desk) -> Bool {
   }
 }
 
+pub spec fn is_in_stock(job: Job, items: [Item]) -> Bool {
+  every part: Part { taken(part, items) <= job.cupboard.count(part) }
+}
+
+spec fn taken(part: Part, items: [Item]) -> Int {
+  items.count(item => item.piece.part == part and item.source == :cupboard)
+}
+
 // Returns none if this wiring doesn't solve the job.
 pub fn Job.plan(self, desk: Desk) -> Plan? {
   claim (result is not none) == solves(self, desk)
+  claim if result is some(plan) { is_in_stock(self, plan.items) }
   claim if result is some(plan) {
     plan.desk() == desk
       and plan.buys() == not needs_only_existing_parts(self, desk)
@@ -89,12 +98,18 @@ pub fn Job.plan(self, desk: Desk) -> Plan? {
 // The pieces that are on the desk have the lowest serials, so those are matched with the desk
 // first.
 fn Job.find_parts(self, pieces: [Piece]) -> List<Item> {
+  claim is_in_stock(self, result)
   claim result.any(item => item.source == :shop)
     == any part: Part { count_of(part, pieces) > @owned(part) }
 
   in_order = pieces.sorted_by(piece => piece.serial)
   var items = List<Item>()
   for at, piece in in_order {
+    invariant every part: Part {
+      taken(part, items) <= @cupboard.count(part)
+        and taken(part, items) <= max(0, count_of(part, in_order[..at]) - @on_desk(part))
+    }
+
     invariant items.any(item => item.source == :shop)
       == any part: Part { count_of(part, in_order[..at]) > @owned(part) }
 
