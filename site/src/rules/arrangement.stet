@@ -172,9 +172,6 @@ pub proof fn no_screen_is_left_copying(it: Arrangement, a: Int, b: Int, link: Li
   // One of the two screens is counted before position b, and the other from there on.
   screens = it.desk.screens
   proof count_join(screens[..b], screens[b..], screen => screen.chain.has(link))
-  prove screens[..b][a].chain.has(link) and screens[b..][0].chain.has(link)
-  prove screens[..b] + screens[b..] == screens
-  prove screens.count(screen => screen.chain.has(link)) >= 2
 }
 
 // And another: a screen is still blurry, because something on its way is too slow for it.
