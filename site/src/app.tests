@@ -85,3 +85,12 @@ test "clicking at random breaks nothing" {
   set_time_limit(120s)
   open_tab("/?answers={each("", Sample.backward_cable.answers)}").run_random_steps(30)
 }
+
+test "the drawings show the connector that's asked about, and which way round each cable would be" {
+  tab = open_tab("/?answers=blank.heron.clerk.2")
+  expect tab.count(css(".open-end .shape-display_port.socket")) == 1
+  expect tab.attribute(css(".choice .part-hdmi_to_dp > g"), "transform") == "scale(1 1)"
+  expect tab.attribute(css(".choice .part-dp_to_hdmi > g"), "transform") == "scale(-1 1)"
+  tab.click("DisplayPort-to-HDMI cable")
+  expect tab.count(css(".open-end .shape-hdmi.plug")) == 1
+}

@@ -35,7 +35,11 @@ test "what has to be bought is priced and added up" {
   tab = open_tab("/?answers=blank.finch.vista.none.vista.none.vista.none")
   expect tab.texts(css("#fix h2")) == ["Buy 2 parts, for $153"]
   expect tab.texts(css("#fix [data-tone=shop] .flag")) == ["Buy for $139", "Buy for $14"]
+  expect tab.texts(css(".parts small"))[..2] == ["Buy for $139", "Buy for $14"]
   expect tab.texts(css(".total strong")) == ["$153"]
+  tab.click("Copy a note for the ticket")
+  note = tab.copied() else panic("nothing was copied")
+  expect note.contains("- Buy: Beacon graphics dock, $139\n- Buy: Premium HDMI cable, $14\n")
 }
 
 test "a desk that works gets no fix" {

@@ -14,6 +14,7 @@ test "an overloaded dock is named, with the figures that show it" {
   expect tab.texts(css("#verdict .figures"))
     == ["11.2 of 9.8", "5.6 of 8.6", "5.6 of 17.2", "5.6 of 8.1", "5.6 of 8.1"]
   expect tab.texts(css("#verdict .over .figures")) == ["11.2 of 9.8"]
+  expect tab.texts(css(`#verdict .meter[style*=" 32%"] + .figures`)) == ["5.6 of 17.2"]
   expect tab.texts(css("#verdict [data-tone=fault] strong")) == ["Harbor dock"]
   expect tab.texts(css("#verdict .node small")) == ["Draft 27 · 1440p", "Draft 27 · blurry 1080p"]
   expect tab.count(css("#verdict .strand.picture-0")) == 3
@@ -30,6 +31,7 @@ test "a copy is drawn with the first screen's picture and strand" {
   expect tab.texts(css(".findings h2"))[1] == "Screen 2 copies screen 1"
   expect tab.texts(css("#verdict .over .figures")) == ["1 picture"]
   expect tab.count(css("#verdict .scene-0")) == 2
+  expect tab.count(css(`.findings [data-picture="0"]`)) == 2
   expect tab.count(css("#verdict .strand.picture-0")) == 5
     and tab.count(css("#verdict .strand")) == 5
 }
@@ -41,6 +43,8 @@ test "a backward cable is named, and no picture is drawn through it" {
     css(".findings"),
     "It turns DisplayPort into HDMI, and can't do the reverse. Here its HDMI end faces the laptop.",
   )
+  expect tab.attribute(css("#verdict .part-dp_to_hdmi > g"), "transform") == "scale(-1 1)"
+  expect tab.attribute(css("#fix .node .part-hdmi > g"), "transform") == "scale(1 1)"
   expect tab.count(css("#verdict .idle")) == 2 and tab.count(css("#verdict .no-signal")) == 1
 }
 
