@@ -1,6 +1,7 @@
 // The rules that everything the page proposes has to keep. The spec functions say them, and
-// `Arrangement.of` is the only way to get a value that's known to keep them.
-import ./desk { Desk, Link }
+// `Arrangement.of` is the only way to get a value that's known to keep them. The two sides share
+// only `Jack.port`, which has its own claim, so that one slip can't change both.
+import ./desk { Desk, Link, draws_its_own_pictures, is_drawn_by_laptop }
 
 // A desk on which every screen shows a sharp picture of its own.
 pub type Arrangement { pub readonly desk: Desk }
@@ -137,19 +138,19 @@ spec fn no_link_is_overloaded(desk: Desk) -> Bool {
     every link in screen.chain {
       needed = desk.screens.sum(it => if it.chain.has(link) { it.monitor.native.rate } else { 0 })
       needed <= link.to.port().rate
-        and (needed <= link.from.port().rate or link.to.device.is_usb_graphics())
+        and (needed <= link.from.port().rate or draws_its_own_pictures(link.to.device))
     }
   }
 }
 
 // The laptop can draw a picture for each screen, and every link can keep its screens' apart.
 spec fn pictures_are_separate(desk: Desk) -> Bool {
-  desk.screens.count(screen => screen.uses_laptop_chip()) <= desk.laptop.pictures
+  desk.screens.count(screen => is_drawn_by_laptop(screen)) <= desk.laptop.pictures
     and every screen in desk.screens {
       every link in screen.chain {
         sharers = desk.screens.count(it => it.chain.has(link))
         sharers <= link.to.port().pictures
-          and (sharers <= link.from.port().pictures or link.to.device.is_usb_graphics())
+          and (sharers <= link.from.port().pictures or draws_its_own_pictures(link.to.device))
       }
     }
 }

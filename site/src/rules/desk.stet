@@ -44,13 +44,30 @@ pub fn Device.name(self) -> Text {
 pub fn Device.has_branches(self) -> Bool { @ports().size > 2 }
 
 pub fn Device.is_usb_graphics(self) -> Bool {
+  claim result == draws_its_own_pictures(self)
+
   self is :piece(piece) and piece.part.kind == :graphics
+}
+
+pub spec fn draws_its_own_pictures(device: Device) -> Bool {
+  match device {
+    :piece(piece) => piece.part.kind is :graphics
+    :laptop(_) | :screen(_, _) => false
+  }
 }
 
 // One plug or socket of one device.
 pub data Jack { device: Device, index: Int } where 0 <= index < device.ports().size
 
-pub fn Jack.port(self) -> read Port { @device.ports()[@index] }
+pub fn Jack.port(self) -> read Port {
+  claim match @device {
+    :laptop(laptop) => result == laptop_ports[Int(laptop)][@index]
+    :piece(piece) => result == part_ports[Int(piece.part)][@index]
+    :screen(_, monitor) => result == monitor_ports[Int(monitor)][@index]
+  }
+
+  @device.ports()[@index]
+}
 
 // The port by which a picture enters this piece, if it leaves by this one.
 pub fn Jack.upstream_end(self) -> Jack {
@@ -86,7 +103,13 @@ pub data Screen { monitor: Monitor, chain: List<Link> = [] }
 pub fn Screen.need(self) -> Int { @monitor.native.rate }
 
 pub fn Screen.uses_laptop_chip(self) -> Bool {
+  claim result == is_drawn_by_laptop(self)
+
   not @chain.any(link => link.from.device.is_usb_graphics())
+}
+
+pub spec fn is_drawn_by_laptop(screen: Screen) -> Bool {
+  every link in screen.chain { not draws_its_own_pictures(link.from.device) }
 }
 
 pub data Desk { laptop: Laptop, screens: List<Screen> = [] }

@@ -13,6 +13,8 @@ pub type Job {
   claim @pieces == @present.pieces()
 
 pub fn Job.new(present: Desk, cupboard: Cupboard) -> Job {
+  claim result.present == present and identical(result.cupboard, cupboard)
+
   Job { present, pieces: present.pieces(), cupboard }
 }
 
@@ -48,18 +50,33 @@ pub fn Plan.pieces_from(self, source: Source) -> List<Piece> {
   @items.filter(item => item.source == source).map(item => item.piece)
 }
 
-// Whether an arrangement is for this job's laptop and all of its screens.
 fn Job.is_served_by(self, desk: Desk) -> Bool {
+  claim result == has_same_machines(desk, @present)
+
   desk.laptop == @present.laptop
     and desk.screens.map(screen => screen.monitor) == @present.screens.map(screen => screen.monitor)
 }
 
-pub spec fn solves(job: Job, desk: Desk) -> Bool { job.is_served_by(desk) and works(desk) }
+// Both desks have the same laptop, and the same monitor in each place.
+spec fn has_same_machines(a: Desk, b: Desk) -> Bool {
+  a.laptop == b.laptop
+    and a.screens.size == b.screens.size
+    and every number in 0..a.screens.size { a.screens[number].monitor == b.screens[number].monitor }
+}
+
+pub spec fn solves(job: Job, desk: Desk) -> Bool {
+  has_same_machines(desk, job.present) and works(desk)
+}
+
+// The claims count by this, and the code by `count_of`, so that one slip can't change both.
+pub spec fn how_many(part: Part, pieces: [Piece]) -> Int {
+  pieces.count(piece => piece.part == part)
+}
 
 // The desk and the cupboard between them have enough of every part.
 pub spec fn needs_only_existing_parts(job: Job, desk: Desk) -> Bool {
   every part: Part {
-    count_of(part, desk.pieces()) <= count_of(part, job.pieces) + job.cupboard.count(part)
+    how_many(part, desk.pieces()) <= how_many(part, job.pieces) + job.cupboard.count(part)
   }
 }
 

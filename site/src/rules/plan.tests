@@ -46,3 +46,9 @@ test "an arrangement that leaves a screen out is no answer" {
   wire(edit present, "", [], :vista, "USB-C")
   expect Job(present, Cupboard.usual()).cheapest([by_hdmi()]) is none
 }
+
+test "nor is one for another laptop, or another monitor" {
+  job = Job(starved(), Cupboard.usual())
+  expect job.plan(one_screen(:heron, "HDMI", [via(:hdmi)], :clerk, "HDMI")) is none
+  expect job.plan(one_screen(:osprey, "HDMI", [via(:hdmi)], :draft, "HDMI")) is none
+}
