@@ -1,11 +1,12 @@
 // The rules that everything the page proposes has to keep. The spec functions say them, and
 // `Arrangement.of` is the only way to get a value that's known to keep them. The two sides share
 // only `Jack.port`, which has its own claim, so that one slip can't change both.
-import ./desk { Desk, Link, draws_its_own_pictures, is_drawn_by_laptop }
+import ./desk { Desk, Link, draws_its_own_pictures, is_drawn_by_laptop, max_pieces }
 
 // A desk on which every screen shows a sharp picture of its own.
 pub type Arrangement { pub readonly desk: Desk }
   claim every_screen_is_reached(@desk)
+  claim chains_are_short(@desk)
   claim plugs_match(@desk)
   claim ports_are_used_once(@desk)
   claim signals_run_forward(@desk)
@@ -23,12 +24,13 @@ pub fn Arrangement.of(desk: Desk) -> Arrangement? {
 }
 
 fn is_connected(desk: Desk) -> Bool {
-  claim result == every_screen_is_reached(desk)
+  claim result == (every_screen_is_reached(desk) and chains_are_short(desk))
 
   for number, screen in desk.screens {
     chain = screen.chain
     if chain.is_empty() or chain[0].from.device != :laptop(desk.laptop) { return false }
     if chain[chain.size - 1].to.device != :screen(number, screen.monitor) { return false }
+    if chain.size > max_pieces + 1 { return false }
     for i in 1..chain.size {
       between = chain[i].from.device
       if between is not :piece(_) or between != chain[i - 1].to.device { return false }
@@ -78,6 +80,7 @@ fn has_pictures(desk: Desk) -> Bool {
 
 pub spec fn works(desk: Desk) -> Bool {
   every_screen_is_reached(desk)
+    and chains_are_short(desk)
     and plugs_match(desk)
     and ports_are_used_once(desk)
     and signals_run_forward(desk)
@@ -97,6 +100,12 @@ spec fn every_screen_is_reached(desk: Desk) -> Bool {
         chain[i].from.device is :piece(_) and chain[i].from.device == chain[i - 1].to.device
       }
   }
+}
+
+// There's a piece between each two links of a chain, and README.md allows five. That isn't written
+// as `max_pieces`, so that a change to the code's limit can't change the rule too.
+spec fn chains_are_short(desk: Desk) -> Bool {
+  every screen in desk.screens { screen.chain.size - 1 <= 5 }
 }
 
 // Each link joins a plug and a socket of the same shape.

@@ -46,3 +46,13 @@ test "a port without video feeds USB graphics, and nothing else" {
 test "VGA is never sharp" {
   expect not is_accepted(one_screen(:dodo, "VGA", [via(:vga)], :ledger, "VGA"))
 }
+
+fn through_splitters(count: Size) -> Desk {
+  splitters = List.filled_by(count, serial => via(:splitter, serial: serial))
+  one_screen(:heron, "HDMI", splitters + [via(:hdmi)], :clerk, "HDMI")
+}
+
+test "a chain may have five pieces, but not six" {
+  expect is_accepted(through_splitters(4))
+  expect not is_accepted(through_splitters(5))
+}

@@ -149,9 +149,15 @@ fn Interview.mates(self, open: Jack) -> List<Jack> {
   known = @earlier()
   traced = @desk.screens[@desk.screens.size - 1].chain.size
   var jacks =
-    known.free_outputs().filter(jack => traced + known.chain_to(jack.device).size <= max_pieces)
+    known.free_outputs().filter(jack => traced + pieces_up_to(jack.device, known) <= max_pieces)
   if traced < max_pieces { jacks += Part.all.flat_map(part => exits(@new_piece(part))) }
   jacks.filter(jack => jack.port().fits(open.port()))
+}
+
+// The pieces on the way to this device, with itself if it's one. A loose piece has no link into it,
+// so counting the links would miss one.
+fn pieces_up_to(device: Device, desk: Desk) -> Int {
+  desk.chain_to(device).count(link => link.from.device is :piece(_)) + Int(device is :piece(_))
 }
 
 fn Interview.new_piece(self, part: Part) -> Device {

@@ -45,6 +45,7 @@ test "whatever is answered, the plugs match, and no port is used twice" (seed: u
   expect links.all(link => link.from.port().fits(link.to.port()))
   expect Set.of(links.flat_map(link => [link.from, link.to])).size == 2 * links.size
   expect desk.screens.all(screen => screen.chain.size <= max_pieces + 1)
+  expect desk.screens.all(screen => screen.chain.count(it => it.from.device is :piece(_)) <= 5)
 }
 
 test "the answers to a question have different words" (seed: u16) {
@@ -53,4 +54,17 @@ test "the answers to a question have different words" (seed: u16) {
     words = offered(interview.address_at(count))
     expect Set.of(words).size == words.size
   }
+}
+
+test "after five pieces, only the laptop is offered" {
+  four = "blank.heron.clerk.1.hdmi.splitter.2.splitter-2.2.splitter-3.2"
+  expect offered(four).has("splitter-4")
+  expect offered("{four}.splitter-4.2") == ["laptop", "none"]
+}
+
+test "a shared splitter counts toward the five, whether it's plugged in or loose" {
+  first_screen = "blank.heron.clerk.1.hdmi.splitter.2.{each("laptop", "none")}"
+  four = "{first_screen}.clerk.1.hdmi-2.splitter-2.2.splitter-3.2.splitter-4.2"
+  expect offered(four).has("splitter") and offered(four).has("splitter-5")
+  expect not offered("{four}.splitter-5.2").has("splitter")
 }
