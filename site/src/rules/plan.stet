@@ -3,6 +3,7 @@ import ./arrangement { Arrangement, works }
 import ./catalog { Part }
 import ./cupboard { Cupboard }
 import ./desk { Desk, Piece }
+import ./counting
 
 // The desk as it is today, and the spare parts that could go on it.
 pub type Job {
@@ -25,11 +26,6 @@ fn count_of(part: Part, pieces: [Piece]) -> Int { pieces.count(piece => piece.pa
 
 pub type Source = desk | cupboard | shop
 
-// Where the next piece of this model comes from, once `used` of them have been found.
-pub fn Job.source(self, part: Part, used: Int) -> Source {
-  if used < @on_desk(part) { :desk } else if used < @owned(part) { :cupboard } else { :shop }
-}
-
 // Costs compare field by field: first the money that's spent, then the worth of the parts that
 // leave the cupboard, and then how many plugs have to be put in.
 pub data Cost { spent: Int = 0, from_stock: Int = 0, new_links: Int = 0 }
@@ -37,11 +33,17 @@ pub Cost is Ordered
 
 pub data Item { piece: Piece, source: Source }
 
+// How to get from the `present` desk to one that works.
 pub type Plan {
+  pub readonly present: Desk,
   pub readonly arrangement: Arrangement,
   pub readonly items: List<Item>,
   pub readonly cost: Cost,
 }
+  // There's one item for each piece of the arrangement, and no others.
+  claim is_permutation(@items.map(item => item.piece), @arrangement.desk.pieces())
+  // An item is marked as the desk's just if that very piece is on the desk today.
+  claim every item in @items { (item.source == :desk) == @present.pieces().has(item.piece) }
 
 pub fn Plan.desk(self) -> read Desk { @arrangement.desk }
 pub fn Plan.buys(self) -> Bool { @items.any(item => item.source == :shop) }
@@ -80,12 +82,45 @@ pub spec fn needs_only_existing_parts(job: Job, desk: Desk) -> Bool {
   }
 }
 
-pub spec fn is_in_stock(job: Job, items: [Item]) -> Bool {
-  every part: Part { taken(part, items) <= job.cupboard.count(part) }
+pub fn Job.would_idle_a_twin(self, desk: Desk) -> Bool {
+  claim result == not uses_the_desk_first(self, desk)
+
+  used = desk.pieces()
+  used.any(piece => {
+    not @pieces.has(piece) and @pieces.any(twin => twin.part == piece.part and not used.has(twin))
+  })
 }
 
-spec fn taken(part: Part, items: [Item]) -> Int {
-  items.count(item => item.piece.part == part and item.source == :cupboard)
+// No piece is fetched while one of the same model, which is on the desk already, goes unused.
+pub spec fn uses_the_desk_first(job: Job, desk: Desk) -> Bool {
+  leaves_no_twin_idle(job.pieces, desk.pieces())
+}
+
+pub spec fn leaves_no_twin_idle(had: [Piece], used: [Piece]) -> Bool {
+  every fetched in used {
+    every twin in had {
+      if fetched.part == twin.part and not had.has(fetched) { used.has(twin) }
+    }
+  }
+}
+
+pub spec fn is_in_stock(job: Job, items: [Item]) -> Bool {
+  every part: Part {
+    how_many_from(:cupboard, part, items) <= job.cupboard.count(part)
+  }
+}
+
+// A part is bought only once every spare of that model has been taken.
+pub spec fn uses_the_cupboard_first(job: Job, items: [Item]) -> Bool {
+  every part: Part {
+    if how_many_from(:shop, part, items) > 0 {
+      how_many_from(:cupboard, part, items) == job.cupboard.count(part)
+    }
+  }
+}
+
+pub spec fn how_many_from(source: Source, part: Part, items: [Item]) -> Int {
+  items.count(item => item.piece.part == part and item.source == source)
 }
 
 // Returns none if this wiring doesn't solve the job.
@@ -93,15 +128,21 @@ pub fn Job.plan(self, desk: Desk) -> Plan? {
   claim (result is not none) == solves(self, desk)
   claim if result is some(plan) { is_in_stock(self, plan.items) }
   claim if result is some(plan) {
-    plan.desk() == desk
-      and plan.buys() == not needs_only_existing_parts(self, desk)
+    plan.present == @present
+      and plan.desk() == desk
       and plan.cost.spent >= 0
       and plan.buys() == (plan.cost.spent > 0)
+  }
+
+  claim if result is some(plan) and not plan.buys() { needs_only_existing_parts(self, desk) }
+  claim if result is some(plan) and plan.buys() and uses_the_desk_first(self, desk) {
+    not needs_only_existing_parts(self, desk)
   }
 
   if not @is_served_by(desk) { return none }
   arrangement = try Arrangement.of(desk)
   items = @find_parts(desk.pieces())
+  proof counting.buying_means_a_shortage(self, desk.pieces(), items)
   links = @present.links()
   cost = Cost {
     spent: worth(items, :shop),
@@ -109,28 +150,25 @@ pub fn Job.plan(self, desk: Desk) -> Plan? {
     new_links: desk.links().count(link => not links.has(link)),
   }
 
-  Plan { arrangement, items, cost }
+  Plan { present: @present, arrangement, items, cost }
 }
 
-// The pieces that are on the desk have the lowest serials, so those are matched with the desk
-// first.
+// Of several pieces of one model, those with the lowest serials get the spares.
 fn Job.find_parts(self, pieces: [Piece]) -> List<Item> {
-  claim is_in_stock(self, result)
-  claim result.any(item => item.source == :shop)
-    == any part: Part { count_of(part, pieces) > @owned(part) }
+  claim is_permutation(result.map(item => item.piece), pieces)
+  claim every item in result { (item.source == :desk) == @pieces.has(item.piece) }
+  claim is_in_stock(self, result) and uses_the_cupboard_first(self, result)
 
   in_order = pieces.sorted_by(piece => piece.serial)
   var items = List<Item>()
   for at, piece in in_order {
-    invariant every part: Part {
-      taken(part, items) <= @cupboard.count(part)
-        and taken(part, items) <= max(0, count_of(part, in_order[..at]) - @on_desk(part))
-    }
+    invariant items.map(item => item.piece) == in_order[..at]
+    invariant is_in_stock(self, items) and uses_the_cupboard_first(self, items)
 
-    invariant items.any(item => item.source == :shop)
-      == any part: Part { count_of(part, in_order[..at]) > @owned(part) }
-
-    items.push(Item { piece, source: @source(piece.part, count_of(piece.part, in_order[..at])) })
+    fetched = items.count(item => item.piece.part == piece.part and item.source == :cupboard)
+    has_spare = fetched < @cupboard.count(piece.part)
+    source: Source = if @pieces.has(piece) { :desk } else if has_spare { :cupboard } else { :shop }
+    items.push(Item { piece, source })
   }
 
   items
@@ -157,7 +195,9 @@ pub fn Job.cheapest(self, tried: [Desk]) -> Plan? {
 
   claim if result is some(plan) and plan.buys() {
     every desk in tried {
-      not (solves(self, desk) and needs_only_existing_parts(self, desk))
+      not (solves(self, desk)
+        and uses_the_desk_first(self, desk)
+        and needs_only_existing_parts(self, desk))
     }
   }
 
@@ -165,7 +205,9 @@ pub fn Job.cheapest(self, tried: [Desk]) -> Plan? {
   for at, desk in tried {
     invariant if best is some(plan) { plan.buys() == (plan.cost.spent > 0) }
     invariant every earlier in tried[..at] {
-      if solves(self, earlier) and needs_only_existing_parts(self, earlier) {
+      if solves(self, earlier)
+          and uses_the_desk_first(self, earlier)
+          and needs_only_existing_parts(self, earlier) {
         best is some(plan) and not plan.buys()
       }
     }

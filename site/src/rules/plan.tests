@@ -52,3 +52,9 @@ test "nor is one for another laptop, or another monitor" {
   expect job.plan(one_screen(:heron, "HDMI", [via(:hdmi)], :clerk, "HDMI")) is none
   expect job.plan(one_screen(:osprey, "HDMI", [via(:hdmi)], :draft, "HDMI")) is none
 }
+
+test "a piece isn't called the desk's because its twin is there" {
+  twin = one_screen(:osprey, "HDMI", [via(:hdmi, serial: 1)], :clerk, "HDMI")
+  plan = Job(by_hdmi(), Cupboard.holding([:hdmi])).plan(twin) else panic("it works")
+  expect plan.items == [Item { piece: Piece { part: :hdmi, serial: 1 }, source: :cupboard }]
+}

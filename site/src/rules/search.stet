@@ -3,13 +3,15 @@
 // plan.stet checks and prices whatever it finds.
 import ./catalog { Monitor, Part }
 import ./desk { Desk, Device, Jack, Link, Piece, Screen, max_pieces }
-import ./plan { Cost, Job }
+import ./plan { Cost, Job, uses_the_desk_first }
 import ./ports { Port }
 
 pub type Scope = existing_parts | whole_catalog
 
 // Returns the arrangements that were found, each cheaper than the one before.
 pub fn search(job: Job, scope: Scope) -> List<Desk> {
+  claim every desk in result { uses_the_desk_first(job, desk) }
+
   var state = Search {
     job,
     scope,
@@ -74,11 +76,16 @@ type Search {
   best: Cost? = none,
   found: List<Desk> = [],
 }
+  claim every desk in @found { uses_the_desk_first(@job, desk) }
+  claim every method { identical(@job, old @job) }
 
 fn Search.wire_next_screen(edit self, cost: Cost) {
   if @desk.screens.size == @job.present.screens.size {
+    // `with_piece` takes it that the desk's pieces are used before their twins are fetched.
+    desk = @finished_desk()
+    if @job.would_idle_a_twin(desk) { return }
     @best = cost
-    @found.push(@finished_desk())
+    @found.push(desk)
     return
   }
 
@@ -151,11 +158,13 @@ fn Search.unused(self, part: Part) -> List<Piece> {
 fn Search.used(self, part: Part) -> Int { @in_use.count(piece => piece.part == part) }
 
 fn Search.with_piece(self, cost: Cost, piece: Piece) -> Cost {
-  match @job.source(piece.part, @used(piece.part)) {
-    :desk => cost
-    :cupboard => Cost { ..cost, from_stock: cost.from_stock + piece.part.price }
-    :shop => Cost { ..cost, spent: cost.spent + piece.part.price }
+  (part, used) = (piece.part, @used(piece.part))
+  if used < @job.on_desk(part) { return cost }
+  if used < @job.owned(part) {
+    return Cost { ..cost, from_stock: cost.from_stock + part.price }
   }
+
+  Cost { ..cost, spent: cost.spent + part.price }
 }
 
 // Adds a link to the cost, and returns none if the branch is then too dear to go on with.
