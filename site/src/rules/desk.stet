@@ -114,8 +114,15 @@ pub spec fn is_drawn_by_laptop(screen: Screen) -> Bool {
 
 pub data Desk { laptop: Laptop, screens: List<Screen> = [] }
 
+pub spec fn is_plugged(desk: Desk, link: Link) -> Bool {
+  any screen in desk.screens { screen.chain.has(link) }
+}
+
 // Each link once, however many screens share it.
 pub fn Desk.links(self) -> List<Link> {
+  claim every later in 0..result.size { not result[..later].has(result[later]) }
+  claim every link: Link { result.has(link) == is_plugged(self, link) }
+
   var links = List<Link>()
   for screen in @screens {
     for link in screen.chain {

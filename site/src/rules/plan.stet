@@ -2,7 +2,7 @@
 import ./arrangement { Arrangement, works }
 import ./catalog { Part }
 import ./cupboard { Cupboard }
-import ./desk { Desk, Piece }
+import ./desk { Desk, Piece, is_plugged }
 import ./counting
 
 // The desk as it is today, and the spare parts that could go on it.
@@ -44,11 +44,31 @@ pub type Plan {
   claim is_permutation(@items.map(item => item.piece), @arrangement.desk.pieces())
   // An item is marked as the desk's just if that very piece is on the desk today.
   claim every item in @items { (item.source == :desk) == @present.pieces().has(item.piece) }
+  claim @cost.spent == price_of_all_from(:shop, @items)
+  claim @cost.from_stock == price_of_all_from(:cupboard, @items)
+  claim @cost.new_links == @arrangement.desk.links().count(link => not is_plugged(@present, link))
+
+spec fn price_of_all_from(source: Source, items: [Item]) -> Int {
+  items.filter(item => item.source == source).sum(item => Int(item.piece.part.price))
+}
 
 pub fn Plan.desk(self) -> read Desk { @arrangement.desk }
-pub fn Plan.buys(self) -> Bool { @items.any(item => item.source == :shop) }
+
+pub fn Plan.buys(self) -> Bool {
+  claim result == (@cost.spent > 0)
+
+  @items.any(item => item.source == :shop)
+}
 
 pub fn Plan.pieces_from(self, source: Source) -> List<Piece> {
+  claim every piece: Piece { result.has(piece) == @items.has(Item { piece, source }) }
+  claim every part: Part {
+    how_many(part, result) == how_many_from(source, part, @items)
+  }
+
+  // The total that's quoted is what the shopping list comes to.
+  claim if source == :shop { result.sum(piece => Int(piece.part.price)) == @cost.spent }
+
   @items.filter(item => item.source == source).map(item => item.piece)
 }
 
@@ -126,7 +146,10 @@ pub spec fn how_many_from(source: Source, part: Part, items: [Item]) -> Int {
 // Returns none if this wiring doesn't solve the job.
 pub fn Job.plan(self, desk: Desk) -> Plan? {
   claim (result is not none) == solves(self, desk)
-  claim if result is some(plan) { is_in_stock(self, plan.items) }
+  claim if result is some(plan) {
+    is_in_stock(self, plan.items) and uses_the_cupboard_first(self, plan.items)
+  }
+
   claim if result is some(plan) {
     plan.present == @present
       and plan.desk() == desk
@@ -175,6 +198,7 @@ fn Job.find_parts(self, pieces: [Piece]) -> List<Item> {
 }
 
 fn worth(items: [Item], source: Source) -> Int {
+  claim result == price_of_all_from(source, items)
   claim result >= 0 and (result > 0) == items.any(item => item.source == source)
 
   items.sum(item => if item.source == source { item.piece.part.price } else { 0 })

@@ -1,4 +1,4 @@
-import ./wiring { one_screen, via, wire }
+import ./wiring { docked, one_screen, via, wire }
 
 fn starved() -> Desk {
   one_screen(:osprey, "HDMI", [via(:thin_hdmi)], :clerk, "HDMI")
@@ -57,4 +57,11 @@ test "a piece isn't called the desk's because its twin is there" {
   twin = one_screen(:osprey, "HDMI", [via(:hdmi, serial: 1)], :clerk, "HDMI")
   plan = Job(by_hdmi(), Cupboard.holding([:hdmi])).plan(twin) else panic("it works")
   expect plan.items == [Item { piece: Piece { part: :hdmi, serial: 1 }, source: :cupboard }]
+}
+
+test "a dock that two screens share is bought once, and plugged in once" {
+  var bare = one_screen(:heron, "", [], :draft, "HDMI")
+  wire(edit bare, "", [], :clerk, "HDMI")
+  plan = Job(bare, Cupboard.holding([:dp])).plan(docked(:heron, "left USB-C", :draft, :clerk))
+  expect plan?.cost == Cost { spent: 89 + 8, from_stock: 11, new_links: 5 }
 }
