@@ -3,8 +3,8 @@ import ./catalog { Laptop, Monitor }
 import ./cupboard { Cupboard }
 import ./desk { Desk, Screen }
 import ./plan {
-  Job, Plan, is_in_stock, needs_only_existing_parts, solves, uses_the_cupboard_first,
-  uses_the_desk_first,
+  Job, Plan, changes_nothing, is_in_stock, is_no_dearer, needs_only_existing_parts, solves,
+  uses_the_cupboard_first, uses_the_desk_first,
 }
 import ./search { search }
 
@@ -31,8 +31,33 @@ pub fn advise(job: Job) -> Plan? {
   // Nobody whose desk already works is told to buy something, or that nothing can be done.
   claim if solves(job, job.present) { result is some(plan) and not plan.buys() }
 
+  // Nor is that desk rewired, or given spares.
+  claim if solves(job, job.present) and result is some(plan) { changes_nothing(plan) }
+
+  // There's advice just if something that was tried works, and then it's the cheapest of those.
+  spec existing = tried_with_existing_parts(job)
+  claim if not none_works(job, existing) {
+    result is some(plan) and is_cheapest_of(job, existing, plan)
+  }
+
+  claim if none_works(job, existing) {
+    tried = search(job, :whole_catalog)
+    if result is some(plan) { is_cheapest_of(job, tried, plan) } else { none_works(job, tried) }
+  }
+
   if job.cheapest(tried_with_existing_parts(job)) is some(plan) { return plan }
   job.cheapest(search(job, :whole_catalog))
+}
+
+spec fn none_works(job: Job, tried: [Desk]) -> Bool {
+  every desk in tried { not solves(job, desk) }
+}
+
+// `Job.plan` is proved to price every wiring that solves the job.
+spec fn is_cheapest_of(job: Job, tried: [Desk], plan: Plan) -> Bool {
+  tried.has(plan.desk()) and every desk in tried {
+    if job.plan(desk) is some(other) { is_no_dearer(plan.cost, other.cost) }
+  }
 }
 
 // The present wiring comes first, so that it wins a tie.

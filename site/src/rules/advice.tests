@@ -1,4 +1,6 @@
 import ./catalog { Part }
+import ./plan { Cost }
+import ./traced { desk_from }
 import ./wiring { backward, docked, one_screen, via, wire }
 
 // The models that are taken from the cupboard, and those that are bought.
@@ -53,4 +55,11 @@ test "a cable that works isn't moved to another screen, only to be replaced by i
   wire(edit present, "HDMI", [via(:hdmi_dvi)], :ledger, "DVI")
   plan = advise(Job(present, Cupboard.holding([:hdmi_dvi, :c_hdmi_adapter]))) else panic("it works")
   expect plan.desk().screens[1] == present.screens[1]
+}
+
+test "a desk that has been fixed needs no more fixing" (seed: u16) {
+  set_time_limit(120s)
+  fix = advise(Job(desk_from(seed), Cupboard.usual())) else return
+  again = advise(Job(fix.desk(), Cupboard.holding(Part.all))) else panic("it works")
+  expect again.desk() == fix.desk() and again.cost == Cost {}
 }

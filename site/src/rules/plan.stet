@@ -31,6 +31,14 @@ pub type Source = desk | cupboard | shop
 pub data Cost { spent: Int = 0, from_stock: Int = 0, new_links: Int = 0 }
 pub Cost is Ordered
 
+// What README.md means by "cheapest". It's spelled out, so that it doesn't follow the fields'
+// order.
+pub spec fn is_no_dearer(a: Cost, b: Cost) -> Bool {
+  if a.spent != b.spent { return a.spent < b.spent }
+  if a.from_stock != b.from_stock { return a.from_stock < b.from_stock }
+  a.new_links <= b.new_links
+}
+
 pub data Item { piece: Piece, source: Source }
 
 // How to get from the `present` desk to one that works.
@@ -47,6 +55,12 @@ pub type Plan {
   claim @cost.spent == price_of_all_from(:shop, @items)
   claim @cost.from_stock == price_of_all_from(:cupboard, @items)
   claim @cost.new_links == @arrangement.desk.links().count(link => not is_plugged(@present, link))
+
+pub spec fn changes_nothing(plan: Plan) -> Bool {
+  plan.arrangement.desk == plan.present
+    and plan.cost == Cost { spent: 0, from_stock: 0, new_links: 0 }
+    and every item in plan.items { item.source == :desk }
+}
 
 spec fn price_of_all_from(source: Source, items: [Item]) -> Int {
   items.filter(item => item.source == source).sum(item => Int(item.piece.part.price))
@@ -162,10 +176,17 @@ pub fn Job.plan(self, desk: Desk) -> Plan? {
     not needs_only_existing_parts(self, desk)
   }
 
+  // It's free to leave the desk as it is.
+  claim if result is some(plan) and desk == @present { changes_nothing(plan) }
+
   if not @is_served_by(desk) { return none }
   arrangement = try Arrangement.of(desk)
   items = @find_parts(desk.pieces())
   proof counting.buying_means_a_shortage(self, desk.pieces(), items)
+  prove if desk == @present {
+    every item in items { item.source == :desk }
+  }
+
   links = @present.links()
   cost = Cost {
     spent: worth(items, :shop),
@@ -213,8 +234,13 @@ pub fn Job.cheapest(self, tried: [Desk]) -> Plan? {
 
   claim if result is some(plan) {
     every desk in tried {
-      if @plan(desk) is some(other) { plan.cost <= other.cost }
+      if @plan(desk) is some(other) { is_no_dearer(plan.cost, other.cost) }
     }
+  }
+
+  // The present wiring costs nothing, so if it works and comes first, it wins any tie.
+  claim if tried.size > 0 and tried[0] == @present and solves(self, @present) {
+    result is some(plan) and changes_nothing(plan)
   }
 
   claim if result is some(plan) and plan.buys() {
@@ -228,6 +254,10 @@ pub fn Job.cheapest(self, tried: [Desk]) -> Plan? {
   var best: Plan? = none
   for at, desk in tried {
     invariant if best is some(plan) { plan.buys() == (plan.cost.spent > 0) }
+    invariant if at > 0 and tried[0] == @present and solves(self, @present) {
+      best is some(plan) and changes_nothing(plan)
+    }
+
     invariant every earlier in tried[..at] {
       if solves(self, earlier)
           and uses_the_desk_first(self, earlier)
