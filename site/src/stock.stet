@@ -1,8 +1,10 @@
 // The cupboard, which is kept in this browser and shared by its tabs.
 import storage
 import widgets/toasts
+import ./rules/booking
 import ./rules/catalog { Part }
 import ./rules/cupboard { Cupboard }
+import ./rules/plan { Plan }
 
 live saved = storage.slot("cupboard", Cupboard.usual())
 
@@ -16,9 +18,9 @@ pub fn add_one(part: Part) { @saved.change(it => it.put_in(part)) }
 pub fn remove_one(part: Part) { @saved.change(it => _ = it.take_out(part)) }
 
 // Returns false, and changes nothing, if a part that's to be taken isn't there.
-pub fn exchange(taken: [Part], returned: [Part]) -> Bool {
-  @saved.change(it => it.exchange(taken, returned))
-}
+pub fn book(plan: Plan) -> Bool { @saved.change(it => booking.book(edit it, plan)) }
+
+pub fn unbook(plan: Plan) -> Bool { @saved.change(it => booking.unbook(edit it, plan)) }
 
 // For when the list promised more than the shelf holds.
 pub action correct(part: Part, found: Size) {

@@ -1,6 +1,8 @@
 import json
 import test_tabs { css, open_tab }
+import ./rules/catalog { Part }
 import ./rules/cupboard { Cupboard }
+import ./samples { Sample }
 
 with test_tabs
 
@@ -73,4 +75,27 @@ test "a double click closes the ticket once" {
   tab = open_tab(backward_cable)
   tab.double_click(close_button)
   expect saved_count(tab, :hdmi) == 2
+}
+
+// How many of these cards are for this model. A second one's name ends in "#2".
+fn cards_for(part: Part, names: [Text]) -> Int {
+  names.count(name => name.cut_text(" #").0 == part.title)
+}
+
+test "the two diagrams and the saved cupboard account for every part" {
+  set_time_limit(120s)
+  tab = open_tab("/?answers={Sample.all[each(0..Sample.all.size)].answers}")
+  (old_desk, new_desk) =
+    (tab.texts(css("#verdict .node strong")), tab.texts(css("#fix .node strong")))
+  bought = tab.texts(css("#fix [data-tone=shop] strong"))
+  tab.click(close_button)
+  for part in Part.all {
+    spare = cards_for(part, old_desk + bought) - cards_for(part, new_desk)
+    expect saved_count(tab, part) == Cupboard.usual().count(part) + spare
+  }
+
+  tab.click("Undo")
+  for part in Part.all {
+    expect saved_count(tab, part) == Cupboard.usual().count(part)
+  }
 }

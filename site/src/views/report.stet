@@ -28,7 +28,7 @@ pub view Report(desk: Desk, reported: Symptom, answers: Str) {
   }
   <footer class="row">
     if @advice is some(plan) and @needs_fixing {
-      <button class="primary" on.click={ticket.close(desk, plan, answers)}>
+      <button class="primary" on.click={ticket.close(plan, answers)}>
         <Icon name={icons.check}/>"It's fixed, so update the cupboard"
       </button>
     }

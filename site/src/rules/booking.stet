@@ -1,0 +1,78 @@
+// What closing a ticket does to the cupboard, and how that's undone.
+import ./catalog { Part }
+import ./counting
+import ./cupboard { Cupboard }
+import ./plan { Plan, how_many, how_many_from }
+import ./rewiring { left_over }
+
+// No part is lost or invented: the old desk, the old cupboard and what's bought add up to the new
+// desk and the new cupboard.
+spec fn adds_up(before: Cupboard, plan: Plan, after: Cupboard) -> Bool {
+  every part: Part {
+    bought = how_many_from(:shop, part, plan.items)
+    how_many(part, plan.present.pieces()) + before.count(part) + bought
+      == how_many(part, plan.arrangement.desk.pieces()) + after.count(part)
+  }
+}
+
+// Returns false if one of the plan's spares has gone since it was made.
+pub fn book(edit cupboard: Cupboard, plan: Plan) -> Bool {
+  claim result == every part: Part {
+    how_many_from(:cupboard, part, plan.items) <= (old cupboard).count(part)
+  }
+
+  claim if result {
+    adds_up(old cupboard, plan, cupboard)
+  } else {
+    identical(cupboard, old cupboard)
+  }
+
+  moves = movements(plan)
+  cupboard.exchange(moves.taken, moves.returned)
+}
+
+// Returns false if a part that was put back has gone again.
+pub fn unbook(edit cupboard: Cupboard, plan: Plan) -> Bool {
+  claim result == every part: Part {
+    how_many(part, left_over(plan.present, plan.desk())) <= (old cupboard).count(part)
+  }
+
+  claim if result {
+    adds_up(cupboard, plan, old cupboard)
+  } else {
+    identical(cupboard, old cupboard)
+  }
+
+  moves = movements(plan)
+  cupboard.exchange(moves.returned, moves.taken)
+}
+
+// What leaves the cupboard, and what goes into it.
+pub data Movements { taken: List<Part>, returned: List<Part> }
+
+pub fn movements(plan: Plan) -> Movements {
+  claim every part: Part {
+    taken = result.taken.count(it => it == part)
+    returned = result.returned.count(it => it == part)
+    taken == how_many_from(:cupboard, part, plan.items)
+      and how_many(part, plan.present.pieces()) + taken + how_many_from(:shop, part, plan.items)
+        == how_many(part, plan.arrangement.desk.pieces()) + returned
+  }
+
+  spec had = plan.present.pieces()
+  spec used = plan.desk().pieces()
+  idle = left_over(plan.present, plan.desk())
+  prove every part: Part {
+    how_many(part, used) + how_many(part, idle)
+      == how_many(part, had)
+        + how_many_from(:cupboard, part, plan.items)
+        + how_many_from(:shop, part, plan.items)
+  } by {
+    counting.sources_add_up(part, plan.items, had, used)
+  }
+
+  Movements {
+    taken: plan.pieces_from(:cupboard).map(piece => piece.part),
+    returned: idle.map(piece => piece.part),
+  }
+}
