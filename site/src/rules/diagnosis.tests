@@ -1,4 +1,6 @@
 import ./arrangement { Arrangement }
+import ./crowded { crowded_desk }
+import ./ledger { diagnose_by_ledger }
 import ./traced { desk_from }
 import ./wiring { backward, docked, one_screen, via, wire }
 
@@ -82,8 +84,30 @@ test "VGA is blurry even at the right resolution" {
 }
 
 test "the diagnosis finds fault with just those desks that break a proved rule" (seed: u16) {
-  desk = desk_from(seed)
+  desk = each(desk_from(seed), crowded_desk(seed))
   findings = diagnose(desk)
   expect findings.all(finding => finding.symptom() is none) == (Arrangement.of(desk) is not none)
   expect findings.all(finding => (finding.symptom() is none) == finding.limits.is_empty())
+}
+
+test "each picture and each piece that's named agree with a slow diagnosis" (seed: u16) {
+  desk = each(desk_from(seed), crowded_desk(seed))
+  expect diagnose(desk) == diagnose_by_ledger(desk)
+}
+
+test "they agree on 2,000 crowded desks, among which are the hard cases" {
+  set_time_limit(120s)
+  var seen = List<Finding>()
+  for seed in 0..2000 {
+    desk = crowded_desk(u16(seed))
+    findings = diagnose(desk)
+    expect findings == diagnose_by_ledger(desk)
+    seen += findings
+  }
+
+  for size in Resolution.all { expect seen.any(it => it.showing == :own(size)) }
+  for other in 0..2 { expect seen.any(it => it.showing == :copy_of(other)) }
+  squeezed = seen.filter(it => it.limits.first() is some(:too_slow(_, taken)) and taken > 0)
+  expect squeezed.any(it => it.showing is :own(_)) and squeezed.any(it => it.showing == :nothing)
+  expect seen.any(it => it.limits.first() is some(:chip_is_busy(_)))
 }

@@ -1,0 +1,98 @@
+// A slow diagnosis to compare with the real one. It writes each picture that's sent in a ledger,
+// port by port, and uses none of the real one's helpers.
+import ./catalog { Laptop }
+import ./desk { Desk, Device, Jack, Screen }
+import ./diagnosis { Finding, Limit, Showing }
+import ./ports { Resolution }
+
+data Entry { jack: Jack, screen: Int, rate: Int }
+
+pub fn diagnose_by_ledger(desk: Desk) -> List<Finding> {
+  var ledger = List<Entry>(), findings = List<Finding>(), chip_pictures = desk.laptop.pictures
+  for number, screen in desk.screens {
+    route = video_route(screen)
+    needs_chip = not route.any(jack => is_graphics(jack.device))
+    busy: Laptop? = if needs_chip and chip_pictures == 0 { desk.laptop } else { none }
+    finding = judge(number, screen, ledger, busy)
+    if finding.showing is :own(size) {
+      ledger += route.map(jack => Entry { jack, screen: number, rate: size.rate })
+      if needs_chip { chip_pictures -= 1 }
+    }
+
+    findings.push(finding)
+  }
+
+  findings
+}
+
+fn is_graphics(device: Device) -> Bool {
+  device is :piece(piece) and piece.part is :spark | :beacon
+}
+
+fn video_route(screen: Screen) -> List<Jack> {
+  var route = List<Jack>()
+  for link in screen.chain {
+    if not is_graphics(link.to.device) { route.push(link.from) }
+    route.push(link.to)
+  }
+
+  route
+}
+
+// The faults so far, from the gravest down. The first one settles what the screen shows.
+type Faults { showing: Showing? = none, limits: List<Limit> = [], blamed: List<Device> = [] }
+
+fn Faults.add(edit self, device: Device, limit: Limit, showing: Showing) {
+  if @showing is none { @showing = showing }
+  if device is :piece(_) and @blamed.has(device) { return }
+  @blamed.push(device)
+  @limits.push(limit)
+}
+
+// `busy` is the laptop, if the screen needs a picture from its chip and there's none left.
+fn judge(number: Int, screen: Screen, ledger: [Entry], busy: Laptop?) -> Finding {
+  (native, route) = (screen.monitor.native, video_route(screen))
+  start = screen.chain.first()?.from
+    else return Finding { showing: :nothing, limits: [:no_cable(:screen(number, screen.monitor))] }
+
+  var faults = Faults {}
+  if start.device is not :laptop(_) {
+    faults.add(start.device, :loose(Jack { ..start, index: Int(start.index == 0) }), :nothing)
+  }
+
+  for jack in screen.chain.map(link => link.from) {
+    if jack.port().flow == :input { faults.add(jack.device, :backward(jack), :nothing) }
+  }
+
+  for jack in route {
+    if jack.port().rate == 0 { faults.add(jack.device, :no_video(jack), :nothing) }
+  }
+
+  // Each port that has room for another picture, with the bandwidth that it has left.
+  var with_room = List<(Jack, Int)>()
+  for jack in route.reversed() {
+    entries = ledger.filter(entry => entry.jack == jack)
+    if entries.size == jack.port().pictures {
+      faults.add(jack.device, :too_few_pictures(jack), :copy_of(entries[0].screen))
+    } else if jack.port().rate > 0 {
+      with_room.insert(0, (jack, jack.port().rate - entries.sum(entry => entry.rate)))
+    }
+  }
+
+  if busy is some(laptop) { faults.add(:laptop(laptop), :chip_is_busy(laptop), :nothing) }
+
+  var fitting = Showing.nothing
+  for rate in 0..native.rate {
+    if Resolution.all.first_where(size => size.rate == rate) is some(size) { fitting = :own(size) }
+    for (jack, left) in with_room {
+      if left == rate {
+        faults.add(jack.device, :too_slow(jack, jack.port().rate - left), fitting)
+      }
+    }
+  }
+
+  // The end of a VGA cable that's in the screen.
+  plug = screen.chain[screen.chain.size - 1].from
+  if plug.port().shape == :vga { faults.add(plug.device, :analog(plug), :own(native)) }
+  Finding { showing: faults.showing else :own(native), limits: faults.limits }
+}
