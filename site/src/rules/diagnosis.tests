@@ -83,6 +83,12 @@ test "VGA is blurry even at the right resolution" {
   expect diagnose(desk)[0].symptom() == :blurry
 }
 
+test "a VGA cable is named even if it isn't the piece at the screen" {
+  desk = one_screen(:dodo, "VGA", [via(:vga), backward(:hdmi_vga_adapter)], :clerk, "HDMI")
+  expect last_screen(desk) == (:nothing, ["HDMI-to-VGA adapter", "VGA cable"])
+  expect diagnose(desk) == diagnose_by_ledger(desk)
+}
+
 test "the diagnosis finds fault with just those desks that break a proved rule" (seed: u16) {
   desk = each(desk_from(seed), crowded_desk(seed))
   findings = diagnose(desk)

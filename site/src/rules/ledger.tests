@@ -91,8 +91,11 @@ fn judge(number: Int, screen: Screen, ledger: [Entry], busy: Laptop?) -> Finding
     }
   }
 
-  // The end of a VGA cable that's in the screen.
-  plug = screen.chain[screen.chain.size - 1].from
-  if plug.port().shape == :vga { faults.add(plug.device, :analog(plug), :own(native)) }
+  // Only the last VGA cable is named, by the end that faces the screen.
+  if screen.chain.map(link => link.from).filter(it => it.port().shape == :vga).last()
+      is some(plug) {
+    faults.add(plug.device, :analog(plug), :own(native))
+  }
+
   Finding { showing: faults.showing else :own(native), limits: faults.limits }
 }
