@@ -266,6 +266,13 @@ pub fn Job.cheapest(self, tried: [Desk]) -> Plan? {
       }
     }
 
+    // Nothing so far is cheaper than the best. The prover doesn't always find this by itself.
+    invariant every earlier in tried[..at] {
+      if @plan(earlier) is some(other) {
+        best is some(plan) and is_no_dearer(plan.cost, other.cost)
+      }
+    }
+
     plan = @plan(desk) else continue
     if best is some(so_far) and so_far.cost <= plan.cost { continue }
     best = plan
