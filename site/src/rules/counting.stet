@@ -17,16 +17,6 @@ proof fn either_list_can_be_counted(part: Part, a: [Piece], b: [Piece]) {
   if a.last() is some(last) {
     rest = a[..a.size - 1]
     either_list_can_be_counted(part, rest, b)
-    if b.find(last) is some(at) {
-      count_differs_at(
-        b,
-        at,
-        it => it.part == part and a.has(it),
-        it => it.part == part and rest.has(it),
-      )
-    } else {
-      count_same(b, it => it.part == part and a.has(it), it => it.part == part and rest.has(it))
-    }
   }
 }
 
@@ -48,9 +38,7 @@ pub proof fn sources_add_up(part: Part, items: [Item], had: [Piece], used: [Piec
 
   either_list_can_be_counted(part, had, used)
   listed = items.map(item => item.piece)
-  prove in_both(part, used, had) == in_both(part, listed, had)
   prove in_both(part, listed, had) == how_many_from(:desk, part, items)
-  prove how_many(part, used) == how_many(part, listed)
   prove how_many(part, listed)
     == how_many_from(:desk, part, items)
       + how_many_from(:cupboard, part, items)

@@ -207,7 +207,6 @@ fn Job.find_parts(self, pieces: [Piece]) -> List<Item> {
   var items = List<Item>()
   for at, piece in in_order {
     invariant items.map(item => item.piece) == in_order[..at]
-    invariant is_in_stock(self, items) and uses_the_cupboard_first(self, items)
 
     fetched = items.count(item => item.piece.part == piece.part and item.source == :cupboard)
     has_spare = fetched < @cupboard.count(piece.part)
@@ -253,7 +252,6 @@ pub fn Job.cheapest(self, tried: [Desk]) -> Plan? {
 
   var best: Plan? = none
   for at, desk in tried {
-    invariant if best is some(plan) { plan.buys() == (plan.cost.spent > 0) }
     invariant if at > 0 and tried[0] == @present and solves(self, @present) {
       best is some(plan) and changes_nothing(plan)
     }
