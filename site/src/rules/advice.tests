@@ -1,4 +1,5 @@
 import ./catalog { Part }
+import ./interview { Interview }
 import ./plan { Cost }
 import ./traced { desk_from }
 import ./wiring { backward, docked, one_screen, via, wire }
@@ -62,4 +63,16 @@ test "a desk that has been fixed needs no more fixing" (seed: u16) {
   fix = advise(Job(desk_from(seed), Cupboard.usual())) else return
   again = advise(Job(fix.desk(), Cupboard.holding(Part.all))) else panic("it works")
   expect again.desk() == fix.desk() and again.cost == Cost {}
+}
+
+test "a desk with two splitters to each screen gets its advice" {
+  present = Interview.read(
+    [
+      "blank.kestrel",
+      "clerk.1.hdmi.splitter.2.splitter-2.2.laptop",
+      "clerk.1.hdmi-2.splitter-3.2.splitter-4.2.none",
+      "clerk.1.hdmi-3.splitter-5.2.splitter-6.2.none",
+    ].join(".")
+  ).desk
+  expect advised(present, [:c_hdmi_adapter]) == some(([:c_hdmi_adapter], [:c_hdmi_adapter]))
 }
