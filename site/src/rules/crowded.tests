@@ -54,6 +54,6 @@ fn next_screen(desk: Desk, edit rng: random.Rng) -> Screen? {
   }
 }
 
-fn pick<T: Copy>(choices: [T], edit rng: random.Rng) -> T? {
+pub fn pick<T: Copy>(choices: [T], edit rng: random.Rng) -> T? {
   if choices.is_empty() { none } else { choices[rng.below(choices.size)] }
 }

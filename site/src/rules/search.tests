@@ -4,6 +4,7 @@ import ./advice { advise }
 import ./arrangement { Arrangement }
 import ./cupboard { Cupboard }
 import ./diagnosis { diagnose }
+import ./tangled { tangled_desk }
 import ./traced { desk_from }
 
 fn job_from(seed: u16) -> Job {
@@ -81,5 +82,22 @@ test "all that the search finds is sound, and the pieces it calls the desk's are
     plan = job.plan(desk) else panic("the search found an arrangement that doesn't work")
     expect plan.items.all(item => (item.source == :desk) == job.pieces.has(item.piece))
     expect diagnose(desk).all(finding => finding.symptom() is none)
+  }
+}
+
+// The page waits for the search. This test sets no time limit, so that it's held to the usual limit
+// on steps, which is the same on any machine.
+test "however tangled a desk is, the search is soon done" {
+  for seed in 0..300 {
+    cupboard = if seed % 2 == 0 {
+      Cupboard.usual()
+    } else {
+      Cupboard.holding(Part.all[..] + Part.all)
+    }
+
+    present = tangled_desk(u16(seed), 1 + seed % 12)
+
+    // Only the Dodo has too little bandwidth for some sets of monitors.
+    expect advise(Job(present, cupboard)) is not none or present.laptop == :dodo
   }
 }
