@@ -76,3 +76,9 @@ test "a desk with two splitters to each screen gets its advice" {
   ).desk
   expect advised(present, [:c_hdmi_adapter]) == some(([:c_hdmi_adapter], [:c_hdmi_adapter]))
 }
+
+test "a hub is fetched when two screens can share it" {
+  var present = one_screen(:dodo, "", [], :clerk, "DisplayPort")
+  wire(edit present, "", [], :clerk, "DisplayPort")
+  expect advised(present, [:dp_hub, :dp, :dp]) == some(([:dp_hub, :dp, :dp], []))
+}

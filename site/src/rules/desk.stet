@@ -152,6 +152,18 @@ pub fn Desk.pieces(self) -> List<Piece> {
   pieces
 }
 
+// Plugs `twin` in wherever `piece` is.
+pub fn Desk.swap_piece(edit self, piece: Piece, twin: Piece) {
+  require twin.part == piece.part
+
+  for edit screen in @screens {
+    for edit link in screen.chain {
+      if link.from.device == :piece(piece) { link.from.device = :piece(twin) }
+      if link.to.device == :piece(piece) { link.to.device = :piece(twin) }
+    }
+  }
+}
+
 // What the screens that share a link need of it, at their native resolutions.
 pub fn Desk.need_on(self, link: Link) -> Int {
   @screens.sum(screen => if screen.chain.has(link) { screen.need() } else { 0 })

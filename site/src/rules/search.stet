@@ -8,7 +8,7 @@ import ./ports { Port }
 
 pub type Scope = existing_parts | whole_catalog
 
-// Returns the arrangements that were found, each cheaper than the one before.
+// Returns the arrangements that were found, each of which looked cheaper than the one before.
 pub fn search(job: Job, scope: Scope) -> List<Desk> {
   claim every desk in result { uses_the_desk_first(job, desk) }
 
@@ -81,7 +81,7 @@ type Search {
 
 fn Search.wire_next_screen(edit self, cost: Cost) {
   if @desk.screens.size == @job.present.screens.size {
-    // `with_piece` takes it that the desk's pieces are used before their twins are fetched.
+    // `finished_desk` isn't trusted to have used every idle twin.
     desk = @finished_desk()
     if @job.would_idle_a_twin(desk) { return }
     @best = cost
@@ -89,18 +89,31 @@ fn Search.wire_next_screen(edit self, cost: Cost) {
     return
   }
 
+  waiting = @waiting_for_a_branch()
   for jack in @desk.free_outputs() {
     @chain = @desk.chain_to(jack.device)
-    if @chain.all(link => @has_room(link)) { @go_on_from(jack, cost) }
+    branches_owed = waiting.count(link => not @chain.has(link))
+    if branches_owed <= @later_screens() and @chain.all(link => @has_room(link)) {
+      @go_on_from(jack, cost)
+    }
   }
 }
 
 fn Search.next_number(self) -> Int { @order[@desk.screens.size] }
 fn Search.next_monitor(self) -> Monitor { @job.present.screens[@next_number()].monitor }
+fn Search.later_screens(self) -> Int { @order.size - @desk.screens.size - 1 }
 
+// Puts the screens back in their order, and the desk's idle pieces in the place of stand-ins.
 fn Search.finished_desk(self) -> Desk {
   var desk = copy @desk
   for at, number in @order { desk.screens[number] = @desk.screens[at] }
+
+  var stand_ins = @in_use.filter(piece => not @job.pieces.has(piece))
+  for idle in @job.pieces.filter(piece => not @in_use.has(piece)) {
+    at = stand_ins.find_last_where(piece => piece.part == idle.part) else continue
+    desk.swap_piece(stand_ins.remove(at), idle)
+  }
+
   desk
 }
 
@@ -146,9 +159,8 @@ fn Search.try_piece(edit self, piece: Piece, link: Link, cost: Cost) {
   _ = @chain.pop()
 }
 
-// Each such piece on the desk is worth trying, since one may be plugged in where it's needed. So is
-// a new one, which lets the desk's stay where they are for a later screen. It comes last, so that
-// it never wins a tie and leaves one of those idle.
+// Each such piece on the desk is worth trying, since one may be plugged in where it's needed. The
+// last is a stand-in for any other: one of those that's still idle at the end, or else a new one.
 fn Search.unused(self, part: Part) -> List<Piece> {
   on_desk = @job.pieces.filter(piece => piece.part == part)
   fetched = @in_use.count(piece => piece.part == part and not on_desk.has(piece))
@@ -179,6 +191,7 @@ fn Search.within_budget(self, cost: Cost, link: Link) -> Cost? {
 fn Search.can_add(self, link: Link) -> Bool {
   from = link.from.port()
   if not from.fits(link.to.port()) or from.shape == :vga or not @has_room(link) { return false }
+  if not @can_branch_enough(@chain + [link]) { return false }
 
   // USB graphics only ever fits the laptop's own sockets, so the first link settles who draws.
   first = @chain.first() else link
@@ -190,4 +203,50 @@ fn Search.can_add(self, link: Link) -> Bool {
 fn Search.has_room(self, link: Link) -> Bool {
   need = @next_monitor().native.rate
   @desk.need_on(link) + need <= link.rate() and @desk.screens_on(link) < link.pictures()
+}
+
+// Whether the piece between these links is only worth trying if another screen branches off there.
+// If none does, some other wiring that's tried costs no more.
+fn Search.needs_a_branch(self, into: Link, out: Link) -> Bool {
+  kept = Int(@present_links.has(into)) + Int(@present_links.has(out))
+
+  // It could be left out, since its neighbors fit each other, as they do around a splitter.
+  is_detour = into.from.port().fits(out.to.port()) and not into.to.device.is_usb_graphics()
+  if is_detour and kept < 2 { return true }
+
+  // A stand-in would do as well.
+  kept == 0 and into.to.device is :piece(piece) and @job.pieces.has(piece)
+}
+
+// Each branch that the next screen's chain needs takes a socket, a screen that's still to be wired,
+// and room for that screen's picture all the way from the laptop.
+fn Search.can_branch_enough(self, chain: [Link]) -> Bool {
+  var branches = 0
+  for at in reverse 1..chain.size {
+    into = chain[at - 1]
+    sharers = @desk.screens_on(into)
+    if sharers == 0 and @needs_a_branch(into, chain[at]) {
+      if not into.to.device.has_branches() { return false }
+      branches += 1
+    }
+
+    if branches > @later_screens() or sharers + 1 + branches > into.pictures() { return false }
+  }
+
+  true
+}
+
+// The links into those pieces of the wired screens that need a branch, and have none yet.
+fn Search.waiting_for_a_branch(self) -> List<Link> {
+  var waiting = List<Link>()
+  for screen in @desk.screens {
+    for at in 1..screen.chain.size {
+      into = screen.chain[at - 1]
+      if @desk.screens_on(into) == 1 and @needs_a_branch(into, screen.chain[at]) {
+        waiting.push(into)
+      }
+    }
+  }
+
+  waiting
 }

@@ -2,6 +2,7 @@
 import random
 import ./advice { advise }
 import ./arrangement { Arrangement }
+import ./crowded { crowded_desk }
 import ./cupboard { Cupboard }
 import ./diagnosis { diagnose }
 import ./tangled { tangled_desk }
@@ -57,6 +58,18 @@ test "the search finds the cheapest wiring of the existing parts, if there is on
   set_time_limit(120s)
   job = job_from(seed)
   expect job.cheapest(search(job, :existing_parts))?.cost == lowest_cost(job)
+}
+
+test "it does so on desks with docks, hubs and twins, where it skips the most" {
+  set_time_limit(120s)
+  for seed in 0..400 {
+    for present in [tangled_desk(u16(seed), 3), crowded_desk(u16(seed))] {
+      // Any more pieces would take the slow search too long.
+      if present.pieces().size > 6 { continue }
+      job = Job(present, Cupboard.holding([Part.all[seed % Part.all.size]]))
+      expect job.cheapest(search(job, :existing_parts))?.cost == lowest_cost(job)
+    }
+  }
 }
 
 test "no one or two parts that cost less than the advised ones would do" (seed: u8) {
