@@ -87,3 +87,25 @@ test "absurdly large counts don't break the page" {
   tab.reload()
   expect tab.texts(css("#fix h2")) == ["Take one HDMI cable from the cupboard"]
 }
+
+test "undoing a reset keeps a count that another tab has entered since" {
+  (first, second) = (open_tab("/"), open_tab("/"))
+  first.click("Cupboard")
+  first.click("One more Premium HDMI cable")
+  first.click("Reset the stock")
+  second.click("Cupboard")
+  second.click("One more Beacon graphics dock")
+  first.click("Undo")
+  expect second.value("Premium HDMI cable in stock") == "1"
+  expect second.value("Beacon graphics dock in stock") == "1"
+}
+
+test "undoing a missing spare keeps a count that has been entered since" {
+  tab = open_tab(backward_cable)
+  tab.click("HDMI cable isn't there")
+  tab.click("Cupboard")
+  tab.type("HDMI cable in stock", "12")
+  tab.press("enter")
+  tab.click("Undo")
+  expect tab.value("HDMI cable in stock") == "12"
+}
