@@ -3,7 +3,7 @@ import storage
 import widgets/toasts
 import ./rules/booking
 import ./rules/catalog { Part }
-import ./rules/cupboard { Cupboard }
+import ./rules/cupboard { Cupboard, Recount }
 import ./rules/plan { Plan }
 
 live saved = storage.slot("cupboard", Cupboard.usual())
@@ -23,22 +23,23 @@ pub fn book(plan: Plan) -> Bool { @saved.change(it => booking.book(edit it, plan
 pub fn unbook(plan: Plan) -> Bool { @saved.change(it => booking.unbook(edit it, plan)) }
 
 // For when the list promised more than the shelf holds.
-pub action correct(part: Part, found: Size) {
-  overlap if running
+pub fn correct(part: Part, found: Size) {
+  recount = @saved.change(it => {
+    before = copy it
+    it.set(part, found)
+    Recount { before, after: it }
+  })
 
-  listed = @contents.count(part)
-  set_count(part, found)
-  if await toasts.show_with_button("{part.title}: {found} in the cupboard.", "Undo") {
-    set_count(part, listed)
-  }
+  offer_undo("{part.title}: {found} in the cupboard.", recount)
 }
 
-pub action reset() {
+pub fn reset() {
+  before = @saved.change(it => replace(edit it, Cupboard.usual()))
+  offer_undo("The cupboard has its usual stock.", Recount { before, after: Cupboard.usual() })
+}
+
+action offer_undo(summary: Text, recount: Recount) {
   overlap if running
 
-  before = copy @contents
-  @saved.set(Cupboard.usual())
-  if await toasts.show_with_button("The cupboard has its usual stock.", "Undo") {
-    @saved.set(before)
-  }
+  if await toasts.show_with_button(summary, "Undo") { @saved.change(it => it.undo(recount)) }
 }

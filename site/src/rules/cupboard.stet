@@ -71,4 +71,21 @@ pub fn Cupboard.exchange(edit self, taken: [Part], returned: [Part]) -> Bool {
   true
 }
 
+// The cupboard just before and just after someone corrected its counts.
+pub data Recount { before: Cupboard, after: Cupboard }
+
+pub fn Cupboard.undo(edit self, recount: Recount) {
+  // Undo loses no later work: a count that has changed since is left as it is.
+  claim every part: Part {
+    now = (old self).count(part)
+    @count(part) == if now == recount.after.count(part) { recount.before.count(part) } else { now }
+  }
+
+  for part in Part.all {
+    if recount.before.count(part) != recount.after.count(part) {
+      @set(part, recount.before.count(part))
+    }
+  }
+}
+
 pub fn Cupboard.total(self) -> Int { Part.all.sum(part => Int(@count(part))) }
