@@ -41,5 +41,11 @@ pub fn reset() {
 action offer_undo(summary: Text, recount: Recount) {
   overlap if running
 
-  if await toasts.show_with_button(summary, "Undo") { @saved.change(it => it.undo(recount)) }
+  if not await toasts.show_with_button(summary, "Undo") { return }
+  for part in @saved.change(it => it.undo(recount)) {
+    toasts.show(
+      "{part.title}: the count has changed since, so it wasn't put back to {recount.before.count(part)}.",
+      kind: :warning,
+    )
+  }
 }

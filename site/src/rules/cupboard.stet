@@ -74,18 +74,27 @@ pub fn Cupboard.exchange(edit self, taken: [Part], returned: [Part]) -> Bool {
 // The cupboard just before and just after someone corrected its counts.
 pub data Recount { before: Cupboard, after: Cupboard }
 
-pub fn Cupboard.undo(edit self, recount: Recount) {
+// Returns the parts whose counts couldn't be put back.
+pub fn Cupboard.undo(edit self, recount: Recount) -> List<Part> {
   // Undo loses no later work: a count that has changed since is left as it is.
   claim every part: Part {
     now = (old self).count(part)
     @count(part) == if now == recount.after.count(part) { recount.before.count(part) } else { now }
   }
 
-  for part in Part.all {
-    if recount.before.count(part) != recount.after.count(part) {
-      @set(part, recount.before.count(part))
+  (before, after, newest) = (recount.before, recount.after, copy self)
+  for at, part in Part.all {
+    invariant every other: Part {
+      is_put_back = Part.all[..at].has(other) and newest.count(other) == after.count(other)
+      @count(other) == if is_put_back { before.count(other) } else { newest.count(other) }
     }
+
+    if newest.count(part) == after.count(part) { @set(part, before.count(part)) }
   }
+
+  Part.all.filter(
+    part => before.count(part) != after.count(part) and before.count(part) != @count(part)
+  )
 }
 
 pub fn Cupboard.total(self) -> Int { Part.all.sum(part => Int(@count(part))) }

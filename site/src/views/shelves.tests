@@ -98,6 +98,7 @@ test "undoing a reset keeps a count that another tab has entered since" {
   first.click("Undo")
   expect second.value("Premium HDMI cable in stock") == "1"
   expect second.value("Beacon graphics dock in stock") == "1"
+  expect first.count(css(".toast")) == 0
 }
 
 test "undoing a missing spare keeps a count that has been entered since" {
@@ -108,4 +109,5 @@ test "undoing a missing spare keeps a count that has been entered since" {
   tab.press("enter")
   tab.click("Undo")
   expect tab.value("HDMI cable in stock") == "12"
+  expect tab.is_visible("HDMI cable: the count has changed since, so it wasn't put back to 3.")
 }
