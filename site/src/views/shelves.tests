@@ -111,3 +111,11 @@ test "undoing a missing spare keeps a count that has been entered since" {
   expect tab.value("HDMI cable in stock") == "12"
   expect tab.is_visible("HDMI cable: the count has changed since, so it wasn't put back to 3.")
 }
+
+test "a typed count is kept when the cupboard is closed" {
+  tab = open_tab("/")
+  tab.click("Cupboard")
+  tab.type("HDMI cable in stock", "40")
+  tab.press("escape")
+  expect tab.count(css("dialog")) == 0 and tab.texts(css(".top .badge")) == ["57"]
+}
