@@ -1,4 +1,4 @@
-import test_tabs { css, open_tab }
+import test_tabs { becomes_true, css, open_tab }
 
 with test_tabs
 
@@ -112,10 +112,20 @@ test "undoing a missing spare keeps a count that has been entered since" {
   expect tab.is_visible("HDMI cable: the count has changed since, so it wasn't put back to 3.")
 }
 
-test "a typed count is kept when the cupboard is closed" {
+test "a typed count is kept, however the cupboard is closed" {
   tab = open_tab("/")
   tab.click("Cupboard")
   tab.type("HDMI cable in stock", "40")
-  tab.press("escape")
-  expect tab.count(css("dialog")) == 0 and tab.texts(css(".top .badge")) == ["57"]
+  match each("Escape", "Close", "a click outside") {
+    "Escape" => tab.press("escape")
+    "Close" => tab.click("Close")
+    else => {
+      tab.point_at(css("dialog"), -100.0, 300.0)
+      tab.pointer_down()
+      tab.pointer_up()
+    }
+  }
+
+  expect becomes_true(1s, () => tab.count(css("dialog")) == 0)
+  expect tab.texts(css(".top .badge")) == ["57"] and tab.is_focused("Cupboard")
 }
