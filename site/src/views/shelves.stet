@@ -34,13 +34,22 @@ pub view Shelves(on.close) {
   ]
   live table = data_table.table(@rows, row => row.part.name, @columns, is_paged: false)
 
-  <dialog.Sheet side={:right} class="shelves" aria-label="The cupboard" on.close={on.close()}>
+  // A field that's removed while it has the focus never reports what was typed in it.
+  action close() {
+    skip if running
+
+    Window.focus("close-cupboard")
+    await next_draw()
+    await on.close()
+  }
+
+  <dialog.Sheet side={:right} class="shelves" aria-label="The cupboard" on.close={close()}>
     <header>
       <hgroup>
         <h2>"The cupboard"</h2>
         <p>"Fixes use these spares before anything is bought. The counts stay in this browser."</p>
       </hgroup>
-      <button class="ghost icon" aria-label="Close" on.click={on.close()}>
+      <button id="close-cupboard" class="ghost icon" aria-label="Close" on.click={close()}>
         <Icon name={icons.x}/>
       </button>
     </header>
