@@ -129,3 +129,12 @@ test "a typed count is kept, however the cupboard is closed" {
   expect becomes_true(1s, () => tab.count(css("dialog")) == 0)
   expect tab.texts(css(".top .badge")) == ["57"] and tab.is_focused("Cupboard")
 }
+
+test "a ticket can be closed, whatever count was typed" {
+  tab = open_tab(backward_cable)
+  tab.click("Cupboard")
+  tab.type("DisplayPort-to-HDMI cable in stock", "72057594037927936")
+  tab.click("Close")
+  tab.click("It's fixed, so update the cupboard")
+  expect tab.is_visible("Ticket closed: 1 out of the cupboard, 1 in.")
+}
