@@ -130,10 +130,14 @@ test "a typed count is kept, however the cupboard is closed" {
   expect tab.texts(css(".top .badge")) == ["57"] and tab.is_focused("Cupboard")
 }
 
-test "a ticket can be closed, whatever count was typed" {
+test "parts can be put in, whatever count was typed" {
+  set_time_limit(120s)
   tab = open_tab(backward_cable)
   tab.click("Cupboard")
-  tab.type("DisplayPort-to-HDMI cable in stock", "72057594037927936")
+  typed = each(0, 1_000_000, 1_000_001, 2.pow(53), 2.pow(56) - 1, 2.pow(56), Int.max_value())
+  tab.type("DisplayPort-to-HDMI cable in stock", "{typed}")
+  tab.press("enter")
+  tab.click("One more DisplayPort-to-HDMI cable")
   tab.click("Close")
   tab.click("It's fixed, so update the cupboard")
   expect tab.is_visible("Ticket closed: 1 out of the cupboard, 1 in.")
