@@ -6,12 +6,21 @@ import ./rules/catalog { Part }
 import ./rules/cupboard { Cupboard, Recount }
 import ./rules/plan { Plan }
 
+// Far above any real stock, and far enough below the largest Size that parts can always be put in.
+const most_typed = 1_000_000
+
 live saved = storage.slot("cupboard", Cupboard.usual())
 
 pub live contents = @saved.value
 pub live is_unreadable = @saved.is_unreadable
 
-pub fn set_count(part: Part, count: Size) { @saved.change(it => it.set(part, count)) }
+pub fn set_count(part: Part, count: Size) {
+  if count > most_typed {
+    return toasts.show("A count can be at most {most_typed.with_commas()}.", kind: :warning)
+  }
+
+  @saved.change(it => it.set(part, count))
+}
 
 pub fn add_one(part: Part) { @saved.change(it => it.put_in(part)) }
 

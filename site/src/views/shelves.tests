@@ -1,4 +1,6 @@
+import json
 import test_tabs { becomes_true, css, open_tab }
+import ../rules/cupboard { Cupboard }
 
 with test_tabs
 
@@ -32,12 +34,13 @@ test "counts are kept after a reload, and a reset can be undone" {
 test "a count that isn't a whole number of parts is refused" {
   tab = open_tab("/")
   tab.click("Cupboard")
-  for typed in ["-1", "2.5", "lots", "", "99999999999999999999"] {
+  for typed in ["-1", "2.5", "lots", "", "1000001", "99999999999999999999"] {
     tab.type("HDMI cable in stock", typed)
     tab.press("enter")
     expect tab.texts(css(".top .badge")) == ["20"]
   }
 
+  expect tab.is_visible("A count can be at most 1,000,000.")
   tab.type("HDMI cable in stock", "40")
   tab.press("enter")
   expect tab.texts(css(".top .badge")) == ["57"]
@@ -78,13 +81,11 @@ test "a fix follows the stock that another tab enters" {
 
 test "absurdly large counts don't break the page" {
   tab = open_tab(backward_cable)
-  tab.click("Cupboard")
-  for part in ["HDMI cable", "Thin HDMI cable"] {
-    tab.type("{part} in stock", "72057594037927936")
-    tab.press("enter")
-  }
-
+  var cupboard = Cupboard.usual()
+  for part in [Part.hdmi, :thin_hdmi] { cupboard.set(part, 72057594037927936) }
+  tab.store(:local, "cupboard", json.encode(cupboard))
   tab.reload()
+  expect tab.texts(css(".top .badge")) == ["144115188075855887"]
   expect tab.texts(css("#fix h2")) == ["Take one HDMI cable from the cupboard"]
 }
 
@@ -141,4 +142,12 @@ test "parts can be put in, whatever count was typed" {
   tab.click("Close")
   tab.click("It's fixed, so update the cupboard")
   expect tab.is_visible("Ticket closed: 1 out of the cupboard, 1 in.")
+}
+
+test "a count that's too large doesn't stay in its field" {
+  tab = open_tab("/")
+  tab.click("Cupboard")
+  tab.type("HDMI cable in stock", "1000001")
+  tab.press("tab")
+  expect tab.value("HDMI cable in stock") == "3"
 }
