@@ -94,3 +94,9 @@ test "the drawings show the connector that's asked about, and which way round ea
   tab.click("DisplayPort-to-HDMI cable")
   expect tab.count(css(".open-end .shape-hdmi.plug")) == 1
 }
+
+test "a double click gives one answer" {
+  tab = open_tab("/?answers=blank.heron")
+  tab.double_click("Ledger 22")
+  expect tab.address() == "/?answers=blank.heron.ledger"
+}
