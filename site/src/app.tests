@@ -1,4 +1,4 @@
-import test_tabs { css, open_tab }
+import test_tabs { css, open_tab, wait }
 import ./rules/traced { interview_from }
 import ./samples { Sample }
 
@@ -95,8 +95,16 @@ test "the drawings show the connector that's asked about, and which way round ea
   expect tab.count(css(".open-end .shape-hdmi.plug")) == 1
 }
 
-test "a double click gives one answer" {
-  tab = open_tab("/?answers=blank.heron")
-  tab.double_click("Ledger 22")
-  expect tab.address() == "/?answers=blank.heron.ledger"
+test "a double click gives one answer, to any kind of question" {
+  set_time_limit(120s)
+  tab = open_tab("/")
+  answers: List<Text> = [
+    "Blank", "Heron 14", "Clerk 24", "HDMI", "USB-C-to-HDMI cable", "Heron 14", "Left USB-C",
+    "Ledger 22", "DVI", "DVI cable", "Nothing", "No more screens",
+  ]
+  for at, answer in answers {
+    tab.double_click(answer)
+    expect tab.texts(css(".trail li")) == answers[..=at]
+    wait(1s)
+  }
 }
