@@ -8,6 +8,7 @@ import ../rules/diagnosis { Symptom }
 import ../rules/interview { Answer, Interview }
 import ../words/questions
 
+// The second half of a double click lands on the next question's card, so a card ignores it.
 pub view Choices(interview: Interview) {
   <ul class="choices" class.few={interview.question == :symptom}>
     for answer in interview.choices() key answer.word() {
@@ -18,6 +19,7 @@ pub view Choices(interview: Interview) {
           class.known={is_known(interview, answer)}
           href={link_to(interview.address_after(answer))}
           aria-label={label}
+          on.click={if event.click_count > 1 { event.prevent_default() }}
         >
           <div class="drawing"><Drawing interview={interview} answer={answer}/></div>
           <strong>{label}</strong>
