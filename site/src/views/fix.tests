@@ -54,3 +54,14 @@ test "when nothing works, the page says whether one monitor is to blame" {
   too_many = open_tab("/?answers=blurry.dodo.draft.none.draft.none.draft.none")
   expect too_many.has_text(css("#fix"), "but not all of them together")
 }
+
+test "a cable stays in its adapter when the two are turned round together" {
+  tab = open_tab(
+    "/?answers=blank.dodo.ledger.1.hdmi_dvi.laptop.clerk.2.dp_hdmi_adapter.hdmi.none.none"
+  )
+  expect tab.texts(css(".steps li")) == [
+    "Unplug the DisplayPort-to-HDMI adapter from screen 2's DisplayPort socket.",
+    "Plug the DisplayPort-to-HDMI adapter into the Dodo 15's DisplayPort socket.",
+    "Plug the HDMI cable into screen 2's HDMI socket.",
+  ]
+}
