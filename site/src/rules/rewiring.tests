@@ -1,25 +1,69 @@
 import ./advice { advise }
 import ./cupboard { Cupboard }
+import ./desk { Device, Jack }
 import ./plan { Job }
+import ./ports { Shape }
 import ./traced { desk_from }
 
-test "the steps lead to the advised desk, and never use a port that's taken" (seed: u16) {
-  set_time_limit(120s)
-  present = desk_from(seed)
-  plan = advise(Job(present, Cupboard.usual())) else return
+// What someone at the desk sees of a link: whose plug is in which socket.
+data Seated { plug: Device, socket: Jack }
 
-  var links = present.links()
+fn seated(link: Link) -> Seated {
+  if link.to.port().fitting == :socket {
+    Seated { plug: link.from.device, socket: link.to }
+  } else {
+    Seated { plug: link.to.device, socket: link.from }
+  }
+}
+
+fn has_free_plug(device: Device, shape: Shape, seats: [Seated]) -> Bool {
+  seats.count(it => it.plug == device and it.socket.port().shape == shape)
+    < device.ports().count(port => port.fitting == :plug and port.shape == shape)
+}
+
+fn follow_the_steps(present: Desk) {
+  plan = advise(Job(present, Cupboard.usual())) else return
+  before = present.links().map(seated)
+  var seats = copy before, plugged = 0
   for step in steps(present, plan.desk()) {
     match step {
-      :remove(piece) => links.retain(it => not [it.from.device, it.to.device].has(:piece(piece)))
-      :unplug(link) => _ = links.remove(links.find(link) else panic("it isn't plugged in"))
+      :remove(piece) => seats.retain(it => not [it.plug, it.socket.device].has(:piece(piece)))
+      :unplug(link) => _ = seats.remove(seats.find(seated(link)) else panic("it isn't plugged in"))
       :plug(link) => {
-        expect not links.any(it => it.touches(link.from) or it.touches(link.to))
-        links.push(link)
+        seat = seated(link)
+        expect not before.has(seat)
+        expect not seats.any(it => it.socket == seat.socket)
+        expect has_free_plug(seat.plug, seat.socket.port().shape, seats)
+        seats.push(seat)
+        plugged += 1
       }
     }
   }
 
-  wanted = plan.desk().links()
-  expect links.size == wanted.size and wanted.all(link => links.has(link))
+  wanted = plan.desk().links().map(seated)
+  expect seats.size == wanted.size and wanted.all(seat => seats.has(seat))
+  expect plugged == plan.cost.new_links
+}
+
+test "the steps lead to the advised desk, use no port that's taken, and redo no plug" (seed: u16) {
+  set_time_limit(120s)
+  follow_the_steps(desk_from(seed))
+}
+
+test "so do those for 300 desks with a cable in a backward adapter" {
+  set_time_limit(120s)
+  var left = 300
+  for seed in 0..=u16.max_value() {
+    present = desk_from(seed)
+    if not present.links()
+        .any(link => link.to.port().flow == :output and link.to.port().fitting == :socket) {
+      continue
+    }
+
+    follow_the_steps(present)
+    left -= 1
+    if left == 0 { break }
+  }
+
+  expect left == 0
 }
