@@ -83,6 +83,27 @@ pub data Link { from: Jack, to: Jack }
 
 pub fn Link.touches(self, jack: Jack) -> Bool { @from == jack or @to == jack }
 
+// Whether one of these links has the same plug in the same socket, so that it needn't be touched.
+pub fn Link.is_seated_in(self, links: [Link]) -> Bool {
+  claim result == any other in links { is_same_seat(self, other) }
+
+  links.any(other => {
+    (@from.is_like(other.from) and @to.is_like(other.to))
+      or (@from.is_like(other.to) and @to.is_like(other.from))
+  })
+}
+
+fn Jack.is_like(self, other: Jack) -> Bool {
+  @device == other.device and (@index == other.index or @port() == other.port())
+}
+
+// It doesn't matter which way the picture passes, or which of a cable's two like ends is used.
+pub spec fn is_same_seat(a: Link, b: Link) -> Bool {
+  (from, to) = ((a.from.device, a.from.port()), (a.to.device, a.to.port()))
+  (other_from, other_to) = ((b.from.device, b.from.port()), (b.to.device, b.to.port()))
+  (from == other_from and to == other_to) or (from == other_to and to == other_from)
+}
+
 // A link carries what the weaker of its ends does. But USB graphics is fed with plain data, so the
 // socket that it's in doesn't limit it.
 pub fn Link.rate(self) -> Int {
@@ -114,7 +135,7 @@ pub spec fn is_drawn_by_laptop(screen: Screen) -> Bool {
 
 pub data Desk { laptop: Laptop, screens: List<Screen> = [] }
 
-pub spec fn is_plugged(desk: Desk, link: Link) -> Bool {
+spec fn is_plugged(desk: Desk, link: Link) -> Bool {
   any screen in desk.screens { screen.chain.has(link) }
 }
 

@@ -2,7 +2,7 @@
 import ./arrangement { Arrangement, works }
 import ./catalog { Part }
 import ./cupboard { Cupboard }
-import ./desk { Desk, Piece, is_plugged }
+import ./desk { Desk, Piece, is_same_seat }
 import ./counting
 
 // The desk as it is today, and the spare parts that could go on it.
@@ -54,7 +54,10 @@ pub type Plan {
   claim every item in @items { (item.source == :desk) == @present.pieces().has(item.piece) }
   claim @cost.spent == price_of_all_from(:shop, @items)
   claim @cost.from_stock == price_of_all_from(:cupboard, @items)
-  claim @cost.new_links == @arrangement.desk.links().count(link => not is_plugged(@present, link))
+  // A plug is new unless it's in that socket today.
+  claim @cost.new_links == @arrangement.desk.links().count(link => {
+    not any today in @present.links() { is_same_seat(link, today) }
+  })
 
 pub spec fn changes_nothing(plan: Plan) -> Bool {
   plan.arrangement.desk == plan.present
@@ -191,7 +194,7 @@ pub fn Job.plan(self, desk: Desk) -> Plan? {
   cost = Cost {
     spent: worth(items, :shop),
     from_stock: worth(items, :cupboard),
-    new_links: desk.links().count(link => not links.has(link)),
+    new_links: desk.links().count(link => not link.is_seated_in(links)),
   }
 
   Plan { present: @present, arrangement, items, cost }

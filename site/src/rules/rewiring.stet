@@ -8,8 +8,8 @@ pub type Step = remove(Piece) | unplug(Link) | plug(Link)
 pub fn steps(from: Desk, to: Desk) -> List<Step> {
   (before, after) = (from.links(), to.links())
   removed = left_over(from, to)
-  unplugged = before.filter(link => not after.has(link) and not involves(link, removed))
-  plugged = after.filter(link => not before.has(link))
+  unplugged = before.filter(link => not link.is_seated_in(after) and not involves(link, removed))
+  plugged = after.filter(link => not link.is_seated_in(before))
 
   removed.map(piece => Step.remove(piece))
     + unplugged.map(link => Step.unplug(link))

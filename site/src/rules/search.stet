@@ -181,7 +181,7 @@ fn Search.with_piece(self, cost: Cost, piece: Piece) -> Cost {
 
 // Adds a link to the cost, and returns none if the branch is then too dear to go on with.
 fn Search.within_budget(self, cost: Cost, link: Link) -> Cost? {
-  total = Cost { ..cost, new_links: cost.new_links + Int(not @present_links.has(link)) }
+  total = Cost { ..cost, new_links: cost.new_links + Int(not link.is_seated_in(@present_links)) }
   has_graphics = link.to.device.is_usb_graphics() or @in_use.any(it => it.part.kind == :graphics)
   least = Cost { ..total, spent: total.spent + (if has_graphics { 0 } else { @graphics_outlay }) }
   if @scope == :existing_parts and least.spent > 0 { return none }
@@ -208,7 +208,7 @@ fn Search.has_room(self, link: Link) -> Bool {
 // Whether the piece between these links is only worth trying if another screen branches off there.
 // If none does, some other wiring that's tried costs no more.
 fn Search.needs_a_branch(self, into: Link, out: Link) -> Bool {
-  kept = Int(@present_links.has(into)) + Int(@present_links.has(out))
+  kept = Int(into.is_seated_in(@present_links)) + Int(out.is_seated_in(@present_links))
 
   // It could be left out, since its neighbors fit each other, as they do around a splitter.
   is_detour = into.from.port().fits(out.to.port()) and not into.to.device.is_usb_graphics()
