@@ -67,3 +67,9 @@ test "when the wiring doesn't explain the complaint, a setting is suggested" {
   expect tab.texts(css("h1")) == ["The cables and adapters are fine"]
   expect tab.has_text(css("#verdict .alert"), "choose to extend the desktop")
 }
+
+test "a loose cable that wouldn't work anyway is said to be both" {
+  tab = open_tab("/?answers=blank.heron.vista.4.charging.none.none")
+  expect tab.texts(css(".findings b"))
+    == ["The USB-C charging cable isn't plugged in.", "The USB-C charging cable carries no video."]
+}
