@@ -117,3 +117,18 @@ test "they agree on 2,000 crowded desks, among which are the hard cases" {
   expect squeezed.any(it => it.showing is :own(_)) and squeezed.any(it => it.showing == :nothing)
   expect seen.any(it => it.limits.first() is some(:chip_is_busy(_)))
 }
+
+// The pieces that hold the first screen back, other than by being loose.
+fn faulty_pieces(desk: Desk) -> Set<Device> {
+  limits = diagnose(desk)[0].limits.filter(limit => limit is not :loose(_))
+  Set.of(limits.map(limit => limit.device()).filter(device => device is :piece(_)))
+}
+
+test "plugging in a loose piece brings no new faulty piece to light" (seed: u16) {
+  plugged = each(desk_from(seed), crowded_desk(seed))
+  if plugged.screens[0].chain.first()?.from.device is not some(:laptop(_)) { return }
+
+  var loose = copy plugged
+  _ = loose.screens[0].chain.remove(0)
+  expect faulty_pieces(loose) == faulty_pieces(plugged)
+}
