@@ -148,13 +148,14 @@ fn best_picture(rate: Int) -> Showing {
   :own(Resolution.all.last_where(resolution => resolution.rate <= rate) else return :nothing)
 }
 
-// One reason is enough to replace a piece. The laptop stays, so each of its limits is worth
-// knowing.
+// One reason is enough to replace a piece, though being loose isn't one. The laptop stays, so each
+// of its limits is worth knowing.
 fn once_for_each_piece(limits: [Limit]) -> List<Limit> {
   var kept = List<Limit>()
   for limit in limits {
     device = limit.device()
-    if device is not :piece(_) or not kept.any(it => it.device() == device) { kept.push(limit) }
+    has_reason = kept.any(it => it.device() == device and it is not :loose(_))
+    if device is not :piece(_) or not has_reason { kept.push(limit) }
   }
 
   kept

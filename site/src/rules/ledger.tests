@@ -45,7 +45,7 @@ type Faults { showing: Showing? = none, limits: List<Limit> = [], blamed: List<D
 fn Faults.add(edit self, device: Device, limit: Limit, showing: Showing) {
   if @showing is none { @showing = showing }
   if device is :piece(_) and @blamed.has(device) { return }
-  @blamed.push(device)
+  if limit is not :loose(_) { @blamed.push(device) }
   @limits.push(limit)
 }
 
