@@ -73,3 +73,8 @@ test "a loose cable that wouldn't work anyway is said to be both" {
   expect tab.texts(css(".findings b"))
     == ["The USB-C charging cable isn't plugged in.", "The USB-C charging cable carries no video."]
 }
+
+test "sharing isn't blamed when the dock couldn't drive that monitor alone" {
+  tab = open_tab("/?answers=blurry.osprey.clerk.1.hdmi.harbor.laptop.vista.3.dp.harbor.none")
+  expect tab.texts(css("h1")) == ["The Harbor dock is too slow"]  // 9.8, where 4K needs 12.5
+}
