@@ -21,7 +21,7 @@ pub type Limit =
   | no_video(Jack)
   | too_few_pictures(Jack)
   | chip_is_busy(Laptop)
-  | too_slow(jack: Jack, taken: Int)
+  | too_slow(jack: Jack, taken: Int, wanted: Resolution)
   | analog(Jack)
 
 pub fn Limit.device(self) -> Device {
@@ -29,7 +29,7 @@ pub fn Limit.device(self) -> Device {
     :no_cable(screen) => screen
     :chip_is_busy(laptop) => :laptop(laptop)
     :loose(jack) | :backward(jack) | :no_video(jack) | :too_few_pictures(jack) => jack.device
-    :too_slow(jack, _) | :analog(jack) => jack.device
+    :too_slow(jack, _, _) | :analog(jack) => jack.device
   }
 }
 
@@ -96,7 +96,7 @@ fn examine(desk: Desk, number: Int, streams: [Stream]) -> Finding {
   limits = breaks
     + full.map(end => Limit.too_few_pictures(end.jack))
     + chip
-    + slow.map(end => Limit.too_slow(end.jack, end.taken()))
+    + slow.map(end => Limit.too_slow(end.jack, end.taken(), screen.monitor.native))
     + analog_limits(screen.chain)
   Finding { showing, limits: once_for_each_piece(limits) }
 }

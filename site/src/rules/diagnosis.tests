@@ -42,7 +42,7 @@ test "the second screen on a dock gets what the first leaves" {
   desk = docked(:heron, "left USB-C", :draft, :draft)
   expect diagnose(desk)[0].symptom() is none
   expect last_screen(desk) == (:own(:full_hd), ["Harbor dock"])
-  expect diagnose(desk)[1].limits[0] is :too_slow(_, 56)
+  expect diagnose(desk)[1].limits[0] is :too_slow(_, 56, :quad_hd)
 }
 
 test "a screen is blank if too little is left for even the smallest picture" {
@@ -113,7 +113,7 @@ test "they agree on 2,000 crowded desks, among which are the hard cases" {
 
   for size in Resolution.all { expect seen.any(it => it.showing == :own(size)) }
   for other in 0..2 { expect seen.any(it => it.showing == :copy_of(other)) }
-  squeezed = seen.filter(it => it.limits.first() is some(:too_slow(_, taken)) and taken > 0)
+  squeezed = seen.filter(it => it.limits.first() is some(:too_slow(_, taken, _)) and taken > 0)
   expect squeezed.any(it => it.showing is :own(_)) and squeezed.any(it => it.showing == :nothing)
   expect seen.any(it => it.limits.first() is some(:chip_is_busy(_)))
 }

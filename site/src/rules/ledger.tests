@@ -86,7 +86,7 @@ fn judge(number: Int, screen: Screen, ledger: [Entry], busy: Laptop?) -> Finding
     if Resolution.all.first_where(size => size.rate == rate) is some(size) { fitting = :own(size) }
     for (jack, left) in with_room {
       if left == rate {
-        faults.add(jack.device, :too_slow(jack, jack.port().rate - left), fitting)
+        faults.add(jack.device, :too_slow(jack, jack.port().rate - left, native), fitting)
       }
     }
   }

@@ -59,7 +59,7 @@ view Explanation(number: Int, finding: Finding, native: Resolution) {
     if finding.limits.is_empty() { <p>"Everything on its way carries what it needs."</p> }
     for at, limit in finding.limits key at {
       if at == 1 { <h3>"Also in the way"</h3> }
-      <p><b>"{causes.cause(limit)}."</b>" {causes.reason(limit, native)}"</p>
+      <p><b>"{causes.cause(limit)}."</b>" {causes.reason(limit)}"</p>
     }
   </li>
 }

@@ -21,8 +21,8 @@ pub fn cause(limit: Limit) -> Text {
     :too_few_pictures(jack) => "{culprit(jack)} passes only {pictures(jack.port().pictures)}"
     :chip_is_busy(laptop) =>
       "the {laptop.title} draws only {pictures(laptop.pictures)} for monitors"
-    :too_slow(jack, 0) => "{culprit(jack)} is too slow"
-    :too_slow(jack, _) => "{culprit(jack)} is too slow to share"
+    :too_slow(jack, _, wanted) if jack.port().rate < wanted.rate => "{culprit(jack)} is too slow"
+    :too_slow(jack, _, _) => "{culprit(jack)} is too slow to share"
     :analog(jack) => "{the(jack.device)} is analog"
   })
 }
@@ -37,8 +37,8 @@ fn pictures(count: Int) -> Text {
   if count == 1 { "one picture" } else { "{count} pictures" }
 }
 
-// Says more about a limit, for a screen whose own resolution is `native`.
-pub fn reason(limit: Limit, native: Resolution) -> Text {
+// Says more about a limit.
+pub fn reason(limit: Limit) -> Text {
   match limit {
     :no_cable(_) => "Nothing is plugged into any of its sockets."
     :loose(jack) => "Its {port_name(jack)} isn't connected to anything."
@@ -49,7 +49,7 @@ pub fn reason(limit: Limit, native: Resolution) -> Text {
     :no_video(_) => "The plug fits, but it's only for power and data."
     :too_few_pictures(_) => "Any more screens behind it can only be given a copy."
     :chip_is_busy(_) => "Only USB graphics can add another, and an ordinary dock can't."
-    :too_slow(jack, taken) => {
+    :too_slow(jack, taken, wanted) => {
       rate = jack.port().rate
       left = if taken == 0 {
         ""
@@ -57,7 +57,7 @@ pub fn reason(limit: Limit, native: Resolution) -> Text {
         " Other screens take {gigabits(taken)}, which leaves {gigabits(rate - taken)}."
       }
 
-      "It carries {gigabits(rate)} Gb/s.{left} A {native.label} picture needs {gigabits(native.rate)}."
+      "It carries {gigabits(rate)} Gb/s.{left} A {wanted.label} picture needs {gigabits(wanted.rate)}."
     }
     :analog(_) => "VGA smears each pixel into the next, whatever the resolution."
   }

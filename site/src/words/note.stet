@@ -15,7 +15,7 @@ pub fn write(desk: Desk, reported: Symptom, advice: Plan?) -> Text {
     monitor = desk.screens[number].monitor
     lines.push("Screen {number + 1} ({monitor.title}) {causes.effect(finding, monitor.native)}.")
     for limit in finding.limits {
-      lines.push("- {causes.cause(limit)}. {causes.reason(limit, monitor.native)}")
+      lines.push("- {causes.cause(limit)}. {causes.reason(limit)}")
     }
   }
 
