@@ -9,6 +9,7 @@ with test_tabs
 // The fix takes an HDMI cable from the cupboard, and leaves a DisplayPort-to-HDMI cable over.
 const backward_cable = "/?answers=blank.heron.clerk.2.dp_to_hdmi.laptop.none"
 const close_button = "It's fixed, so update the cupboard"
+const largest_count = 72057594037927936
 
 fn saved_count(tab: test_tabs.BrowserTab, part: Part) -> Int? {
   json.try_decode<Cupboard>(try tab.stored(:local, "cupboard"))?.count(part)
@@ -98,4 +99,31 @@ test "the two diagrams and the saved cupboard account for every part" {
   for part in Part.all {
     expect saved_count(tab, part) == Cupboard.usual().count(part)
   }
+}
+
+test "a ticket that puts back a part whose count can't go up stays open until that's retyped" {
+  tab = open_tab(backward_cable)
+  tab.store(:local, "cupboard", `{"counts":[["dp_to_hdmi",72057594037927936],["hdmi",3]]}`)
+  tab.click(close_button)
+  expect tab.is_visible(
+    "DisplayPort-to-HDMI cable: the count is too large to add to. Retype it in the cupboard."
+  )
+  expect tab.address() == backward_cable
+  expect saved_count(tab, :hdmi) == 3 and saved_count(tab, :dp_to_hdmi) == largest_count
+
+  tab.click("Cupboard")
+  tab.type("DisplayPort-to-HDMI cable in stock", "1")
+  tab.click("Close")
+  tab.click(close_button)
+  expect saved_count(tab, :hdmi) == 2 and saved_count(tab, :dp_to_hdmi) == 2
+}
+
+test "Undo is refused if the spare's count can't go up again" {
+  tab = open_tab(backward_cable)
+  tab.click(close_button)
+  tab.store(:local, "cupboard", `{"counts":[["dp_to_hdmi",2],["hdmi",72057594037927936]]}`)
+  tab.click("Undo")
+  expect tab.is_visible("HDMI cable: the count is too large to add to. Retype it in the cupboard.")
+  expect tab.address() == "/"
+  expect saved_count(tab, :hdmi) == largest_count and saved_count(tab, :dp_to_hdmi) == 2
 }
