@@ -2,6 +2,9 @@
 import json { Json }
 import ./catalog { Part }
 
+// The counts come from storage, so none that can be read may make the page panic.
+must only panic explicitly
+
 pub type Cupboard { counts: Map<Part, Size> = Map() }
 pub Cupboard is Json
 
