@@ -3,10 +3,10 @@ import storage
 import widgets/toasts
 import ./rules/booking
 import ./rules/catalog { Part }
-import ./rules/cupboard { Cupboard, Recount }
+import ./rules/cupboard { Cupboard, Recount, Refusal }
 import ./rules/plan { Plan }
 
-// Far above any real stock, and far enough below the largest Size that parts can always be put in.
+// Far above any real stock, and far enough below the largest Size that retyping a count makes room.
 const most_typed = 1_000_000
 
 live saved = storage.slot("cupboard", Cupboard.usual())
@@ -22,14 +22,23 @@ pub fn set_count(part: Part, count: Size) {
   @saved.change(it => it.set(part, count))
 }
 
-pub fn add_one(part: Part) { @saved.change(it => it.put_in(part)) }
+pub fn add_one(part: Part) {
+  @saved.change(it => it.put_in(part)) catch _ { ask_to_retype(part) }
+}
+
+pub fn ask_to_retype(part: Part) {
+  toasts.show(
+    "{part.title}: the count is too large to add to. Retype it in the cupboard.",
+    kind: :warning,
+  )
+}
 
 pub fn remove_one(part: Part) { @saved.change(it => _ = it.take_out(part)) }
 
-// Returns false, and changes nothing, if a part that's to be taken isn't there.
-pub fn book(plan: Plan) -> Bool { @saved.change(it => booking.book(edit it, plan)) }
+// Each of these changes nothing if it fails.
+pub fn book(plan: Plan) fails Refusal { @saved.change(it => booking.book(edit it, plan)) }
 
-pub fn unbook(plan: Plan) -> Bool { @saved.change(it => booking.unbook(edit it, plan)) }
+pub fn unbook(plan: Plan) fails Refusal { @saved.change(it => booking.unbook(edit it, plan)) }
 
 // For when the list promised more than the shelf holds.
 pub fn correct(part: Part, found: Size) {

@@ -3,14 +3,15 @@ import router
 import widgets/toasts
 import ./links { link_to }
 import ./rules/booking { movements }
+import ./rules/cupboard { Refusal }
 import ./rules/plan { Plan }
 import ./stock
 
 // Books the spares out and the left-over parts in. The start page then takes the ticket's place in
 // the history, so that Back doesn't offer to book them again.
 pub fn close(plan: Plan, answers: Str) {
-  if not stock.book(plan) {
-    return toasts.show("One of those spares has just been taken.", kind: :warning)
+  stock.book(plan) catch refusal {
+    return warn(refusal, "One of those spares has just been taken.")
   }
 
   router.replace("/")
@@ -23,10 +24,17 @@ action offer_to_reopen(plan: Plan, answers: Text) {
   moves = movements(plan)
   summary = "Ticket closed: {moves.taken.size} out of the cupboard, {moves.returned.size} in."
   if not await toasts.show_with_button(summary, "Undo", kind: :success) { return }
-  if stock.unbook(plan) {
-    router.push(link_to(answers))
-  } else {
-    toasts.show("That can't be undone, since a part that was put back has gone.", kind: :warning)
+  stock.unbook(plan) catch refusal {
+    return warn(refusal, "That can't be undone, since a part that was put back has gone.")
+  }
+
+  router.push(link_to(answers))
+}
+
+fn warn(refusal: Refusal, if_missing: Str) {
+  match refusal {
+    :missing => toasts.show(if_missing, kind: :warning)
+    :full(part) => stock.ask_to_retype(part)
   }
 }
 

@@ -15,13 +15,14 @@ spec fn adds_up(before: Cupboard, plan: Plan, after: Cupboard) -> Bool {
   }
 }
 
-// Returns false if one of the plan's spares has gone since it was made.
-pub fn book(edit cupboard: Cupboard, plan: Plan) -> Bool {
-  claim result == every part: Part {
-    how_many_from(:cupboard, part, plan.items) <= (old cupboard).count(part)
+// Fails if one of the plan's spares has gone since it was made, or a count would get too large.
+pub fn book(edit cupboard: Cupboard, plan: Plan) {
+  claim succeeds == every part: Part {
+    left = (old cupboard).count(part) - how_many_from(:cupboard, part, plan.items)
+    left >= 0 and left + how_many(part, left_over(plan.present, plan.desk())) <= Size.largest()
   }
 
-  claim if result {
+  claim if succeeds {
     adds_up(old cupboard, plan, cupboard)
   } else {
     identical(cupboard, old cupboard)
@@ -31,13 +32,14 @@ pub fn book(edit cupboard: Cupboard, plan: Plan) -> Bool {
   cupboard.exchange(moves.taken, moves.returned)
 }
 
-// Returns false if a part that was put back has gone again.
-pub fn unbook(edit cupboard: Cupboard, plan: Plan) -> Bool {
-  claim result == every part: Part {
-    how_many(part, left_over(plan.present, plan.desk())) <= (old cupboard).count(part)
+// Fails if a part that was put back has gone again, or a count would get too large.
+pub fn unbook(edit cupboard: Cupboard, plan: Plan) {
+  claim succeeds == every part: Part {
+    left = (old cupboard).count(part) - how_many(part, left_over(plan.present, plan.desk()))
+    left >= 0 and left + how_many_from(:cupboard, part, plan.items) <= Size.largest()
   }
 
-  claim if result {
+  claim if succeeds {
     adds_up(cupboard, plan, old cupboard)
   } else {
     identical(cupboard, old cupboard)

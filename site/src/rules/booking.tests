@@ -1,3 +1,4 @@
+import ./cupboard { Refusal }
 import ./plan { Job }
 import ./wiring { one_screen, via }
 
@@ -15,8 +16,21 @@ fn listed(cupboard: Cupboard) -> List<Part> {
 test "a fix is booked and unbooked, and neither can overdraw the cupboard" {
   plan = with_three_kinds_of_part()
   var cupboard = Cupboard.holding([:dp, :vga])
-  expect book(edit cupboard, plan) and listed(cupboard) == [:charging, :vga]
-  expect not book(edit cupboard, plan) and listed(cupboard) == [:charging, :vga]
-  expect unbook(edit cupboard, plan) and listed(cupboard) == [:dp, :vga]
-  expect not unbook(edit cupboard, plan) and listed(cupboard) == [:dp, :vga]
+  book(edit cupboard, plan)
+  expect listed(cupboard) == [:charging, :vga]
+  expect book(edit cupboard, plan) fails Refusal.missing
+  expect listed(cupboard) == [:charging, :vga]
+  unbook(edit cupboard, plan)
+  expect listed(cupboard) == [:dp, :vga]
+  expect unbook(edit cupboard, plan) fails Refusal.missing
+  expect listed(cupboard) == [:dp, :vga]
+}
+
+test "a count that has room for one part but not for two is named, and nothing is booked" {
+  var cupboard = Cupboard.holding([:dp])
+  cupboard.set(:vga, 2.pow(56) - 1)
+  expect cupboard.exchange([:dp], [:hdmi, :vga, :vga]) fails Refusal.full(:vga)
+  expect cupboard.count(:dp) == 1 and cupboard.count(:hdmi) == 0
+  cupboard.exchange([:dp], [:vga])
+  expect cupboard.count(:vga) == 2.pow(56)
 }

@@ -8,9 +8,12 @@ must only panic explicitly
 pub type Cupboard { counts: Map<Part, Size> = Map() }
 pub Cupboard is Json
 
+// Why the counts were left as they were. `full` has a part whose count would get too large to keep.
+pub type Refusal = missing | full(Part)
+
 pub fn Cupboard.holding(parts: [Part]) -> Cupboard {
   var cupboard = Cupboard {}
-  for part in parts { cupboard.put_in(part) }
+  for part in parts { cupboard.set(part, parts.count(it => it == part)) }
   cupboard
 }
 
@@ -31,7 +34,13 @@ pub fn Cupboard.set(edit self, part: Part, count: Size) {
   @counts[part] = count
 }
 
-pub fn Cupboard.put_in(edit self, part: Part) { @set(part, @count(part) + 1) }
+pub fn Cupboard.put_in(edit self, part: Part) {
+  claim fails == ((old self).count(part) == Size.largest())
+  claim if fails { identical(self, old self) } else { @count(part) == (old self).count(part) + 1 }
+  claim every other: Part { other == part or @count(other) == (old self).count(other) }
+
+  @set(part, Size.of(@count(part) + 1) else fail Refusal.full(part))
+}
 
 // Returns false if there's none.
 pub fn Cupboard.take_out(edit self, part: Part) -> Bool {
@@ -41,11 +50,15 @@ pub fn Cupboard.take_out(edit self, part: Part) -> Bool {
   true
 }
 
-// Does all of it, or else returns false and does none, if a part that's to be taken isn't there.
-pub fn Cupboard.exchange(edit self, taken: [Part], returned: [Part]) -> Bool {
-  claim result == every part: Part { taken.count(it => it == part) <= (old self).count(part) }
-  claim if not result { identical(self, old self) }
-  claim if result {
+// Does all of it, or else fails and does none.
+pub fn Cupboard.exchange(edit self, taken: [Part], returned: [Part]) {
+  claim succeeds == every part: Part {
+    left = (old self).count(part) - taken.count(it => it == part)
+    left >= 0 and left + returned.count(it => it == part) <= Size.largest()
+  }
+
+  claim if fails { identical(self, old self) }
+  claim if succeeds {
     every part: Part {
       @count(part)
         == (old self).count(part) - taken.count(it => it == part) + returned.count(it => it == part)
@@ -58,7 +71,7 @@ pub fn Cupboard.exchange(edit self, taken: [Part], returned: [Part]) -> Bool {
       after.count(other) == @count(other) - taken[..at].count(it => it == other)
     }
 
-    if not after.take_out(part) { return false }
+    if not after.take_out(part) { fail Refusal.missing }
   }
 
   for at, part in returned {
@@ -71,7 +84,6 @@ pub fn Cupboard.exchange(edit self, taken: [Part], returned: [Part]) -> Bool {
   }
 
   self = after
-  true
 }
 
 // The cupboard just before and just after someone corrected its counts.

@@ -157,7 +157,9 @@ test "One more of a part whose count can't go up is refused, with a warning" {
   tab.store(:local, "cupboard", `{"counts":[["dp_to_hdmi",72057594037927936],["hdmi",3]]}`)
   tab.click("Cupboard")
   tab.click("One more DisplayPort-to-HDMI cable")
-  expect tab.texts(css(".toast[data-kind=warning]"))
-    == ["DisplayPort-to-HDMI cable: the count is too large to add to. Retype it in the cupboard."]
+  expect tab.count(css(".toast[data-kind=warning]")) == 1
+  expect tab.is_visible(
+    "DisplayPort-to-HDMI cable: the count is too large to add to. Retype it in the cupboard."
+  )
   expect tab.value("DisplayPort-to-HDMI cable in stock") == "72057594037927936"
 }
