@@ -34,11 +34,17 @@ fn every_chain(so_far: [Link], open: Jack, screen: Device, pool: [Piece]) -> Lis
   chains
 }
 
-// The lowest cost of any wiring of the parts that the job owns, as plan.stet judges them.
-fn lowest_cost(job: Job) -> Cost? {
+// The lowest cost of any wiring of the parts that the job owns, and those in the basket, as
+// plan.stet judges them.
+fn lowest_cost(job: Job, basket: [Part] = []) -> Cost? {
   laptop = job.present.laptop
-  pool =
-    Part.all.flat_map(part => List.filled_by(job.owned(part), serial => Piece { part, serial }))
+  pool = Part.all.flat_map(part => {
+    List.filled_by(job.owned(part) + basket.count(it => it == part), serial => Piece {
+      part,
+      serial,
+    })
+  })
+
   var desks: List<Desk> = [Desk { laptop }]
   for number, screen in job.present.screens {
     end = Device.screen(number, screen.monitor)
@@ -70,6 +76,25 @@ test "it does so on desks with docks, hubs and twins, where it skips the most" {
       expect job.cheapest(search(job, :existing_parts))?.cost == lowest_cost(job)
     }
   }
+}
+
+test "when something is bought, no wiring of the same parts takes fewer new plugs" {
+  set_time_limit(120s)
+  var compared = 0
+  for seed in 0..150 {
+    for present in [desk_from(u16(seed)), crowded_desk(u16(seed))] {
+      job = Job(present, Cupboard.holding(Part.all[seed % Part.all.size..][..seed % 2]))
+      plan = advise(job) else continue
+      basket = plan.pieces_from(:shop).map(piece => piece.part)
+
+      // Any more pieces would take the slow search too long.
+      if basket.is_empty() or present.pieces().size + basket.size > 6 { continue }
+      expect plan.cost == lowest_cost(job, basket: basket)
+      compared += 1
+    }
+  }
+
+  expect compared >= 100
 }
 
 test "no one or two parts that cost less than the advised ones would do" (seed: u8) {

@@ -65,3 +65,13 @@ test "a cable stays in its adapter when the two are turned round together" {
     "Plug the HDMI cable into screen 2's HDMI socket.",
   ]
 }
+
+test "of two fixes that buy the same cable, the one with fewer new plugs is advised" {
+  tab = open_tab("/?answers=blank.heron.clerk.3.vga.harbor.laptop.2.none")
+  tab.store(:local, "cupboard", `{"counts":[]}`)
+  expect tab.texts(css("#fix h2")) == ["Buy one HDMI cable, for $8"]
+  expect tab.texts(css(".steps li")).filter(step => step.starts_with("Plug")) == [
+    "Plug the HDMI cable into the Heron 14's HDMI socket.",
+    "Plug the HDMI cable into screen 1's HDMI socket.",
+  ]
+}
