@@ -13,13 +13,17 @@ pub table Symptom | label: Str {
 // `own` is a picture that's drawn for this screen, and `copy_of` has another screen's number.
 pub type Showing = nothing | own(Resolution) | copy_of(Int)
 
-// Each case names the port at fault. In `too_slow`, `taken` is what earlier screens already use.
+// The port that has the least room for a copy of this size, when that's too little.
+pub data Bottleneck { jack: Jack, taken: Int, size: Resolution }
+
+// Each case names the port at fault, and `taken` is what earlier screens already use of a port. The
+// one that forces a copy has a `bottleneck` if the copy doesn't get through.
 pub type Limit =
   | no_cable(Device)
   | loose(Jack)
   | backward(Jack)
   | no_video(Jack)
-  | too_few_pictures(Jack)
+  | too_few_pictures(jack: Jack, bottleneck: Bottleneck?)
   | chip_is_busy(Laptop)
   | too_slow(jack: Jack, taken: Int, wanted: Resolution)
   | analog(Jack)
@@ -28,8 +32,8 @@ pub fn Limit.device(self) -> Device {
   match self {
     :no_cable(screen) => screen
     :chip_is_busy(laptop) => :laptop(laptop)
-    :loose(jack) | :backward(jack) | :no_video(jack) | :too_few_pictures(jack) => jack.device
-    :too_slow(jack, _, _) | :analog(jack) => jack.device
+    :loose(jack) | :backward(jack) | :no_video(jack) | :analog(jack) => jack.device
+    :too_few_pictures(jack, _) | :too_slow(jack, _, _) => jack.device
   }
 }
 
@@ -83,10 +87,12 @@ fn examine(desk: Desk, number: Int, streams: [Stream]) -> Finding {
     .filter(end => end.rate() > 0 and not end.is_full() and end.spare() < screen.need())
     .sorted_by(end => end.spare())
 
-  showing: Showing = if not breaks.is_empty() {
+  is_copy = breaks.is_empty() and not full.is_empty()
+  bottleneck = if is_copy { bottleneck_for(full[0].streams[0], ends) } else { none }
+  showing: Showing = if not breaks.is_empty() or bottleneck is not none {
     :nothing
-  } else if full.first() is some(end) {
-    :copy_of(end.streams[0].number)
+  } else if is_copy {
+    :copy_of(full[0].streams[0].number)
   } else if not chip.is_empty() {
     :nothing
   } else {
@@ -94,7 +100,9 @@ fn examine(desk: Desk, number: Int, streams: [Stream]) -> Finding {
   }
 
   limits = breaks
-    + full.map(end => Limit.too_few_pictures(end.jack))
+    + List.filled_by(full.size, at => {
+      Limit.too_few_pictures(full[at].jack, if at == 0 { bottleneck } else { none })
+    })
     + chip
     + slow.map(end => Limit.too_slow(end.jack, end.taken(), screen.monitor.native))
     + analog_limits(screen.chain)
@@ -119,6 +127,14 @@ fn video_ends(chain: [Link], streams: [Stream]) -> List<End> {
   }
 
   ends
+}
+
+// A copy needs no more room where its picture passes already. Earlier copies aren't counted, since
+// on a desk of three screens, a link that has one can only be asked for the same picture again.
+fn bottleneck_for(copied: Stream, ends: [End]) -> Bottleneck? {
+  end = try ends.filter(end => not end.streams.has(copied)).min_by(end => end.spare())
+  if end.spare() >= copied.resolution.rate { return none }
+  Bottleneck { jack: end.jack, taken: end.taken(), size: copied.resolution }
 }
 
 // A loose plug, and any one-way piece that's the wrong way round.

@@ -1,6 +1,7 @@
 import ./arrangement { Arrangement }
 import ./crowded { crowded_desk }
 import ./ledger { diagnose_by_ledger }
+import ./tangled { tangled_desk }
 import ./traced { desk_from }
 import ./wiring { backward, docked, one_screen, via, wire }
 
@@ -116,6 +117,30 @@ test "they agree on 2,000 crowded desks, among which are the hard cases" {
   squeezed = seen.filter(it => it.limits.first() is some(:too_slow(_, taken, _)) and taken > 0)
   expect squeezed.any(it => it.showing is :own(_)) and squeezed.any(it => it.showing == :nothing)
   expect seen.any(it => it.limits.first() is some(:chip_is_busy(_)))
+  expect seen.any(it => it.limits.first() is some(:too_few_pictures(_, some(_))))
+}
+
+// Desks of each kind that the tests can generate.
+fn desks_from(seed: u16) -> List<Desk> {
+  [desk_from(seed), crowded_desk(seed), tangled_desk(seed, 1 + Int(seed) % 6)]
+}
+
+test "no link is said to pass more pictures, own or copied, than it can carry" {
+  set_time_limit(120s)
+  for desk in List.filled_by(1000, seed => u16(seed)).flat_map(desks_from) {
+    findings = diagnose(desk)
+    for link in desk.links() {
+      var sizes = Map<Int, Resolution>()
+      for number, screen in desk.screens {
+        picture = findings[number].picture(number) else continue
+        :own(size) = findings[picture].showing else panic("only a screen's own picture is copied")
+        if screen.chain.has(link) { sizes[picture] = size }
+      }
+
+      expect sizes.size <= link.pictures()
+      expect sizes.values().sum(size => Int(size.rate)) <= link.rate()
+    }
+  }
 }
 
 // The pieces that hold the first screen back, other than by being loose.

@@ -2,10 +2,11 @@
 // port by port, and uses none of the real one's helpers.
 import ./catalog { Laptop }
 import ./desk { Desk, Device, Jack, Screen }
-import ./diagnosis { Finding, Limit, Showing }
+import ./diagnosis { Bottleneck, Finding, Limit, Showing }
 import ./ports { Resolution }
 
-data Entry { jack: Jack, screen: Int, rate: Int }
+// `screen` is the one that the picture is drawn for, even where only a copy of it passes.
+data Entry { jack: Jack, screen: Int, size: Resolution, is_copy: Bool = false }
 
 pub fn diagnose_by_ledger(desk: Desk) -> List<Finding> {
   var ledger = List<Entry>(), findings = List<Finding>(), chip_pictures = desk.laptop.pictures
@@ -15,8 +16,13 @@ pub fn diagnose_by_ledger(desk: Desk) -> List<Finding> {
     busy: Laptop? = if needs_chip and chip_pictures == 0 { desk.laptop } else { none }
     finding = judge(number, screen, ledger, busy)
     if finding.showing is :own(size) {
-      ledger += route.map(jack => Entry { jack, screen: number, rate: size.rate })
+      ledger += route.map(jack => Entry { jack, screen: number, size })
       if needs_chip { chip_pictures -= 1 }
+    }
+
+    if finding.showing is :copy_of(other) and findings[other].showing is :own(size) {
+      added = route.filter(jack => not ledger.any(it => it.jack == jack and it.screen == other))
+      ledger += added.map(jack => Entry { jack, screen: other, size, is_copy: true })
     }
 
     findings.push(finding)
@@ -49,6 +55,21 @@ fn Faults.add(edit self, device: Device, limit: Limit, showing: Showing) {
   @limits.push(limit)
 }
 
+// Tries each amount of room that's too little for the copy, from the least up.
+fn stop_for(copied: Entry, route: [Jack], ledger: [Entry]) -> Bottleneck? {
+  for room in 0..copied.size.rate {
+    for jack in route {
+      entries = ledger.filter(entry => entry.jack == jack)
+      taken = entries.sum(entry => Int(entry.size.rate))
+      if jack.port().rate - taken == room and entries.all(entry => entry.screen != copied.screen) {
+        return Bottleneck { jack, taken, size: copied.size }
+      }
+    }
+  }
+
+  none
+}
+
 // `busy` is the laptop, if the screen needs a picture from its chip and there's none left.
 fn judge(number: Int, screen: Screen, ledger: [Entry], busy: Laptop?) -> Finding {
   (native, route) = (screen.monitor.native, video_route(screen))
@@ -71,11 +92,13 @@ fn judge(number: Int, screen: Screen, ledger: [Entry], busy: Laptop?) -> Finding
   // Each port that has room for another picture, with the bandwidth that it has left.
   var with_room = List<(Jack, Int)>()
   for jack in route.reversed() {
-    entries = ledger.filter(entry => entry.jack == jack)
+    entries = ledger.filter(entry => entry.jack == jack and not entry.is_copy)
     if entries.size == jack.port().pictures {
-      faults.add(jack.device, :too_few_pictures(jack), :copy_of(entries[0].screen))
+      stop = if faults.showing is none { stop_for(entries[0], route, ledger) } else { none }
+      showing: Showing = if stop is none { :copy_of(entries[0].screen) } else { :nothing }
+      faults.add(jack.device, :too_few_pictures(jack, stop), showing)
     } else if jack.port().rate > 0 {
-      with_room.insert(0, (jack, jack.port().rate - entries.sum(entry => entry.rate)))
+      with_room.insert(0, (jack, jack.port().rate - entries.sum(entry => Int(entry.size.rate))))
     }
   }
 

@@ -78,3 +78,39 @@ test "sharing isn't blamed when the dock couldn't drive that monitor alone" {
   tab = open_tab("/?answers=blurry.osprey.clerk.1.hdmi.harbor.laptop.vista.3.dp.harbor.none")
   expect tab.texts(css("h1")) == ["The Harbor dock is too slow"]  // 9.8, where 4K needs 12.5
 }
+
+test "a copy that can't get through is blank, and the piece that forces it is still the limit" {
+  tab = open_tab(
+    "/?answers=blank.heron.draft.1.hdmi.splitter.2.laptop.ledger.1.hdmi_dvi.splitter.none"
+  )
+  expect tab.texts(css("h1")) == ["The HDMI splitter passes only one picture"]
+  expect tab.texts(css(".findings h2")) == ["Screen 1 is sharp at 1440p", "Screen 2 stays blank"]
+  expect tab.texts(css(".findings h2 + p"))[1]
+    == "The HDMI splitter passes only one picture. Any more screens behind it can only be given a copy. At 1440p, the copy needs 5.6 Gb/s, but the HDMI–DVI cable carries 4.0."
+  expect tab.texts(css("#verdict [data-tone] strong")) == ["Heron 14", "HDMI splitter"]
+  expect tab.count(css("#verdict .alert")) == 0 and tab.count(css("#verdict .no-signal")) == 1
+  expect tab.texts(css("#fix h2")) == ["Take one USB-C-to-HDMI adapter from the cupboard"]
+}
+
+test "a copy that gets through is shown, whatever the monitor's own size" {
+  answers = each(
+    "copying.heron.clerk.1.hdmi.splitter.2.laptop.ledger.1.hdmi_dvi.splitter.none",
+    "copying.kestrel.draft.1.hdmi.pebble.2.laptop.1.clerk.1.hdmi-2.pebble.none",
+    // Screen 1's own cable holds it to 1080p, so that's the size of the copy.
+    "copying.heron.draft.3.hdmi_dvi.splitter.2.laptop.ledger.1.hdmi_dvi-2.splitter.none",
+  )
+  tab = open_tab("/?answers={answers}")
+  expect tab.texts(css(".findings h2"))[1] == "Screen 2 copies screen 1"
+  expect not tab.has_text(css(".findings"), "the copy needs")
+}
+
+test "a copy needs room beside another screen's picture" {
+  tab = open_tab(
+    "/?answers=blank.osprey.draft.1.hdmi.harbor.laptop.clerk.2.dp.dp_hub.2.harbor.clerk.2.dp-2.dp_hub"
+  )
+  expect tab.texts(css(".findings h2"))[2] == "Screen 3 stays blank"
+  expect tab.has_text(
+    css(".findings"),
+    "the copy needs 5.6 Gb/s, but the Harbor dock's DisplayPort socket carries 8.6. Other screens take 3.2, which leaves 5.4.",
+  )
+}

@@ -1,6 +1,6 @@
 // The wording of a diagnosis.
 import ../rules/desk { Jack }
-import ../rules/diagnosis { Finding, Limit, Symptom }
+import ../rules/diagnosis { Bottleneck, Finding, Limit, Symptom }
 import ../rules/ports { Resolution, gigabits }
 import ./names { capitalized, full_name, port_name, the }
 
@@ -18,7 +18,7 @@ pub fn cause(limit: Limit) -> Text {
     :loose(jack) => "{the(jack.device)} isn't plugged in"
     :backward(jack) => "{the(jack.device)} is the wrong way round"
     :no_video(jack) => "{culprit(jack)} carries no video"
-    :too_few_pictures(jack) => "{culprit(jack)} passes only {pictures(jack.port().pictures)}"
+    :too_few_pictures(jack, _) => "{culprit(jack)} passes only {pictures(jack.port().pictures)}"
     :chip_is_busy(laptop) =>
       "the {laptop.title} draws only {pictures(laptop.pictures)} for monitors"
     :too_slow(jack, _, wanted) if jack.port().rate < wanted.rate => "{culprit(jack)} is too slow"
@@ -47,20 +47,29 @@ pub fn reason(limit: Limit) -> Text {
       "It turns {from} into {to}, and can't do the reverse. Here its {to} end faces the laptop."
     }
     :no_video(_) => "The plug fits, but it's only for power and data."
-    :too_few_pictures(_) => "Any more screens behind it can only be given a copy."
+    :too_few_pictures(_, bottleneck) => {
+      more = if bottleneck is some(it) { " {why_no_copy(it)}" } else { "" }
+      "Any more screens behind it can only be given a copy.{more}"
+    }
     :chip_is_busy(_) => "Only USB graphics can add another, and an ordinary dock can't."
     :too_slow(jack, taken, wanted) => {
-      rate = jack.port().rate
-      left = if taken == 0 {
-        ""
-      } else {
-        " Other screens take {gigabits(taken)}, which leaves {gigabits(rate - taken)}."
-      }
-
-      "It carries {gigabits(rate)} Gb/s.{left} A {wanted.label} picture needs {gigabits(wanted.rate)}."
+      (rate, left) = (gigabits(jack.port().rate), what_is_left(jack, taken))
+      "It carries {rate} Gb/s.{left} A {wanted.label} picture needs {gigabits(wanted.rate)}."
     }
     :analog(_) => "VGA smears each pixel into the next, whatever the resolution."
   }
+}
+
+fn why_no_copy(bottleneck: Bottleneck) -> Text {
+  (jack, size) = (bottleneck.jack, bottleneck.size)
+  "At {size.label}, the copy needs {gigabits(size.rate)} Gb/s, but {culprit(jack)} carries "
+    + "{gigabits(jack.port().rate)}.{what_is_left(jack, bottleneck.taken)}"
+}
+
+// A sentence to follow the port's rate, if other screens use some of that.
+fn what_is_left(jack: Jack, taken: Int) -> Text {
+  if taken == 0 { return "" }
+  " Other screens take {gigabits(taken)}, which leaves {gigabits(jack.port().rate - taken)}."
 }
 
 // What comes of it, as the end of a sentence that begins with the screen's name.
