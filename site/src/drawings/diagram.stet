@@ -103,11 +103,11 @@ view Joint(wire: Wire, desk: Desk, has_figures: Bool) {
   live (column, lane) = wire.middle()
   live socket = if wire.link.from.port().fitting == :socket { wire.link.from } else { wire.link.to }
   live (need, rate) = (desk.need_on(wire.link), wire.link.rate())
-  live is_crowded = desk.screens_on(wire.link) > wire.link.pictures()
+  live lack = desk.lack_on(wire.link)
 
   <div
     class="joint"
-    class.over={has_figures and (@need > @rate or @is_crowded)}
+    class.over={has_figures and @lack is not none}
     style.--column={@column}
     style.--lane={@lane}
   >
@@ -115,9 +115,9 @@ view Joint(wire: Wire, desk: Desk, has_figures: Bool) {
     if has_figures {
       <span class="meter" style.--filled="{min(100, 100 * @need / max(1, @rate))}%"></span>
       <span class="figures">
-        if @rate == 0 {
+        if @lack == :video {
           "No video"
-        } else if @is_crowded {
+        } else if @lack == :pictures {
           {wire.link.pictures().with_noun("picture", "pictures")}
         } else {
           "{gigabits(@need)} of {gigabits(@rate)}"

@@ -192,6 +192,16 @@ pub fn Desk.need_on(self, link: Link) -> Int {
 
 pub fn Desk.screens_on(self, link: Link) -> Int { @screens.count(screen => screen.chain.has(link)) }
 
+pub type Lack = video | pictures | bandwidth
+
+// The gravest thing that a link lacks, if it can't give all of its screens their own sharp picture.
+// A diagram draws such a link red.
+pub fn Desk.lack_on(self, link: Link) -> Lack? {
+  if link.rate() == 0 { return :video }
+  if @screens_on(link) > link.pictures() { return :pictures }
+  if @need_on(link) > link.rate() { :bandwidth } else { none }
+}
+
 pub fn Desk.is_taken(self, jack: Jack) -> Bool {
   @screens.any(screen => screen.chain.any(link => link.touches(jack)))
 }

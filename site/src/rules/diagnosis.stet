@@ -1,7 +1,7 @@
 // Works out what each screen shows, and what holds it back. Screens are served in order, so an
 // earlier one keeps its picture and its bandwidth when there isn't enough for a later one.
 import ./catalog { Laptop }
-import ./desk { Desk, Device, Jack, Link, Screen }
+import ./desk { Desk, Device, Jack, Lack, Link, Screen }
 import ./ports { Resolution }
 
 pub table Symptom | label: Str {
@@ -17,7 +17,8 @@ pub type Showing = nothing | own(Resolution) | copy_of(Int)
 pub data Bottleneck { jack: Jack, taken: Int, size: Resolution }
 
 // Each case names the port at fault, and `taken` is what earlier screens already use of a port. The
-// one that forces a copy has a `bottleneck` if the copy doesn't get through.
+// one that forces a copy has a `bottleneck` if the copy doesn't get through. `overloaded` has the
+// native size of each screen on the port, whatever that screen shows.
 pub type Limit =
   | no_cable(Device)
   | loose(Jack)
@@ -26,6 +27,7 @@ pub type Limit =
   | too_few_pictures(jack: Jack, bottleneck: Bottleneck?)
   | chip_is_busy(Laptop)
   | too_slow(jack: Jack, taken: Int, wanted: Resolution)
+  | overloaded(jack: Jack, wanted: List<Resolution>)
   | analog(Jack)
 
 pub fn Limit.device(self) -> Device {
@@ -33,7 +35,7 @@ pub fn Limit.device(self) -> Device {
     :no_cable(screen) => screen
     :chip_is_busy(laptop) => :laptop(laptop)
     :loose(jack) | :backward(jack) | :no_video(jack) | :analog(jack) => jack.device
-    :too_few_pictures(jack, _) | :too_slow(jack, _, _) => jack.device
+    :too_few_pictures(jack, _) | :too_slow(jack, _, _) | :overloaded(jack, _) => jack.device
   }
 }
 
@@ -69,6 +71,7 @@ pub fn diagnose(desk: Desk) -> List<Finding> {
     findings.push(finding)
   }
 
+  for link in desk.links() { explain_if_red(desk, link, edit findings) }
   findings
 }
 
@@ -165,7 +168,7 @@ fn best_picture(rate: Int) -> Showing {
 }
 
 // One reason is enough to replace a piece, though being loose isn't one. The laptop stays, so each
-// of its limits is worth knowing.
+// of its limits is worth knowing. A piece gets more later, if a red link needs them.
 fn once_for_each_piece(limits: [Limit]) -> List<Limit> {
   var kept = List<Limit>()
   for limit in limits {
@@ -175,4 +178,43 @@ fn once_for_each_piece(limits: [Limit]) -> List<Limit> {
   }
 
   kept
+}
+
+// A link may be red though it holds no screen back yet, or though its piece has another fault. If
+// no limit tells of it, one is added after those of the last screen on it that isn't sharp.
+fn explain_if_red(desk: Desk, link: Link, edit findings: List<Finding>) {
+  lack = desk.lack_on(link) else return
+  weaker = weaker_ends(link, lack)
+  if findings.any(it => it.limits.any(limit => weaker.any(end => limit.tells_of(end, lack)))) {
+    return
+  }
+
+  sharers = List.filled_by(desk.screens.size, number => number)
+    .filter(number => desk.screens[number].chain.has(link))
+  last = sharers.last_where(number => findings[number].symptom() is not none)
+    else panic("a red link's screens can't all be sharp")
+  findings[last].limits.push(match lack {
+    :video => :no_video(weaker[0])
+    :pictures => :too_few_pictures(weaker[0], none)
+    :bandwidth => :overloaded(weaker[0], sharers.map(number => desk.screens[number].monitor.native))
+  })
+}
+
+// If they're equal, the screen's side comes first, since a cable's sentence serves its next link too.
+fn weaker_ends(link: Link, lack: Lack) -> List<Jack> {
+  ends: List<Jack> = if link.to.device.is_usb_graphics() { [link.to] } else { [link.to, link.from] }
+  ends.filter(end => {
+    if lack == :pictures { end.port().pictures == link.pictures() } else { end.port().rate == link.rate() }
+  })
+}
+
+// A cable or an adapter is named as a whole, so what's said of one of its ends goes for both.
+fn Limit.tells_of(self, end: Jack, lack: Lack) -> Bool {
+  named = match (self, lack) {
+    (:no_video(jack), :video) | (:too_few_pictures(jack, _), :pictures) => jack
+    (:too_slow(jack, _, _) | :overloaded(jack, _), :bandwidth) => jack
+    else => return false
+  }
+
+  named == end or (named.device == end.device and end.device is :piece(_) and not end.device.has_branches())
 }

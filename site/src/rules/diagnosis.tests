@@ -63,7 +63,7 @@ test "a splitter copies the screen that shares it, and not another on the same d
   wire(edit desk, "USB-C", [via(:harbor, out: 2), via(:splitter), via(:hdmi)], :clerk, "HDMI")
   third = [via(:harbor, out: 2), via(:splitter, out: 2), via(:hdmi, serial: 1)]
   wire(edit desk, "USB-C", third, :clerk, "HDMI")
-  expect last_screen(desk) == (:copy_of(1), ["HDMI splitter", "Harbor dock"])
+  expect last_screen(desk) == (:copy_of(1), ["HDMI splitter", "Harbor dock", "Harbor dock"])
 }
 
 test "a blank screen takes nothing from the next" {
@@ -98,7 +98,7 @@ test "the diagnosis finds fault with just those desks that break a proved rule" 
 }
 
 test "each picture and each piece that's named agree with a slow diagnosis" (seed: u16) {
-  desk = each(desk_from(seed), crowded_desk(seed))
+  desk = each(desks_from(seed))
   expect diagnose(desk) == diagnose_by_ledger(desk)
 }
 
@@ -118,10 +118,11 @@ test "they agree on 2,000 crowded desks, among which are the hard cases" {
   expect squeezed.any(it => it.showing is :own(_)) and squeezed.any(it => it.showing == :nothing)
   expect seen.any(it => it.limits.first() is some(:chip_is_busy(_)))
   expect seen.any(it => it.limits.first() is some(:too_few_pictures(_, some(_))))
+  expect seen.any(it => it.limits.last() is some(:overloaded(_, _)))
 }
 
 // Desks of each kind that the tests can generate.
-fn desks_from(seed: u16) -> List<Desk> {
+pub fn desks_from(seed: u16) -> List<Desk> {
   [desk_from(seed), crowded_desk(seed), tangled_desk(seed, 1 + Int(seed) % 6)]
 }
 
@@ -150,7 +151,9 @@ fn faulty_pieces(desk: Desk) -> Set<Device> {
 }
 
 test "plugging in a loose piece brings no new faulty piece to light" (seed: u16) {
-  plugged = each(desk_from(seed), crowded_desk(seed))
+  // The first screen is alone, since what the others need can turn the new link red.
+  var plugged = each(desk_from(seed), crowded_desk(seed))
+  plugged.screens.truncate(1)
   if plugged.screens[0].chain.first()?.from.device is not some(:laptop(_)) { return }
 
   var loose = copy plugged

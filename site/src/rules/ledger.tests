@@ -1,7 +1,7 @@
 // A slow diagnosis to compare with the real one. It writes each picture that's sent in a ledger,
 // port by port, and uses none of the real one's helpers.
 import ./catalog { Laptop }
-import ./desk { Desk, Device, Jack, Screen }
+import ./desk { Desk, Device, Jack, Link, Screen }
 import ./diagnosis { Bottleneck, Finding, Limit, Showing }
 import ./ports { Resolution }
 
@@ -28,7 +28,52 @@ pub fn diagnose_by_ledger(desk: Desk) -> List<Finding> {
     findings.push(finding)
   }
 
+  for link in desk.screens.flat_map(screen => screen.chain) { add_if_untold(desk, link, edit findings) }
   findings
+}
+
+// Gives a red link its sentence, if it has none.
+fn add_if_untold(desk: Desk, link: Link, edit findings: List<Finding>) {
+  var wanted = List<Resolution>(), need = 0, last_faulty = -1
+  for number, screen in desk.screens {
+    if not screen.chain.has(link) { continue }
+    wanted.push(screen.monitor.native)
+    need += screen.monitor.native.rate
+    if not findings[number].limits.is_empty() { last_faulty = number }
+  }
+
+  // A port that has no video is always told of.
+  (to, from) = (link.to, if is_graphics(link.to.device) { link.to } else { link.from })
+  if to.port().rate == 0 or from.port().rate == 0 { return }
+
+  is_crowded = wanted.size > to.port().pictures or wanted.size > from.port().pictures
+  (at_to, at_from) = if is_crowded {
+    (to.port().pictures, from.port().pictures)
+  } else {
+    (Int(to.port().rate), Int(from.port().rate))
+  }
+
+  if not is_crowded and need <= at_to and need <= at_from { return }
+  for limit in findings.flat_map(finding => finding.limits) {
+    named = match limit {
+      :too_few_pictures(jack, _) if is_crowded => jack
+      :too_slow(jack, _, _) | :overloaded(jack, _) if not is_crowded => jack
+      else => continue
+    }
+
+    if (at_to <= at_from and stands_for(named, to)) or (at_from <= at_to and stands_for(named, from)) {
+      return
+    }
+  }
+
+  weaker = if at_from < at_to { from } else { to }
+  limit: Limit = if is_crowded { :too_few_pictures(weaker, none) } else { :overloaded(weaker, wanted) }
+  findings[last_faulty].limits.push(limit)
+}
+
+fn stands_for(named: Jack, end: Jack) -> Bool {
+  is_lead = end.device is :piece(piece) and piece.part.ports().size == 2
+  named.device == end.device and (is_lead or named.index == end.index)
 }
 
 fn is_graphics(device: Device) -> Bool {

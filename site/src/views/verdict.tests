@@ -1,4 +1,5 @@
 import test_tabs { css, open_tab }
+import ../samples { Sample }
 
 with test_tabs
 
@@ -113,4 +114,38 @@ test "a copy needs room beside another screen's picture" {
     css(".findings"),
     "the copy needs 5.6 Gb/s, but the Harbor dock's DisplayPort socket carries 8.6. Other screens take 3.2, which leaves 5.4.",
   )
+}
+
+test "a dock that's out of pictures is said to be, beside its other fault" {
+  tab = open_tab("/?answers={Sample.third_screen.answers}")
+  expect tab.texts(css("#verdict .over .figures")) == ["2 pictures", "1 picture"]
+  expect tab.texts(css(".findings h2"))[2] == "Screen 3 copies screen 2"
+  expect tab.texts(css("#verdict [data-tone=fault] strong")) == ["HDMI splitter"]
+  also_in_the_way: List<Text> = [
+    "The Harbor dock's HDMI socket passes only one picture.",
+    "The Harbor dock passes only 2 pictures.",
+  ]
+  expect tab.texts(css(".findings li:nth-child(3) h3 ~ p b")) == also_in_the_way
+  tab.click("Copy a note for the ticket")
+  note = tab.copied() else panic("nothing was copied")
+  expect also_in_the_way.all(sentence => note.contains("\n- {sentence}"))
+}
+
+test "a link that will be too slow once a blank screen is mended is explained under that screen" {
+  tab = open_tab("/?answers=blank.heron.draft.2.dp_to_hdmi.harbor.laptop.1.draft.2.dp.harbor.none")
+  expect tab.texts(css("h1")) == ["The DisplayPort-to-HDMI cable is the wrong way round"]
+  expect tab.texts(css("#verdict .over .figures")) == ["11.2 of 9.8"]
+  expect tab.texts(css(".findings h2")) == ["Screen 1 stays blank", "Screen 2 is sharp at 1440p"]
+  expect tab.texts(css("#verdict [data-tone=warning] :is(strong, .flag)"))
+    == ["Harbor dock", "Also in the way"]
+  expect tab.texts(css(".findings li:first-child h3 ~ p"))
+    == ["The Harbor dock is too slow to share. It carries 9.8 Gb/s, where its screens need 11.2."]
+}
+
+test "one sentence serves both red ends of a backward cable" {
+  tab = open_tab("/?answers=blank.kestrel.vista.3.dp_to_hdmi.laptop.none")
+  expect tab.texts(css("#verdict .over .figures")) == ["12.5 of 8.1", "12.5 of 8.1"]
+  expect tab.texts(css(".findings h3 ~ p")) == [
+    "The DisplayPort-to-HDMI cable is too slow. It carries 8.1 Gb/s, where its screen needs 12.5.",
+  ]
 }

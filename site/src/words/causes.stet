@@ -21,10 +21,16 @@ pub fn cause(limit: Limit) -> Text {
     :too_few_pictures(jack, _) => "{culprit(jack)} passes only {pictures(jack.port().pictures)}"
     :chip_is_busy(laptop) =>
       "the {laptop.title} draws only {pictures(laptop.pictures)} for monitors"
-    :too_slow(jack, _, wanted) if jack.port().rate < wanted.rate => "{culprit(jack)} is too slow"
-    :too_slow(jack, _, _) => "{culprit(jack)} is too slow to share"
+    :too_slow(jack, _, wanted) => too_slow(jack, [wanted])
+    :overloaded(jack, wanted) => too_slow(jack, wanted)
     :analog(jack) => "{the(jack.device)} is analog"
   })
+}
+
+// Sharing is blamed only if the port would carry any one of these pictures alone.
+fn too_slow(jack: Jack, wanted: [Resolution]) -> Text {
+  fits_each = wanted.all(size => size.rate <= jack.port().rate)
+  if fits_each { "{culprit(jack)} is too slow to share" } else { "{culprit(jack)} is too slow" }
 }
 
 // A whole part is blamed, unless another socket of the same device might do better.
@@ -55,6 +61,11 @@ pub fn reason(limit: Limit) -> Text {
     :too_slow(jack, taken, wanted) => {
       (rate, left) = (gigabits(jack.port().rate), what_is_left(jack, taken))
       "It carries {rate} Gb/s.{left} A {wanted.label} picture needs {gigabits(wanted.rate)}."
+    }
+    :overloaded(jack, wanted) => {
+      screens = if wanted.size == 1 { "screen needs" } else { "screens need" }
+      need = wanted.sum(size => Int(size.rate))
+      "It carries {gigabits(jack.port().rate)} Gb/s, where its {screens} {gigabits(need)}."
     }
     :analog(_) => "VGA smears each pixel into the next, whatever the resolution."
   }
