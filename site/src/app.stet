@@ -2,6 +2,7 @@ import icons { Icon }
 import widgets/toasts
 import ./rules/interview { Interview }
 import ./stock
+import ./ticket
 import ./views/asking { Asking, Trail }
 import ./views/home { Home }
 import ./views/report { Report }
@@ -22,6 +23,11 @@ view Page(answers: Text = "") at "/" {
     if stock.is_unreadable {
       <p class="alert warning">
         "The saved cupboard couldn't be read, so the usual stock is assumed."
+      </p>
+    }
+    if ticket.are_closings_unreadable {
+      <p class="alert warning">
+        "The list of closed tickets couldn't be read, so there's no warning about those."
       </p>
     }
     if @interview.question != :symptom { <Trail interview={@interview}/> }

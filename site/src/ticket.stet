@@ -1,24 +1,42 @@
 // What's done with a finished diagnosis.
 import router
+import storage
 import widgets/toasts
 import ./links { link_to }
 import ./rules/booking { movements }
+import ./rules/closings { Closing, Closings }
 import ./rules/cupboard { Refusal }
 import ./rules/plan { Plan }
 import ./stock
 
+// These are kept apart from the cupboard, so that damage to either leaves the other.
+live saved = storage.slot("closings", Closings())
+
+pub live are_closings_unreadable = @saved.is_unreadable
+
+pub fn last_closed(answers: Str) -> Moment? { @saved.value.latest(answers) }
+
 // Books the spares out and the left-over parts in. The start page then takes the ticket's place in
-// the history, so that Back doesn't offer to book them again.
-pub fn close(plan: Plan, answers: Str) {
+// the history, so that Back doesn't offer to book them again. `is_warned` says whether the page
+// shows that the ticket has been closed before.
+pub fn close(plan: Plan, answers: Str, is_warned: Bool) {
+  // This tab may not have heard yet of what another has closed.
+  @saved.read_again()
+  if not is_warned and last_closed(answers) is not none {
+    return toasts.show("A ticket with the same answers has just been closed.", kind: :warning)
+  }
+
   stock.book(plan) catch refusal {
     return warn(refusal, "One of those spares has just been taken.")
   }
 
+  closing = Closing { answers, at: Clock.now() }
+  @saved.change(it => it.remember(closing))
   router.replace("/")
-  offer_to_reopen(plan, answers)
+  offer_to_reopen(plan, closing)
 }
 
-action offer_to_reopen(plan: Plan, answers: Text) {
+action offer_to_reopen(plan: Plan, closing: Closing) {
   overlap if running
 
   moves = movements(plan)
@@ -28,7 +46,8 @@ action offer_to_reopen(plan: Plan, answers: Text) {
     return warn(refusal, "That can't be undone, since a part that was put back has gone.")
   }
 
-  router.push(link_to(answers))
+  @saved.change(it => it.forget(closing))
+  router.push(link_to(closing.answers))
 }
 
 fn warn(refusal: Refusal, if_missing: Str) {

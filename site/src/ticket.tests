@@ -1,5 +1,5 @@
 import json
-import test_tabs { css, open_tab }
+import test_tabs { css, open_blank_tab, open_tab, wait }
 import ./rules/catalog { Part }
 import ./rules/cupboard { Cupboard }
 import ./samples { Sample }
@@ -9,10 +9,19 @@ with test_tabs
 // The fix takes an HDMI cable from the cupboard, and leaves a DisplayPort-to-HDMI cable over.
 const backward_cable = "/?answers=blank.heron.clerk.2.dp_to_hdmi.laptop.none"
 const close_button = "It's fixed, so update the cupboard"
+const close_again_button = "It's another desk, so update the cupboard"
 const largest_count = 72057594037927936
 
 fn saved_count(tab: test_tabs.BrowserTab, part: Part) -> Int? {
   json.try_decode<Cupboard>(try tab.stored(:local, "cupboard"))?.count(part)
+}
+
+// The date that's given beside the closing button, whose label has to agree.
+fn warned_of(tab: test_tabs.BrowserTab) -> Text? {
+  warning = tab.texts(css("footer .alert")).first()
+  expect tab.texts(css("footer .primary"))
+    == [if warning is none { close_button } else { close_again_button }]
+  (try warning).replace("A ticket with the same answers was closed in this browser on ", "")
 }
 
 test "closing a ticket books the spare out and the old cable in, once" {
@@ -37,7 +46,7 @@ test "Undo puts the stock back and reopens the ticket" {
   tab.click(close_button)
   tab.click("Undo")
   expect saved_count(tab, :hdmi) == 3 and saved_count(tab, :dp_to_hdmi) == 1
-  expect tab.address() == backward_cable
+  expect tab.address() == backward_cable and warned_of(tab) is none
 }
 
 test "Undo is refused once another tab has used what was put back" {
@@ -47,6 +56,8 @@ test "Undo is refused once another tab has used what was put back" {
   tab.click("Undo")
   expect tab.is_visible("That can't be undone, since a part that was put back has gone.")
   expect saved_count(tab, :hdmi) == 1
+  tab.visit(backward_cable)
+  expect warned_of(tab) is not none
 }
 
 test "two tabs can't both take the last spare" {
@@ -114,6 +125,7 @@ test "a ticket that puts back a part whose count can't go up stays open until th
   tab.click("Cupboard")
   tab.type("DisplayPort-to-HDMI cable in stock", "1")
   tab.click("Close")
+  expect warned_of(tab) is none
   tab.click(close_button)
   expect saved_count(tab, :hdmi) == 2 and saved_count(tab, :dp_to_hdmi) == 2
 }
@@ -126,4 +138,81 @@ test "Undo is refused if the spare's count can't go up again" {
   expect tab.is_visible("HDMI cable: the count is too large to add to. Retype it in the cupboard.")
   expect tab.address() == "/"
   expect saved_count(tab, :hdmi) == largest_count and saved_count(tab, :dp_to_hdmi) == 2
+  tab.visit(backward_cable)
+  expect warned_of(tab) is not none
+}
+
+test "a ticket that was closed in another tab gives the date, and can be closed for another desk" {
+  (first, second) = (open_tab(backward_cable), open_tab(backward_cable))
+  expect warned_of(second) is none
+  first.click(close_button)
+  expect saved_count(first, :hdmi) == 2 and saved_count(first, :dp_to_hdmi) == 2
+  expect warned_of(second) == "Mar 1, 2027."
+  second.reload()
+  expect warned_of(second) == "Mar 1, 2027."
+  second.click(close_again_button)
+  expect saved_count(second, :hdmi) == 1 and saved_count(second, :dp_to_hdmi) == 3
+  second.click("Undo")
+  expect saved_count(second, :hdmi) == 2 and saved_count(second, :dp_to_hdmi) == 2
+  expect second.address() == backward_cable and warned_of(second) == "Mar 1, 2027."
+
+  expect warned_of(open_tab("/?answers={Sample.backward_cable.answers}")) is none
+  expect warned_of(open_tab(backward_cable, browser: "another")) is none
+  expect warned_of(open_tab("{backward_cable}.toaster")) is not none
+}
+
+test "the date is that of the latest closing, where the reader is" {
+  tab = open_blank_tab()
+  tab.set_time_zone("Pacific/Honolulu")
+  tab.visit(backward_cable)
+  tab.click(close_button)
+  wait(48h)
+  tab.visit(backward_cable)
+  expect warned_of(tab) == "Feb 28, 2027."
+  tab.click(close_again_button)
+  expect warned_of(open_tab(backward_cable)) == "Mar 2, 2027."
+  tab.click("Undo")
+  expect warned_of(tab) == "Feb 28, 2027."
+}
+
+test "a tab that hasn't heard of a closing warns at the first press, and books nothing" {
+  elsewhere = open_tab(backward_cable, browser: "another")
+  elsewhere.click(close_button)
+  tab = open_tab(backward_cable)
+  for key in ["cupboard", "closings"] {
+    tab.store(:local, key, elsewhere.stored(:local, key), is_heard: false)
+  }
+
+  expect warned_of(tab) is none
+  tab.click(close_button)
+  expect tab.is_visible("A ticket with the same answers has just been closed.")
+  expect saved_count(tab, :hdmi) == 2 and warned_of(tab) is not none
+  tab.click(close_again_button)
+  expect saved_count(tab, :hdmi) == 1
+}
+
+test "a closing that's refused for a missing spare isn't remembered" {
+  tab = open_tab(backward_cable)
+  tab.store(:local, "cupboard", json.encode(Cupboard.holding([])), is_heard: false)
+  tab.click(close_button)
+  expect tab.is_visible("One of those spares has just been taken.") and warned_of(tab) is none
+}
+
+test "a reset of the stock forgets no closing" {
+  tab = open_tab(backward_cable)
+  tab.click(close_button)
+  tab.click("Cupboard")
+  tab.click("Reset the stock")
+  tab.visit(backward_cable)
+  expect saved_count(tab, :hdmi) == 3 and warned_of(tab) is not none
+}
+
+test "closings that can't be read are reported, and the cupboard keeps its counts" {
+  tab = open_tab(backward_cable)
+  tab.store(:local, "cupboard", `{"counts":[["hdmi",7]]}`)
+  tab.store(:local, "closings", "damaged")
+  expect tab.texts(css(".alert"))
+    == ["The list of closed tickets couldn't be read, so there's no warning about those."]
+  tab.click(close_button)
+  expect saved_count(tab, :hdmi) == 6 and tab.count(css(".alert")) == 0
 }

@@ -1,9 +1,10 @@
 // What's shown once the whole desk has been traced.
 import icons { Icon }
+import locale
 import ../rules/advice { advise }
 import ../rules/desk { Desk }
 import ../rules/diagnosis { Symptom }
-import ../rules/plan { Job }
+import ../rules/plan { Job, Plan }
 import ../stock
 import ../ticket
 import ../words/note
@@ -28,13 +29,28 @@ pub view Report(desk: Desk, reported: Symptom, answers: Str) {
   }
   <footer class="row">
     if @advice is some(plan) and @needs_fixing {
-      <button class="primary" on.click={ticket.close(plan, answers)}>
-        <Icon name={icons.check}/>"It's fixed, so update the cupboard"
-      </button>
+      <CloseButton plan={plan} answers={answers} last_closed={ticket.last_closed(answers)}/>
     }
     <button on.click={ticket.copy_note(note.write(desk, reported, @advice))}>
       <Icon name={icons.clipboard}/>"Copy a note for the ticket"
     </button>
     <a class="button ghost" href="/">"Trace another desk"</a>
   </footer>
+}
+
+// `last_closed` is a parameter, so that the handler has what's on show, and nothing newer.
+view CloseButton(plan: Plan, answers: Str, last_closed: Moment?) {
+  if last_closed is some(at) {
+    <p class="alert warning" role="status">
+      "A ticket with the same answers was closed in this browser on {locale.moment_date(at)}."
+    </p>
+  }
+  <button class="primary" on.click={ticket.close(plan, answers, last_closed is not none)}>
+    <Icon name={icons.check}/>
+    if last_closed is none {
+      "It's fixed, so update the cupboard"
+    } else {
+      "It's another desk, so update the cupboard"
+    }
+  </button>
 }
