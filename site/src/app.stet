@@ -8,6 +8,9 @@ import ./views/home { Home }
 import ./views/report { Report }
 import ./views/shelves { Shelves }
 
+// No code may book a fix without first looking for an earlier closing.
+claim before stock.book(_) { ticket.may_book returned true }
+
 view Page(answers: Text = "") at "/" {
   var is_cupboard_open = false
   live interview = Interview.read(answers)

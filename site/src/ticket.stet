@@ -20,9 +20,7 @@ pub fn last_closed(answers: Str) -> Moment? { @saved.value.latest(answers) }
 // the history, so that Back doesn't offer to book them again. `is_warned` says whether the page
 // shows that the ticket has been closed before.
 pub fn close(plan: Plan, answers: Str, is_warned: Bool) {
-  // This tab may not have heard yet of what another has closed.
-  @saved.read_again()
-  if not is_warned and last_closed(answers) is not none {
+  if not may_book(answers, is_warned) {
     return toasts.show("A ticket with the same answers has just been closed.", kind: :warning)
   }
 
@@ -34,6 +32,12 @@ pub fn close(plan: Plan, answers: Str, is_warned: Bool) {
   @saved.change(it => it.remember(closing))
   router.replace("/")
   offer_to_reopen(plan, closing)
+}
+
+pub fn may_book(answers: Str, is_warned: Bool) -> Bool {
+  // This tab may not have heard yet of what another has closed.
+  @saved.read_again()
+  is_warned or last_closed(answers) is none
 }
 
 action offer_to_reopen(plan: Plan, closing: Closing) {
