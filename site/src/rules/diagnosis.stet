@@ -64,18 +64,106 @@ data Stream { number: Int, screen: Screen, resolution: Resolution }
 
 // Returns a finding for each screen.
 pub fn diagnose(desk: Desk) -> List<Finding> {
+  claim result.size == desk.screens.size
+  claim every number, finding in result { gets_through(desk, result[..number], finding.showing) }
+  claim every link in desk.links() { is_explained(desk, link, result) }
+
+  var findings = serve_in_order(desk)
+  spec served = findings
+  links = desk.links()
+  for at, link in links {
+    invariant findings.map(it => it.showing) == served.map(it => it.showing)
+    invariant every earlier in links[..at] { is_explained(desk, earlier, findings) }
+
+    explain_if_red(desk, link, edit findings)
+  }
+
+  findings
+}
+
+// Whether each link on the way to the next screen has room for the picture that it's said to show,
+// beside the earlier screens' own.
+spec fn gets_through(desk: Desk, earlier: [Finding], showing: Showing) -> Bool {
+  chain = desk.screens[earlier.size].chain
+  match showing {
+    :nothing => true
+    :own(size) => every link in chain { load_on(link, desk, earlier) + size.rate <= link.rate() }
+    :copy_of(other) => 0 <= other < earlier.size
+      and earlier[other].showing is :own(size)
+      and every link in chain {
+        desk.screens[other].chain.has(link)
+          or load_on(link, desk, earlier) + size.rate <= link.rate()
+      }
+  }
+}
+
+spec fn load_on(link: Link, desk: Desk, earlier: [Finding]) -> Int {
+  range_list(0, earlier.size).sum(number => {
+    is_on_link = desk.screens[number].chain.has(link)
+    if is_on_link and earlier[number].showing is :own(size) { size.rate } else { 0 }
+  })
+}
+
+// If the link is red, some limit tells of what it lacks, at an end that has no more than it does.
+spec fn is_explained(desk: Desk, link: Link, findings: [Finding]) -> Bool {
+  lack = desk.lack_on(link) else return true
+  any finding in findings {
+    any limit in finding.limits {
+      any end in [link.from, link.to] {
+        is_weaker = if lack == :pictures {
+          end.port().pictures == link.pictures()
+        } else {
+          end.port().rate == link.rate()
+        }
+
+        is_weaker and limit.tells_of(end, lack)
+      }
+    }
+  }
+}
+
+fn serve_in_order(desk: Desk) -> List<Finding> {
+  claim result.size == desk.screens.size
+  claim every number, finding in result { gets_through(desk, result[..number], finding.showing) }
+
   var streams = List<Stream>(), findings = List<Finding>()
   for number, screen in desk.screens {
+    invariant findings.size == number
+    invariant every at, it in findings { gets_through(desk, findings[..at], it.showing) }
+    invariant every link: Link { taken_on(link, streams) == load_on(link, desk, findings) }
+    invariant every stream in streams {
+      0 <= stream.number < number
+        and stream.screen == desk.screens[stream.number]
+        and findings[stream.number].showing == :own(stream.resolution)
+    }
+
     finding = examine(desk, number, streams)
     if finding.showing is :own(resolution) { streams.push(Stream { number, screen, resolution }) }
     findings.push(finding)
   }
 
-  for link in desk.links() { explain_if_red(desk, link, edit findings) }
   findings
 }
 
+spec fn taken_on(link: Link, streams: [Stream]) -> Int {
+  streams.filter(stream => stream.screen.chain.has(link)).sum(stream => Int(stream.resolution.rate))
+}
+
 fn examine(desk: Desk, number: Int, streams: [Stream]) -> Finding {
+  spec chain = desk.screens[number].chain
+  claim if result.showing is :own(size) {
+    every link in chain { taken_on(link, streams) + size.rate <= link.rate() }
+  }
+
+  claim if result.showing is :copy_of(other) {
+    any copied in streams {
+      copied.number == other and every link in chain {
+        copied.screen.chain.has(link)
+          or taken_on(link, streams) + copied.resolution.rate <= link.rate()
+      }
+    }
+  }
+
   screen = desk.screens[number]
   if screen.chain.is_empty() {
     return Finding { showing: :nothing, limits: [:no_cable(:screen(number, screen.monitor))] }
@@ -92,6 +180,14 @@ fn examine(desk: Desk, number: Int, streams: [Stream]) -> Finding {
 
   is_copy = breaks.is_empty() and not full.is_empty()
   bottleneck = if is_copy { bottleneck_for(full[0].streams[0], ends) } else { none }
+  prove if is_copy and bottleneck is none {
+    copied = full[0].streams[0]
+    streams.has(copied) and every link in chain {
+      copied.screen.chain.has(link)
+        or taken_on(link, streams) + copied.resolution.rate <= link.rate()
+    }
+  }
+
   showing: Showing = if not breaks.is_empty() or bottleneck is not none {
     :nothing
   } else if is_copy {
@@ -122,6 +218,17 @@ fn End.is_full(self) -> Bool { @streams.size >= @jack.port().pictures }
 
 // Every port that the video passes, in order. That leaves out a socket that feeds USB graphics.
 fn video_ends(chain: [Link], streams: [Stream]) -> List<End> {
+  claim every end in result {
+    every stream in end.streams { streams.has(stream) }
+  }
+
+  claim every link in chain {
+    any end in result {
+      end.rate() == link.rate()
+        and end.streams == streams.filter(stream => stream.screen.chain.has(link))
+    }
+  }
+
   var ends = List<End>()
   for link in chain {
     passing = streams.filter(stream => stream.screen.chain.has(link))
@@ -135,6 +242,10 @@ fn video_ends(chain: [Link], streams: [Stream]) -> List<End> {
 // A copy needs no more room where its picture passes already. Earlier copies aren't counted, since
 // on a desk of three screens, a link that has one can only be asked for the same picture again.
 fn bottleneck_for(copied: Stream, ends: [End]) -> Bottleneck? {
+  claim (result is none) == every end in ends {
+    end.streams.has(copied) or end.spare() >= copied.resolution.rate
+  }
+
   end = try ends.filter(end => not end.streams.has(copied)).min_by(end => end.spare())
   if end.spare() >= copied.resolution.rate { return none }
   Bottleneck { jack: end.jack, taken: end.taken(), size: copied.resolution }
@@ -183,13 +294,21 @@ fn once_for_each_piece(limits: [Limit]) -> List<Limit> {
 // A link may be red though it holds no screen back yet, or though its piece has another fault. If
 // no limit tells of it, one is added after those of the last screen on it that isn't sharp.
 fn explain_if_red(desk: Desk, link: Link, edit findings: List<Finding>) {
+  claim is_explained(desk, link, findings)
+  claim findings.size == (old findings).size
+  claim every number, before in old findings {
+    findings[number].showing == before.showing
+      and every limit in before.limits { findings[number].limits.has(limit) }
+  }
+
   lack = desk.lack_on(link) else return
   weaker = weaker_ends(link, lack)
   if findings.any(it => it.limits.any(limit => weaker.any(end => limit.tells_of(end, lack)))) {
     return
   }
 
-  sharers = List.filled_by(desk.screens.size, number => number)
+  sharers = List
+    .filled_by(desk.screens.size, number => number)
     .filter(number => desk.screens[number].chain.has(link))
   last = sharers.last_where(number => findings[number].symptom() is not none)
     else panic("a red link's screens can't all be sharp")
@@ -200,11 +319,16 @@ fn explain_if_red(desk: Desk, link: Link, edit findings: List<Finding>) {
   })
 }
 
-// If they're equal, the screen's side comes first, since a cable's sentence serves its next link too.
+// If they're equal, the screen's side comes first, since a cable's sentence serves its next link
+// too.
 fn weaker_ends(link: Link, lack: Lack) -> List<Jack> {
   ends: List<Jack> = if link.to.device.is_usb_graphics() { [link.to] } else { [link.to, link.from] }
   ends.filter(end => {
-    if lack == :pictures { end.port().pictures == link.pictures() } else { end.port().rate == link.rate() }
+    if lack == :pictures {
+      end.port().pictures == link.pictures()
+    } else {
+      end.port().rate == link.rate()
+    }
   })
 }
 
@@ -216,5 +340,6 @@ fn Limit.tells_of(self, end: Jack, lack: Lack) -> Bool {
     else => return false
   }
 
-  named == end or (named.device == end.device and end.device is :piece(_) and not end.device.has_branches())
+  named == end
+    or (named.device == end.device and end.device is :piece(_) and not end.device.has_branches())
 }

@@ -28,7 +28,10 @@ pub fn diagnose_by_ledger(desk: Desk) -> List<Finding> {
     findings.push(finding)
   }
 
-  for link in desk.screens.flat_map(screen => screen.chain) { add_if_untold(desk, link, edit findings) }
+  for link in desk.screens.flat_map(screen => screen.chain) {
+    add_if_untold(desk, link, edit findings)
+  }
+
   findings
 }
 
@@ -61,13 +64,19 @@ fn add_if_untold(desk: Desk, link: Link, edit findings: List<Finding>) {
       else => continue
     }
 
-    if (at_to <= at_from and stands_for(named, to)) or (at_from <= at_to and stands_for(named, from)) {
+    if (at_to <= at_from and stands_for(named, to))
+        or (at_from <= at_to and stands_for(named, from)) {
       return
     }
   }
 
   weaker = if at_from < at_to { from } else { to }
-  limit: Limit = if is_crowded { :too_few_pictures(weaker, none) } else { :overloaded(weaker, wanted) }
+  limit: Limit = if is_crowded {
+    :too_few_pictures(weaker, none)
+  } else {
+    :overloaded(weaker, wanted)
+  }
+
   findings[last_faulty].limits.push(limit)
 }
 
