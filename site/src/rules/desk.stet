@@ -14,6 +14,11 @@ pub fn Piece.name(self) -> Text {
   if @serial == 0 { @part.title } else { "{@part.title} #{@serial + 1}" }
 }
 
+// A piece's word in an address.
+pub fn Piece.word(self) -> Text {
+  if @serial == 0 { @part.name } else { "{@part.name}-{@serial + 1}" }
+}
+
 // A screen's number is its place on the desk, counting from 0.
 pub type Device = laptop(Laptop) | piece(Piece) | screen(number: Int, monitor: Monitor)
 
@@ -202,7 +207,7 @@ pub fn Desk.lack_on(self, link: Link) -> Lack? {
   if @need_on(link) > link.rate() { :bandwidth } else { none }
 }
 
-pub fn Desk.is_taken(self, jack: Jack) -> Bool {
+pub fn Desk.is_in_use(self, jack: Jack) -> Bool {
   @screens.any(screen => screen.chain.any(link => link.touches(jack)))
 }
 
@@ -210,7 +215,7 @@ pub fn Desk.is_taken(self, jack: Jack) -> Bool {
 pub fn Desk.free_outputs(self) -> List<Jack> {
   docks = @pieces().map(piece => Device.piece(piece)).filter(device => device.has_branches())
   jacks = Device.laptop(@laptop).jacks() + docks.flat_map(dock => dock.jacks())
-  jacks.filter(jack => jack.port().flow == :output and not @is_taken(jack))
+  jacks.filter(jack => jack.port().flow == :output and not @is_in_use(jack))
 }
 
 // The links that lead up to a piece, which are none if its own plug is loose.

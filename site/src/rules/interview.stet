@@ -28,8 +28,7 @@ pub fn Answer.word(self) -> Text {
     :symptom(symptom) => symptom.name
     :laptop(laptop) => laptop.name
     :monitor(monitor) => monitor.name
-    :device(:piece(piece)) if piece.serial > 0 => "{piece.part.name}-{piece.serial + 1}"
-    :device(:piece(piece)) => piece.part.name
+    :device(:piece(piece)) => piece.word()
     :device(_) => "laptop"
     :socket(jack) => "{jack.index + 1}"
     :nothing => "none"
