@@ -1,7 +1,8 @@
 // Works out what each screen shows, and what holds it back. Screens are served in order, so an
 // earlier one keeps its picture and its bandwidth when there isn't enough for a later one.
 import ./catalog { Laptop }
-import ./desk { Desk, Device, Jack, Lack, Link, Screen }
+import ./desk { Desk, Device, Jack, Lack, Link, Piece, Screen }
+import ./marks { Mark }
 import ./ports { Resolution }
 
 pub table Symptom | label: Str {
@@ -20,6 +21,7 @@ pub data Bottleneck { jack: Jack, taken: Int, size: Resolution }
 // one that forces a copy has a `bottleneck` if the copy doesn't get through. `overloaded` has the
 // native size of each screen on the port, whatever that screen shows.
 pub type Limit =
+  | broken(Piece)
   | no_cable(Device)
   | loose(Jack)
   | backward(Jack)
@@ -32,6 +34,7 @@ pub type Limit =
 
 pub fn Limit.device(self) -> Device {
   match self {
+    :broken(piece) => :piece(piece)
     :no_cable(screen) => screen
     :chip_is_busy(laptop) => :laptop(laptop)
     :loose(jack) | :backward(jack) | :no_video(jack) | :analog(jack) => jack.device
@@ -62,13 +65,13 @@ pub fn Finding.picture(self, number: Int) -> Int? {
 // A picture that the laptop is already sending to an earlier screen.
 data Stream { number: Int, screen: Screen, resolution: Resolution }
 
-// Returns a finding for each screen.
-pub fn diagnose(desk: Desk) -> List<Finding> {
+// Returns a finding for each screen. Of the marks, only what's broken matters.
+pub fn diagnose(desk: Desk, marks: [Mark] = []) -> List<Finding> {
   claim result.size == desk.screens.size
   claim every number, finding in result { gets_through(desk, result[..number], finding.showing) }
   claim every link in desk.links() { is_explained(desk, link, result) }
 
-  var findings = serve_in_order(desk)
+  var findings = serve_in_order(desk, marks)
   spec served = findings
   links = desk.links()
   for at, link in links {
@@ -122,7 +125,7 @@ spec fn is_explained(desk: Desk, link: Link, findings: [Finding]) -> Bool {
   }
 }
 
-fn serve_in_order(desk: Desk) -> List<Finding> {
+fn serve_in_order(desk: Desk, marks: [Mark]) -> List<Finding> {
   claim result.size == desk.screens.size
   claim every number, finding in result { gets_through(desk, result[..number], finding.showing) }
 
@@ -137,7 +140,7 @@ fn serve_in_order(desk: Desk) -> List<Finding> {
         and findings[stream.number].showing == :own(stream.resolution)
     }
 
-    finding = examine(desk, number, streams)
+    finding = examine(desk, marks, number, streams)
     if finding.showing is :own(resolution) { streams.push(Stream { number, screen, resolution }) }
     findings.push(finding)
   }
@@ -149,7 +152,7 @@ spec fn taken_on(link: Link, streams: [Stream]) -> Int {
   streams.filter(stream => stream.screen.chain.has(link)).sum(stream => Int(stream.resolution.rate))
 }
 
-fn examine(desk: Desk, number: Int, streams: [Stream]) -> Finding {
+fn examine(desk: Desk, marks: [Mark], number: Int, streams: [Stream]) -> Finding {
   spec chain = desk.screens[number].chain
   claim if result.showing is :own(size) {
     every link in chain { taken_on(link, streams) + size.rate <= link.rate() }
@@ -170,6 +173,7 @@ fn examine(desk: Desk, number: Int, streams: [Stream]) -> Finding {
   }
 
   ends = video_ends(screen.chain, streams)
+  broken = broken_in(screen.chain, marks)
   breaks = breaks_in(screen.chain)
     + ends.filter(end => end.rate() == 0).map(end => Limit.no_video(end.jack))
   full = ends.reversed().filter(end => end.is_full())
@@ -178,7 +182,8 @@ fn examine(desk: Desk, number: Int, streams: [Stream]) -> Finding {
     .filter(end => end.rate() > 0 and not end.is_full() and end.spare() < screen.need())
     .sorted_by(end => end.spare())
 
-  is_copy = breaks.is_empty() and not full.is_empty()
+  is_cut_off = not broken.is_empty() or not breaks.is_empty()
+  is_copy = not is_cut_off and not full.is_empty()
   bottleneck = if is_copy { bottleneck_for(full[0].streams[0], ends) } else { none }
   prove if is_copy and bottleneck is none {
     copied = full[0].streams[0]
@@ -188,7 +193,7 @@ fn examine(desk: Desk, number: Int, streams: [Stream]) -> Finding {
     }
   }
 
-  showing: Showing = if not breaks.is_empty() or bottleneck is not none {
+  showing: Showing = if is_cut_off or bottleneck is not none {
     :nothing
   } else if is_copy {
     :copy_of(full[0].streams[0].number)
@@ -205,7 +210,9 @@ fn examine(desk: Desk, number: Int, streams: [Stream]) -> Finding {
     + chip
     + slow.map(end => Limit.too_slow(end.jack, end.taken(), screen.monitor.native))
     + analog_limits(screen.chain)
-  Finding { showing, limits: once_for_each_piece(limits) }
+
+  // A broken piece keeps its other fault, since another of its model would have that too.
+  Finding { showing, limits: broken + once_for_each_piece(limits) }
 }
 
 // A port on the way to a screen, with the earlier pictures that already pass through it.
@@ -249,6 +256,18 @@ fn bottleneck_for(copied: Stream, ends: [End]) -> Bottleneck? {
   end = try ends.filter(end => not end.streams.has(copied)).min_by(end => end.spare())
   if end.spare() >= copied.resolution.rate { return none }
   Bottleneck { jack: end.jack, taken: end.taken(), size: copied.resolution }
+}
+
+// The one that's nearest the laptop comes first.
+fn broken_in(chain: [Link], marks: [Mark]) -> List<Limit> {
+  var limits = List<Limit>()
+  for link in chain {
+    if link.from.device is :piece(piece) and marks.has(:broken(piece)) {
+      limits.push(:broken(piece))
+    }
+  }
+
+  limits
 }
 
 // A loose plug, and any one-way piece that's the wrong way round.

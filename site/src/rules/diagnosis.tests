@@ -1,6 +1,7 @@
 import ./arrangement { Arrangement }
 import ./crowded { crowded_desk }
 import ./ledger { diagnose_by_ledger }
+import ./marks { marks_from, read_marks }
 import ./tangled { tangled_desk }
 import ./traced { desk_from }
 import ./wiring { backward, docked, one_screen, via, wire }
@@ -159,4 +160,39 @@ test "plugging in a loose piece brings no new faulty piece to light" (seed: u16)
   var loose = copy plugged
   _ = loose.screens[0].chain.remove(0)
   expect faulty_pieces(loose) == faulty_pieces(plugged)
+}
+
+// What each screen shows with these marks, and its limits.
+fn marked(desk: Desk, words: Str) -> List<Finding> {
+  diagnose(desk, marks: read_marks(words, desk))
+}
+
+test "a screen behind a broken piece is blank, and leaves its bandwidth to the next" {
+  findings = marked(docked(:heron, "left USB-C", :draft, :draft), "broken-dp")
+  expect findings.map(it => it.showing) == [:nothing, :own(:quad_hd)]
+  expect findings[0].limits is [:broken(Piece { part: :dp, .. }), :overloaded(_, _)]
+  expect findings[1].limits.is_empty()
+}
+
+test "it leaves its picture too, so the next is no longer a copy" {
+  findings = marked(docked(:finch, "rear USB-C", :clerk, :clerk), "broken-dp")
+  expect findings.map(it => it.showing) == [:nothing, :own(:full_hd)]
+}
+
+test "of several broken pieces, the one nearest the laptop comes first, ahead of a loose plug" {
+  loose = one_screen(:heron, "", [via(:c_hdmi_adapter), via(:hdmi)], :clerk, "HDMI")
+  expect marked(loose, "broken-hdmi.broken-c_hdmi_adapter")[0].limits
+    is [:broken(Piece { part: :c_hdmi_adapter, .. }), :broken(Piece { part: :hdmi, .. }), :loose(_)]
+}
+
+test "with marks, the diagnosis agrees with the slow one, and only what's broken matters" {
+  set_time_limit(120s)
+  for seed in 0..1000 {
+    for desk in desks_from(u16(seed)) {
+      marks = marks_from(u16(seed), desk)
+      findings = diagnose(desk, marks: marks)
+      expect findings == diagnose_by_ledger(desk, marks: marks)
+      expect findings == diagnose(desk, marks: marks.filter(mark => mark is :broken(_)))
+    }
+  }
 }

@@ -3,18 +3,19 @@
 import ./catalog { Laptop }
 import ./desk { Desk, Device, Jack, Link, Screen }
 import ./diagnosis { Bottleneck, Finding, Limit, Showing }
+import ./marks { Mark }
 import ./ports { Resolution }
 
 // `screen` is the one that the picture is drawn for, even where only a copy of it passes.
 data Entry { jack: Jack, screen: Int, size: Resolution, is_copy: Bool = false }
 
-pub fn diagnose_by_ledger(desk: Desk) -> List<Finding> {
+pub fn diagnose_by_ledger(desk: Desk, marks: [Mark] = []) -> List<Finding> {
   var ledger = List<Entry>(), findings = List<Finding>(), chip_pictures = desk.laptop.pictures
   for number, screen in desk.screens {
     route = video_route(screen)
     needs_chip = not route.any(jack => is_graphics(jack.device))
     busy: Laptop? = if needs_chip and chip_pictures == 0 { desk.laptop } else { none }
-    finding = judge(number, screen, ledger, busy)
+    finding = judge(number, screen, ledger, busy, marks)
     if finding.showing is :own(size) {
       ledger += route.map(jack => Entry { jack, screen: number, size })
       if needs_chip { chip_pictures -= 1 }
@@ -105,7 +106,7 @@ type Faults { showing: Showing? = none, limits: List<Limit> = [], blamed: List<D
 fn Faults.add(edit self, device: Device, limit: Limit, showing: Showing) {
   if @showing is none { @showing = showing }
   if device is :piece(_) and @blamed.has(device) { return }
-  if limit is not :loose(_) { @blamed.push(device) }
+  if limit is not :loose(_) | :broken(_) { @blamed.push(device) }
   @limits.push(limit)
 }
 
@@ -125,12 +126,20 @@ fn stop_for(copied: Entry, route: [Jack], ledger: [Entry]) -> Bottleneck? {
 }
 
 // `busy` is the laptop, if the screen needs a picture from its chip and there's none left.
-fn judge(number: Int, screen: Screen, ledger: [Entry], busy: Laptop?) -> Finding {
+fn judge(number: Int, screen: Screen, ledger: [Entry], busy: Laptop?, marks: [Mark]) -> Finding {
   (native, route) = (screen.monitor.native, video_route(screen))
   start = screen.chain.first()?.from
     else return Finding { showing: :nothing, limits: [:no_cable(:screen(number, screen.monitor))] }
 
   var faults = Faults {}
+  for device in Set.of(route.map(jack => jack.device)) {
+    for mark in marks {
+      if mark is :broken(piece) and device == :piece(piece) {
+        faults.add(device, :broken(piece), :nothing)
+      }
+    }
+  }
+
   if start.device is not :laptop(_) {
     faults.add(start.device, :loose(Jack { ..start, index: Int(start.index == 0) }), :nothing)
   }

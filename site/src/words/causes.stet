@@ -14,6 +14,7 @@ pub fn headline(findings: [Finding], reported: Symptom) -> Text {
 
 pub fn cause(limit: Limit) -> Text {
   capitalized(match limit {
+    :broken(piece) => "the {piece.name()} is broken"
     :no_cable(screen) => "{the(screen)} has no cable"
     :loose(jack) => "{the(jack.device)} isn't plugged in"
     :backward(jack) => "{the(jack.device)} is the wrong way round"
@@ -46,6 +47,7 @@ fn pictures(count: Int) -> Text {
 // Says more about a limit.
 pub fn reason(limit: Limit) -> Text {
   match limit {
+    :broken(_) => "It's marked as broken, so nothing gets through it."
     :no_cable(_) => "Nothing is plugged into any of its sockets."
     :loose(jack) => "Its {port_name(jack)} isn't connected to anything."
     :backward(jack) => {
