@@ -32,7 +32,8 @@ pub view Diagram(desk: Desk, label: Str, findings: [Finding] = [], flags: [Flag]
         <Card node={node} findings={findings} flag={flag}/>
       }
       for at, wire in @layout.wires key at {
-        <Joint wire={wire} desk={desk} has_figures={not findings.is_empty()}/>
+        has_figures = not findings.is_empty() and desk.screens_on(wire.link) > 0
+        <Joint wire={wire} desk={desk} has_figures={has_figures}/>
       }
     </div>
   </figure>

@@ -1,5 +1,6 @@
 // Places a desk's devices on a grid. Columns run from the laptop to the screens, and each screen
-// has a lane of its own. The style sheet decides whether that's drawn across or upward.
+// has a lane of its own, as does each dock with no screen. The style sheet decides whether that's
+// drawn across or upward.
 import ../rules/desk { Desk, Device, Link, Screen }
 
 // A shared device is midway between the lanes of its screens.
@@ -10,18 +11,27 @@ pub data Layout { columns: Int, lanes: Int, nodes: List<Node>, wires: List<Wire>
 pub fn lay_out(desk: Desk) -> Layout {
   last = max(2, desk.screens.map(columns_before).max() else 0)
   order = lane_order(desk)
-  lanes = max(1, order.size)
+  lanes = max(1, order.size + desk.parked.size)
 
   var nodes: List<Node> = [
     Node { device: :laptop(desk.laptop), column: 0, lane: F64(lanes - 1) / 2.0 },
   ]
-  for piece in desk.pieces() { nodes.push(place(desk, :piece(piece), order, last)) }
+  for piece in Desk { ..desk, parked: [] }.pieces() {
+    nodes.push(place(desk, :piece(piece), order, last))
+  }
+
   for lane, number in order {
     nodes.push(Node {
       device: :screen(number, desk.screens[number].monitor),
       column: last,
       lane: F64(lane),
     })
+  }
+
+  for number, chain in desk.parked {
+    for at, link in chain {
+      nodes.push(Node { device: link.to.device, column: at + 1, lane: F64(order.size + number) })
+    }
   }
 
   wires = desk.links().map(link => Wire {

@@ -1,5 +1,5 @@
 import ../rules/traced { desk_from }
-import ../rules/wiring { one_screen, via, wire }
+import ../rules/wiring { one_screen, park, via, wire }
 
 test "screens that share a dock are side by side, with the dock between them" {
   var desk = one_screen(:osprey, "USB-C", [via(:harbor), via(:dp)], :clerk, "DisplayPort")
@@ -14,6 +14,20 @@ test "screens that share a dock are side by side, with the dock between them" {
     ("Screen 1", 3, 0.0),
     ("Screen 3", 3, 1.0),
     ("Screen 2", 3, 2.0),
+  ]
+}
+
+test "a dock with no screen has a lane of its own, beside the screens'" {
+  var desk = one_screen(:heron, "HDMI", [via(:hdmi)], :clerk, "HDMI")
+  park(edit desk, "left USB-C", [via(:pebble)])
+  park(edit desk, "right USB-C", [via(:charging), via(:anchor)])
+  expect lay_out(desk).nodes.map(node => (node.device.name(), node.column, node.lane)) == [
+    ("Heron 14", 0, 1.0),
+    ("HDMI cable", 1, 0.0),
+    ("Screen 1", 2, 0.0),
+    ("Pebble travel hub", 1, 1.0),
+    ("USB-C charging cable", 1, 2.0),
+    ("Anchor Pro dock", 2, 2.0),
   ]
 }
 

@@ -1,11 +1,13 @@
 // The rules that everything the page proposes has to keep. The spec functions say them, and
 // `Arrangement.of` is the only way to get a value that's known to keep them. The two sides share
-// only `Jack.port`, which has its own claim, so that one slip can't change both.
+// only `Jack.port` and `Desk.links`, which have their own claims, so that one slip can't change
+// both.
 import ./desk { Desk, Link, draws_its_own_pictures, is_drawn_by_laptop, max_pieces }
 
 // A desk on which every screen shows a sharp picture of its own.
 pub type Arrangement { pub readonly desk: Desk }
   claim every_screen_is_reached(@desk)
+  claim every_parked_dock_is_reached(@desk)
   claim chains_are_short(@desk)
   claim plugs_match(@desk)
   claim ports_are_used_once(@desk)
@@ -18,8 +20,11 @@ pub fn Arrangement.of(desk: Desk) -> Arrangement? {
   claim (result is not none) == works(desk)
   claim if result is some(arrangement) { arrangement.desk == desk }
 
-  is_working =
-    is_connected(desk) and is_well_plugged(desk) and has_bandwidth(desk) and has_pictures(desk)
+  is_working = is_connected(desk)
+    and is_well_parked(desk)
+    and is_well_plugged(desk)
+    and has_bandwidth(desk)
+    and has_pictures(desk)
   if is_working { Arrangement { desk } } else { none }
 }
 
@@ -40,6 +45,21 @@ fn is_connected(desk: Desk) -> Bool {
   true
 }
 
+fn is_well_parked(desk: Desk) -> Bool {
+  claim result == every_parked_dock_is_reached(desk)
+
+  for chain in desk.parked {
+    if chain.is_empty() or chain[0].from.device != :laptop(desk.laptop) { return false }
+    if chain.any(link => link.to.device is not :piece(_)) { return false }
+    if desk.screens.any(screen => screen.chain.has(chain[0])) { return false }
+    for i in 1..chain.size {
+      if chain[i].from.device != chain[i - 1].to.device { return false }
+    }
+  }
+
+  true
+}
+
 fn is_well_plugged(desk: Desk) -> Bool {
   claim result
     == (plugs_match(desk)
@@ -47,20 +67,19 @@ fn is_well_plugged(desk: Desk) -> Bool {
       and ports_are_used_once(desk)
       and nothing_is_analog(desk))
 
-  desk.screens.all(screen => screen.chain.all(link => {
+  links = desk.links()
+  links.all(link => {
     (from, to) = (link.from.port(), link.to.port())
     from.fits(to)
       and from.shape != :vga
       and from.flow != :input
       and to.flow != :output
-      and not is_contested(desk, link)
-  }))
+      and not is_contested(links, link)
+  })
 }
 
-fn is_contested(desk: Desk, link: Link) -> Bool {
-  desk.screens.any(screen => screen.chain.any(other => {
-    other != link and (other.touches(link.from) or other.touches(link.to))
-  }))
+fn is_contested(links: [Link], link: Link) -> Bool {
+  links.any(other => other != link and (other.touches(link.from) or other.touches(link.to)))
 }
 
 fn has_bandwidth(desk: Desk) -> Bool {
@@ -80,6 +99,7 @@ fn has_pictures(desk: Desk) -> Bool {
 
 pub spec fn works(desk: Desk) -> Bool {
   every_screen_is_reached(desk)
+    and every_parked_dock_is_reached(desk)
     and chains_are_short(desk)
     and plugs_match(desk)
     and ports_are_used_once(desk)
@@ -102,6 +122,17 @@ spec fn every_screen_is_reached(desk: Desk) -> Bool {
   }
 }
 
+// So does each chain to a dock with no screen, but it ends at a piece, and no screen shares it.
+spec fn every_parked_dock_is_reached(desk: Desk) -> Bool {
+  every chain in desk.parked {
+    chain.size > 0
+      and chain[0].from.device == :laptop(desk.laptop)
+      and (every link in chain { link.to.device is :piece(_) })
+      and (every i in 1..chain.size { chain[i].from.device == chain[i - 1].to.device })
+      and every screen in desk.screens { not screen.chain.has(chain[0]) }
+  }
+}
+
 // There's a piece between each two links of a chain, and README.md allows five. That isn't written
 // as `max_pieces`, so that a change to the code's limit can't change the rule too.
 spec fn chains_are_short(desk: Desk) -> Bool {
@@ -110,33 +141,25 @@ spec fn chains_are_short(desk: Desk) -> Bool {
 
 // Each link joins a plug and a socket of the same shape.
 spec fn plugs_match(desk: Desk) -> Bool {
-  every screen in desk.screens {
-    every link in screen.chain {
-      (from, to) = (link.from.port(), link.to.port())
-      from.shape == to.shape and (from.fitting == :plug) == (to.fitting == :socket)
-    }
+  every link in desk.links() {
+    (from, to) = (link.from.port(), link.to.port())
+    from.shape == to.shape and (from.fitting == :plug) == (to.fitting == :socket)
   }
 }
 
 // No two links have a plug or a socket in common.
 spec fn ports_are_used_once(desk: Desk) -> Bool {
-  every screen in desk.screens {
-    every a in screen.chain {
-      every other in desk.screens {
-        every b in other.chain {
-          a == b or (a.from != b.from and a.from != b.to and a.to != b.from and a.to != b.to)
-        }
-      }
+  every a in desk.links() {
+    every b in desk.links() {
+      a == b or (a.from != b.from and a.from != b.to and a.to != b.from and a.to != b.to)
     }
   }
 }
 
 // A picture never leaves by an input, or enters by an output.
 spec fn signals_run_forward(desk: Desk) -> Bool {
-  every screen in desk.screens {
-    every link in screen.chain {
-      link.from.port().flow is :output | :either and link.to.port().flow is :input | :either
-    }
+  every link in desk.links() {
+    link.from.port().flow is :output | :either and link.to.port().flow is :input | :either
   }
 }
 
@@ -165,10 +188,8 @@ spec fn pictures_are_separate(desk: Desk) -> Bool {
 }
 
 spec fn nothing_is_analog(desk: Desk) -> Bool {
-  every screen in desk.screens {
-    every link in screen.chain {
-      link.from.port().shape != :vga and link.to.port().shape != :vga
-    }
+  every link in desk.links() {
+    link.from.port().shape != :vga and link.to.port().shape != :vga
   }
 }
 

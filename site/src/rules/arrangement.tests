@@ -1,4 +1,4 @@
-import ./wiring { backward, docked, one_screen, via, wire }
+import ./wiring { Hop, backward, docked, one_screen, park, via, wire }
 
 fn is_accepted(desk: Desk) -> Bool { Arrangement.of(desk) is not none }
 
@@ -55,4 +55,25 @@ fn through_splitters(count: Size) -> Desk {
 test "a chain may have five pieces, but not six" {
   expect is_accepted(through_splitters(4))
   expect not is_accepted(through_splitters(5))
+}
+
+// The screen is on the left USB-C socket.
+fn can_park(from: Str, hops: [Hop]) -> Bool {
+  var desk = one_screen(:heron, "left USB-C", [via(:harbor), via(:dp)], :clerk, "DisplayPort")
+  park(edit desk, from, hops)
+  is_accepted(desk)
+}
+
+test "a dock with no screen needs no video, but its plugs have to fit, in a socket of its own" {
+  expect can_park("right USB-C", [via(:pebble)])
+  expect can_park("right USB-C", [via(:charging), via(:anchor)])
+  expect not can_park("right USB-C", [via(:anchor)])
+  expect not can_park("USB-A", [via(:pebble)])
+  expect not can_park("left USB-C", [via(:pebble)])
+  expect not can_park("", [via(:charging), via(:anchor)])
+}
+
+test "a dock that has a screen isn't parked as well" {
+  expect not can_park("left USB-C", [via(:harbor)])
+  expect not can_park("right USB-C", [via(:harbor)])
 }

@@ -138,10 +138,13 @@ pub spec fn is_drawn_by_laptop(screen: Screen) -> Bool {
   every link in screen.chain { not draws_its_own_pictures(link.from.device) }
 }
 
-pub data Desk { laptop: Laptop, screens: List<Screen> = [] }
+// `parked` has a chain from the laptop to each dock that's plugged in with no screen on it. Only a
+// fix has those, since tracing begins at the screens.
+pub data Desk { laptop: Laptop, screens: List<Screen> = [], parked: List<List<Link>> = [] }
 
 spec fn is_plugged(desk: Desk, link: Link) -> Bool {
-  any screen in desk.screens { screen.chain.has(link) }
+  (any screen in desk.screens { screen.chain.has(link) })
+    or any chain in desk.parked { chain.has(link) }
 }
 
 // Each link once, however many screens share it.
@@ -156,22 +159,40 @@ pub fn Desk.links(self) -> List<Link> {
     }
   }
 
+  for chain in @parked {
+    for link in chain {
+      if not links.has(link) { links.push(link) }
+    }
+  }
+
   links
+}
+
+spec fn is_on_desk(desk: Desk, piece: Piece) -> Bool {
+  feeds_a_screen = any screen in desk.screens {
+    any link in screen.chain { link.from.device == :piece(piece) }
+  }
+
+  feeds_a_screen or any chain in desk.parked {
+    any link in chain { link.to.device == :piece(piece) }
+  }
 }
 
 // Each piece once, however many screens share it.
 pub fn Desk.pieces(self) -> List<Piece> {
   claim every later in 0..result.size { not result[..later].has(result[later]) }
-  claim every piece: Piece {
-    result.has(piece) == any screen in @screens {
-      any link in screen.chain { link.from.device == :piece(piece) }
-    }
-  }
+  claim every piece: Piece { result.has(piece) == is_on_desk(self, piece) }
 
   var pieces = List<Piece>()
   for screen in @screens {
     for link in screen.chain {
       if link.from.device is :piece(piece) and not pieces.has(piece) { pieces.push(piece) }
+    }
+  }
+
+  for chain in @parked {
+    for link in chain {
+      if link.to.device is :piece(piece) and not pieces.has(piece) { pieces.push(piece) }
     }
   }
 
@@ -182,11 +203,16 @@ pub fn Desk.pieces(self) -> List<Piece> {
 pub fn Desk.swap_piece(edit self, piece: Piece, twin: Piece) {
   require twin.part == piece.part
 
-  for edit screen in @screens {
-    for edit link in screen.chain {
-      if link.from.device == :piece(piece) { link.from.device = :piece(twin) }
-      if link.to.device == :piece(piece) { link.to.device = :piece(twin) }
-    }
+  for edit screen in @screens { swap_in(edit screen.chain, piece, twin) }
+  for edit chain in @parked { swap_in(edit chain, piece, twin) }
+}
+
+fn swap_in(edit chain: List<Link>, piece: Piece, twin: Piece) {
+  require twin.part == piece.part
+
+  for edit link in chain {
+    if link.from.device == :piece(piece) { link.from.device = :piece(twin) }
+    if link.to.device == :piece(piece) { link.to.device = :piece(twin) }
   }
 }
 
@@ -202,6 +228,7 @@ pub type Lack = video | pictures | bandwidth
 // The gravest thing that a link lacks, if it can't give all of its screens their own sharp picture.
 // A diagram draws such a link red.
 pub fn Desk.lack_on(self, link: Link) -> Lack? {
+  if @screens_on(link) == 0 { return none }
   if link.rate() == 0 { return :video }
   if @screens_on(link) > link.pictures() { return :pictures }
   if @need_on(link) > link.rate() { :bandwidth } else { none }
@@ -209,6 +236,7 @@ pub fn Desk.lack_on(self, link: Link) -> Lack? {
 
 pub fn Desk.is_in_use(self, jack: Jack) -> Bool {
   @screens.any(screen => screen.chain.any(link => link.touches(jack)))
+    or @parked.any(chain => chain.any(link => link.touches(jack)))
 }
 
 // The sockets of the laptop, and of the docks that are in use, which nothing is plugged into.
@@ -226,5 +254,5 @@ pub fn Desk.chain_to(self, device: Device) -> List<Link> {
     }
   }
 
-  []
+  @parked.first_where(chain => chain.last()?.to.device == device) else []
 }

@@ -14,8 +14,21 @@ pub fn backward(part: Part) -> Hop { Hop { piece: Piece { part }, enters: 1, lea
 // Adds a screen, wired from the laptop's port `from` to its own port `to`. Ports go by label, and a
 // `from` of "" leaves the first piece loose.
 pub fn wire(edit desk: Desk, from: Str, hops: [Hop], monitor: Monitor, to: Str) {
+  (so_far, open) = through(desk.laptop, from, hops)
+  socket = labeled(:screen(desk.screens.size, monitor), to) else panic("no such socket")
+  chain = if open is some(jack) { so_far + [Link { from: jack, to: socket }] } else { so_far }
+  desk.screens.push(Screen { monitor, chain })
+}
+
+// Adds a dock with no screen, which is the last of the hops.
+pub fn park(edit desk: Desk, from: Str, hops: [Hop]) {
+  desk.parked.push(through(desk.laptop, from, hops).0)
+}
+
+// The links as far as the last hop, and the port by which it's left.
+fn through(laptop: Laptop, from: Str, hops: [Hop]) -> (List<Link>, Jack?) {
   var chain = List<Link>()
-  var open = labeled(:laptop(desk.laptop), from)
+  var open = labeled(:laptop(laptop), from)
   for hop in hops {
     device = Device.piece(hop.piece)
     if open is some(jack) {
@@ -25,9 +38,7 @@ pub fn wire(edit desk: Desk, from: Str, hops: [Hop], monitor: Monitor, to: Str) 
     open = Jack { device, index: hop.leaves }
   }
 
-  socket = labeled(:screen(desk.screens.size, monitor), to) else panic("no such socket")
-  if open is some(jack) { chain.push(Link { from: jack, to: socket }) }
-  desk.screens.push(Screen { monitor, chain })
+  (chain, open)
 }
 
 fn labeled(device: Device, label: Str) -> Jack? {
