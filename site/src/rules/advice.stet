@@ -10,7 +10,9 @@ import ./search { search }
 
 // Returns none if nothing that was tried works, even with new parts.
 pub fn advise(job: Job) -> Plan? {
-  claim if result is some(plan) { plan.present == job.present and solves(job, plan.desk()) }
+  claim if result is some(plan) {
+    plan.present == job.present and plan.marks == job.marks and solves(job, plan.desk())
+  }
 
   // Buying is advised only when no arrangement that was tried with existing parts works.
   claim if result is some(plan) and plan.buys() {

@@ -1,5 +1,7 @@
 import ./catalog { Part }
+import ./desk { Piece }
 import ./interview { Interview }
+import ./marks { read_marks }
 import ./plan { Cost }
 import ./traced { desk_from }
 import ./wiring { backward, docked, one_screen, via, wire }
@@ -81,4 +83,33 @@ test "a hub is fetched when two screens can share it" {
   var present = one_screen(:dodo, "", [], :clerk, "DisplayPort")
   wire(edit present, "", [], :clerk, "DisplayPort")
   expect advised(present, [:dp_hub, :dp, :dp]) == some(([:dp_hub, :dp, :dp], []))
+}
+
+fn with_marks(answers: Str, words: Str, cupboard: Cupboard = Cupboard.usual()) -> Plan? {
+  present = Interview.read(answers).desk
+  advise(Job(present, cupboard, marks: read_marks(words, present)))
+}
+
+test "a broken cable is replaced by another of its model, from the cupboard or the shop" {
+  answers = "blank.heron.clerk.1.hdmi.laptop.none"
+  expect with_marks(answers, "broken-hdmi")?.pieces_from(:cupboard)
+    == [Piece { part: :hdmi, serial: 1 }]
+  expect with_marks(answers, "broken-hdmi", cupboard: Cupboard.holding([]))?.cost
+    == Cost { spent: 8, new_links: 2 }
+}
+
+test "a broken cable's twin stays where it is" {
+  answers = "blank.kestrel.clerk.1.hdmi.laptop.clerk.1.hdmi-2.c_hdmi_adapter.laptop.1.none"
+  plan = with_marks(answers, "broken-hdmi") else panic("there's a spare")
+  expect plan.pieces_from(:cupboard) == [Piece { part: :hdmi, serial: 2 }]
+  expect plan.desk().screens[1] == plan.present.screens[1]
+}
+
+test "nothing is plugged into a socket that's taken" {
+  answers = "blank.heron.clerk.none.none"
+  expect with_marks(answers, "")?.cost.from_stock == 8
+  expect with_marks(answers, "taken-3")?.cost.from_stock == 19              // USB-C to DisplayPort
+  expect with_marks(answers, "taken-3.taken-1")?.cost.spent == 49           // The Spark
+  expect with_marks(answers, "taken-3.taken-1.taken-4")?.cost.spent == 139  // The Beacon
+  expect with_marks(answers, "taken-3.taken-1.taken-4.taken-2") is none
 }

@@ -88,6 +88,10 @@ pub data Link { from: Jack, to: Jack }
 
 pub fn Link.touches(self, jack: Jack) -> Bool { @from == jack or @to == jack }
 
+pub fn Link.involves(self, piece: Piece) -> Bool {
+  @from.device == :piece(piece) or @to.device == :piece(piece)
+}
+
 // Whether one of these links has the same plug in the same socket, so that it needn't be touched.
 pub fn Link.is_seated_in(self, links: [Link]) -> Bool {
   claim result == any other in links { is_same_seat(self, other) }

@@ -3,20 +3,24 @@ import ./arrangement { Arrangement, works }
 import ./catalog { Part }
 import ./cupboard { Cupboard }
 import ./desk { Desk, Piece, is_same_seat }
+import ./marks { Mark, are_respected, respects }
 import ./counting
 
-// The desk as it is today, and the spare parts that could go on it.
+// The desk as it is today, and the spare parts that could go on it. `pieces` has those on the desk
+// that aren't broken.
 pub type Job {
   pub readonly present: Desk,
+  pub readonly marks: List<Mark>,
   pub readonly pieces: List<Piece>,
   pub readonly cupboard: Cupboard,
 }
-  claim @pieces == @present.pieces()
+  claim @pieces == @present.pieces().filter(piece => not @marks.has(:broken(piece)))
 
-pub fn Job.new(present: Desk, cupboard: Cupboard) -> Job {
-  claim result.present == present and identical(result.cupboard, cupboard)
+pub fn Job.new(present: Desk, cupboard: Cupboard, marks: [Mark] = []) -> Job {
+  claim result.present == present and result.marks == marks and identical(result.cupboard, cupboard)
 
-  Job { present, pieces: present.pieces(), cupboard }
+  pieces = present.pieces().filter(piece => not marks.has(:broken(piece)))
+  Job { present, marks, pieces, cupboard }
 }
 
 pub fn Job.on_desk(self, part: Part) -> Int { count_of(part, @pieces) }
@@ -44,10 +48,12 @@ pub data Item { piece: Piece, source: Source }
 // How to get from the `present` desk to one that works.
 pub type Plan {
   pub readonly present: Desk,
+  pub readonly marks: List<Mark>,
   pub readonly arrangement: Arrangement,
   pub readonly items: List<Item>,
   pub readonly cost: Cost,
 }
+  claim respects(@arrangement.desk, @marks)
   // There's one item for each piece of the arrangement, and no others.
   claim is_permutation(@items.map(item => item.piece), @arrangement.desk.pieces())
   // An item is marked as the desk's just if that very piece is on the desk today.
@@ -104,7 +110,7 @@ spec fn has_same_machines(a: Desk, b: Desk) -> Bool {
 }
 
 pub spec fn solves(job: Job, desk: Desk) -> Bool {
-  has_same_machines(desk, job.present) and works(desk)
+  has_same_machines(desk, job.present) and works(desk) and respects(desk, job.marks)
 }
 
 // The claims count by this, and the code by `count_of`, so that one slip can't change both.
@@ -169,6 +175,7 @@ pub fn Job.plan(self, desk: Desk) -> Plan? {
 
   claim if result is some(plan) {
     plan.present == @present
+      and plan.marks == @marks
       and plan.desk() == desk
       and plan.cost.spent >= 0
       and plan.buys() == (plan.cost.spent > 0)
@@ -182,7 +189,7 @@ pub fn Job.plan(self, desk: Desk) -> Plan? {
   // It's free to leave the desk as it is.
   claim if result is some(plan) and desk == @present { changes_nothing(plan) }
 
-  if not @is_served_by(desk) { return none }
+  if not @is_served_by(desk) or not are_respected(@marks, desk) { return none }
   arrangement = try Arrangement.of(desk)
   items = @find_parts(desk.pieces())
   proof counting.buying_means_a_shortage(self, desk.pieces(), items)
@@ -197,7 +204,7 @@ pub fn Job.plan(self, desk: Desk) -> Plan? {
     new_links: desk.links().count(link => not link.is_seated_in(links)),
   }
 
-  Plan { present: @present, arrangement, items, cost }
+  Plan { present: @present, marks: @marks, arrangement, items, cost }
 }
 
 // Of several pieces of one model, those with the lowest serials get the spares.

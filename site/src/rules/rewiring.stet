@@ -23,5 +23,5 @@ pub fn left_over(from: Desk, to: Desk) -> List<Piece> {
 }
 
 fn involves(link: Link, pieces: [Piece]) -> Bool {
-  pieces.any(piece => link.from.device == :piece(piece) or link.to.device == :piece(piece))
+  pieces.any(piece => link.involves(piece))
 }

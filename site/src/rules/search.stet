@@ -18,6 +18,7 @@ pub fn search(job: Job, scope: Scope) -> List<Desk> {
     order: hardest_first(job.present.screens),
     entries: entries(job, scope),
     present_links: job.present.links(),
+    present_pieces: job.present.pieces(),
     graphics_outlay: graphics_outlay(job),
     desk: Desk { laptop: job.present.laptop },
   }
@@ -69,6 +70,7 @@ type Search {
   order: List<Int>,
   entries: List<Entry>,
   present_links: List<Link>,
+  present_pieces: List<Piece>,
   graphics_outlay: Int,
   desk: Desk,
   chain: List<Link> = [],
@@ -90,13 +92,17 @@ fn Search.wire_next_screen(edit self, cost: Cost) {
   }
 
   waiting = @waiting_for_a_branch()
-  for jack in @desk.free_outputs() {
+  for jack in @free_outputs() {
     @chain = @desk.chain_to(jack.device)
     branches_owed = waiting.count(link => not @chain.has(link))
     if branches_owed <= @later_screens() and @chain.all(link => @has_room(link)) {
       @go_on_from(jack, cost)
     }
   }
+}
+
+fn Search.free_outputs(self) -> List<Jack> {
+  @desk.free_outputs().filter(jack => not @job.marks.has(:taken(jack)))
 }
 
 fn Search.next_number(self) -> Int { @order[@desk.screens.size] }
@@ -164,7 +170,8 @@ fn Search.try_piece(edit self, piece: Piece, link: Link, cost: Cost) {
 fn Search.unused(self, part: Part) -> List<Piece> {
   on_desk = @job.pieces.filter(piece => piece.part == part)
   fetched = @in_use.count(piece => piece.part == part and not on_desk.has(piece))
-  on_desk.filter(piece => not @in_use.has(piece)) + [Piece { part, serial: on_desk.size + fetched }]
+  serial = @present_pieces.count(piece => piece.part == part) + fetched
+  on_desk.filter(piece => not @in_use.has(piece)) + [Piece { part, serial }]
 }
 
 fn Search.used(self, part: Part) -> Int { @in_use.count(piece => piece.part == part) }
