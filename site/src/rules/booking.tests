@@ -1,6 +1,7 @@
 import ./cupboard { Refusal }
+import ./marks { read_marks }
 import ./plan { Job }
-import ./wiring { one_screen, via }
+import ./wiring { docked, one_screen, via, wire }
 
 // The adapter is bought, the DisplayPort cable is a spare, and the charging cable is left over.
 fn with_three_kinds_of_part() -> Plan {
@@ -33,4 +34,17 @@ test "a count that has room for one part but not for two is named, and nothing i
   expect cupboard.count(:dp) == 1 and cupboard.count(:hdmi) == 0
   cupboard.exchange([:dp], [:vga])
   expect cupboard.count(:vga) == 2.pow(56)
+}
+
+test "a broken piece isn't put in the cupboard, and Undo doesn't take one out" {
+  present = docked(:heron, "left USB-C", :clerk, :clerk)
+  var fixed = one_screen(:heron, "left USB-C", [via(:c_to_dp)], :clerk, "DisplayPort")
+  wire(edit fixed, "HDMI", [via(:hdmi, serial: 1)], :clerk, "HDMI")
+  var cupboard = Cupboard.holding([:hdmi, :c_to_dp, :harbor])
+  job = Job(present, cupboard, marks: read_marks("broken-harbor.broken-hdmi", present))
+  plan = job.plan(fixed) else panic("it works")
+  book(edit cupboard, plan)
+  expect listed(cupboard) == [:dp, :harbor]
+  unbook(edit cupboard, plan)
+  expect listed(cupboard) == [:hdmi, :c_to_dp, :harbor]
 }
