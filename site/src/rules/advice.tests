@@ -113,3 +113,25 @@ test "nothing is plugged into a socket that's taken" {
   expect with_marks(answers, "taken-3.taken-1.taken-4")?.cost.spent == 139  // The Beacon
   expect with_marks(answers, "taken-3.taken-1.taken-4.taken-2") is none
 }
+
+test "of two docks of one model, the one that's marked is the one that stays" {
+  answers = "blank.osprey.clerk.2.dp.harbor.laptop.clerk.1.hdmi.harbor-2.none.none"
+  for dock in [Piece { part: :harbor }, Piece { part: :harbor, serial: 1 }] {
+    plan = with_marks(answers, "stays-{dock.word()}") else panic("there's a USB-C socket")
+    expect plan.desk().pieces().filter(piece => piece.part == :harbor) == [dock]
+  }
+
+  expect with_marks(answers, "stays-harbor.stays-harbor-2") is none
+}
+
+test "a loose Anchor that has to stay is given a cable, which is paid for with its two plugs" {
+  answers = "blank.heron.vista.3.dp.anchor.2.none.none"
+  plan = with_marks(answers, "stays-anchor", cupboard: Cupboard.holding([:c_to_dp]))
+  expect plan?.cost == Cost { spent: 7, from_stock: 19, new_links: 4 }
+}
+
+test "a desk that works is left alone, whatever has to stay or is taken" {
+  answers = "blank.heron.draft.2.dp.harbor.laptop.1.clerk.1.hdmi.harbor.none"
+  plan = with_marks(answers, "stays-harbor.taken-2.taken-3.taken-4") else panic("it works")
+  expect plan.desk() == plan.present and plan.cost == Cost {}
+}

@@ -22,6 +22,4 @@ pub fn left_over(from: Desk, to: Desk) -> List<Piece> {
   from.pieces().filter(piece => not kept.has(piece))
 }
 
-fn involves(link: Link, pieces: [Piece]) -> Bool {
-  pieces.any(piece => link.involves(piece))
-}
+fn involves(link: Link, pieces: [Piece]) -> Bool { pieces.any(piece => link.involves(piece)) }

@@ -1,8 +1,10 @@
 import ./advice { advise }
+import ./crowded { crowded_desk }
 import ./cupboard { Cupboard }
 import ./desk { Device, Jack }
 import ./plan { Job }
 import ./ports { Shape }
+import ./search { marked_job }
 import ./traced { desk_from }
 
 // What someone at the desk sees of a link: whose plug is in which socket.
@@ -21,8 +23,9 @@ fn has_free_plug(device: Device, shape: Shape, seats: [Seated]) -> Bool {
     < device.ports().count(port => port.fitting == :plug and port.shape == shape)
 }
 
-fn follow_the_steps(present: Desk) {
-  plan = advise(Job(present, Cupboard.usual())) else return
+fn follow_the_steps(job: Job) {
+  present = job.present
+  plan = advise(job) else return
   before = present.links().map(seated)
   var seats = copy before, plugged = 0
   for step in steps(present, plan.desk()) {
@@ -47,7 +50,7 @@ fn follow_the_steps(present: Desk) {
 
 test "the steps lead to the advised desk, use no port that's taken, and redo no plug" (seed: u16) {
   set_time_limit(120s)
-  follow_the_steps(desk_from(seed))
+  follow_the_steps(Job(desk_from(seed), Cupboard.usual()))
 }
 
 test "so do those for 300 desks with a cable in a backward adapter" {
@@ -60,10 +63,17 @@ test "so do those for 300 desks with a cable in a backward adapter" {
       continue
     }
 
-    follow_the_steps(present)
+    follow_the_steps(Job(present, Cupboard.usual()))
     left -= 1
     if left == 0 { break }
   }
 
   expect left == 0
+}
+
+test "so do those for 300 desks with marks" {
+  set_time_limit(120s)
+  for seed in 0..300 {
+    follow_the_steps(marked_job(u16(seed), crowded_desk(u16(seed)), Cupboard.usual()))
+  }
 }

@@ -1,6 +1,7 @@
-// Looks for arrangements, by wiring one screen after another outward from the laptop. It gives up
-// on a branch once that can't work, or can't beat the best so far. Nothing here is trusted, since
-// plan.stet checks and prices whatever it finds.
+// Looks for arrangements, by plugging in the docks that have to stay, and then wiring one screen
+// after another outward from the laptop. It gives up on a branch once that can't work, or can't
+// beat the best so far. Nothing here is trusted, since plan.stet checks and prices whatever it
+// finds.
 import ./catalog { Monitor, Part }
 import ./desk { Desk, Device, Jack, Link, Piece, Screen, max_pieces }
 import ./plan { Cost, Job, uses_the_desk_first }
@@ -15,6 +16,7 @@ pub fn search(job: Job, scope: Scope) -> List<Desk> {
   var state = Search {
     job,
     scope,
+    staying: job.pieces.filter(piece => job.marks.has(:stays(piece))),
     order: hardest_first(job.present.screens),
     entries: entries(job, scope),
     present_links: job.present.links(),
@@ -23,7 +25,7 @@ pub fn search(job: Job, scope: Scope) -> List<Desk> {
     desk: Desk { laptop: job.present.laptop },
   }
 
-  state.wire_next_screen(Cost {})
+  state.seat_next_dock(Cost {})
   state.found
 }
 
@@ -63,10 +65,12 @@ fn graphics_outlay(job: Job) -> Int {
 }
 
 // `desk` has the screens that are wired so far, in `order`, and `chain` is what's built of the next
-// one's. `in_use` has the pieces of both.
+// one's. `in_use` has the pieces of both. The docks that are `staying` count as parked until the
+// desk is finished, even once they have screens.
 type Search {
   job: Job,
   scope: Scope,
+  staying: List<Piece>,
   order: List<Int>,
   entries: List<Entry>,
   present_links: List<Link>,
@@ -80,6 +84,38 @@ type Search {
 }
   claim every desk in @found { uses_the_desk_first(@job, desk) }
   claim every method { identical(@job, old @job) }
+
+fn Search.seat_next_dock(edit self, cost: Cost) {
+  dock = @staying.get(@desk.parked.size) else return @wire_next_screen(cost)
+  inlet = Jack { device: :piece(dock), index: 0 }
+  for socket in @free_outputs() {
+    if socket.port().shape != :usb_c { continue }
+    if socket.port().fits(inlet.port()) {
+      @try_seat([dock], [Link { from: socket, to: inlet }], cost)
+      continue
+    }
+
+    for cable in @unused(:charging) + @unused(:usb_c) {
+      ends = Device.piece(cable).jacks()
+      chain = [Link { from: socket, to: ends[0] }, Link { from: ends[1], to: inlet }]
+      @try_seat([cable, dock], chain, cost)
+    }
+  }
+}
+
+// Each link of the chain leads into one of the pieces.
+fn Search.try_seat(edit self, pieces: [Piece], chain: [Link], cost: Cost) {
+  var total = cost
+  for at, piece in pieces {
+    total = @within_budget(@with_piece(total, piece), chain[at]) else return
+  }
+
+  @desk.parked.push(chain)
+  @in_use.extend(pieces)
+  @seat_next_dock(total)
+  @in_use.truncate(@in_use.size - pieces.size)
+  _ = @desk.parked.pop()
+}
 
 fn Search.wire_next_screen(edit self, cost: Cost) {
   if @desk.screens.size == @job.present.screens.size {
@@ -113,6 +149,7 @@ fn Search.later_screens(self) -> Int { @order.size - @desk.screens.size - 1 }
 fn Search.finished_desk(self) -> Desk {
   var desk = copy @desk
   for at, number in @order { desk.screens[number] = @desk.screens[at] }
+  desk.parked.retain(chain => @desk.screens_on(chain[0]) == 0)
 
   var stand_ins = @in_use.filter(piece => not @job.pieces.has(piece))
   for idle in @job.pieces.filter(piece => not @in_use.has(piece)) {
@@ -215,6 +252,7 @@ fn Search.has_room(self, link: Link) -> Bool {
 // Whether the piece between these links is only worth trying if another screen branches off there.
 // If none does, some other wiring that's tried costs no more.
 fn Search.needs_a_branch(self, into: Link, out: Link) -> Bool {
+  if into.to.device is :piece(dock) and @staying.has(dock) { return false }
   kept = Int(into.is_seated_in(@present_links)) + Int(out.is_seated_in(@present_links))
 
   // It could be left out, since its neighbors fit each other, as they do around a splitter.

@@ -5,6 +5,7 @@ import ./arrangement { Arrangement }
 import ./crowded { crowded_desk }
 import ./cupboard { Cupboard }
 import ./diagnosis { diagnose }
+import ./marks { marks_from, offered, with_mark }
 import ./tangled { tangled_desk }
 import ./traced { desk_from }
 
@@ -39,10 +40,9 @@ fn every_chain(so_far: [Link], open: Jack, screen: Device, pool: [Piece]) -> Lis
 fn lowest_cost(job: Job, basket: [Part] = []) -> Cost? {
   laptop = job.present.laptop
   pool = Part.all.flat_map(part => {
-    List.filled_by(job.owned(part) + basket.count(it => it == part), serial => Piece {
-      part,
-      serial,
-    })
+    traced = job.present.pieces().count(piece => piece.part == part)
+    count = traced + job.cupboard.count(part) + basket.count(it => it == part)
+    List.filled_by(count, serial => Piece { part, serial })
   })
 
   var desks: List<Desk> = [Desk { laptop }]
@@ -55,6 +55,18 @@ fn lowest_cost(job: Job, basket: [Part] = []) -> Cost? {
       screens = desk.screens + [Screen { monitor: screen.monitor, chain }]
       Arrangement.of(Desk { laptop, screens })?.desk
     }))
+  }
+
+  // A dock that has to stay, and has no screen, may go anywhere that it fits.
+  for mark in job.marks {
+    :stays(dock) = mark else continue
+    end = Device.piece(dock)
+    rest = pool.filter(piece => piece != dock)
+    chains = Device.laptop(laptop).jacks().flat_map(jack => every_chain([], jack, end, rest))
+    desks = desks.flat_map(desk => {
+      if desk.pieces().has(dock) { return [desk] }
+      chains.map(chain => Desk { ..desk, parked: desk.parked + [chain] })
+    })
   }
 
   desks.filter_map(desk => job.plan(desk)?.cost).min()
@@ -76,6 +88,42 @@ test "it does so on desks with docks, hubs and twins, where it skips the most" {
       expect job.cheapest(search(job, :existing_parts))?.cost == lowest_cost(job)
     }
   }
+}
+
+// Marks at random, and in half of the jobs, every dock that isn't broken has to stay.
+pub fn marked_job(seed: u16, present: Desk, cupboard: Cupboard) -> Job {
+  var marks = marks_from(seed, present, odds: 5)
+  for mark in offered(present) {
+    if seed % 2 == 0 and mark is :stays(dock) and not marks.has(:broken(dock)) {
+      marks = with_mark(marks, mark)
+    }
+  }
+
+  Job(present, cupboard, marks: marks)
+}
+
+test "it does so with marks, and with docks that are left with no screen" {
+  set_time_limit(120s)
+  var parked = List<List<Link>>()
+  for seed in 0..600 {
+    spares = [Part.all[seed % Part.all.size], [Part.charging, :usb_c, :hdmi][seed % 3], :c_to_dp]
+    for whole in [desk_from(u16(seed)), crowded_desk(u16(seed)), tangled_desk(u16(seed), 3)] {
+      // With fewer screens, a dock is more often left with none.
+      present = Desk {
+        ..whole,
+        screens: whole.screens[..min(whole.screens.size, 1 + seed / 2 % 3)],
+      }
+
+      // Any more pieces would take the slow search too long.
+      if present.pieces().size > 5 { continue }
+      job = marked_job(u16(seed), present, Cupboard.holding(spares))
+      plan = job.cheapest(search(job, :existing_parts))
+      expect plan?.cost == lowest_cost(job)
+      if plan is some(it) { parked += it.desk().parked }
+    }
+  }
+
+  expect parked.count(chain => chain.size == 1) >= 10 and parked.any(chain => chain.size == 2)
 }
 
 test "when something is bought, no wiring of the same parts takes fewer new plugs" {
