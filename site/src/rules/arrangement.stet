@@ -22,9 +22,9 @@ pub fn Arrangement.of(desk: Desk) -> Arrangement? {
 
   is_working = is_connected(desk)
     and is_well_parked(desk)
+    and is_well_plugged(desk)
     and has_bandwidth(desk)
     and has_pictures(desk)
-    and is_well_plugged(desk)
   if is_working { Arrangement { desk } } else { none }
 }
 

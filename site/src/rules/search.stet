@@ -9,23 +9,37 @@ import ./ports { Port }
 
 pub type Scope = existing_parts | whole_catalog
 
-// Returns the arrangements that were found, each of which looked cheaper than the one before.
+// Returns the arrangement that looked cheapest, if any was found.
 pub fn search(job: Job, scope: Scope) -> List<Desk> {
   claim every desk in result { uses_the_desk_first(job, desk) }
 
+  order = hardest_first(job.present.screens)
   var state = Search {
     job,
     scope,
     staying: job.pieces.filter(piece => job.marks.has(:stays(piece))),
-    order: hardest_first(job.present.screens),
+    order,
     entries: entries(job, scope),
-    present_links: job.present.links(),
     present_pieces: job.present.pieces(),
-    graphics_outlay: graphics_outlay(job),
+    graphics_outlays: graphics_outlays(job),
+    needs_a_plug: order.map(number => not can_keep_its_plug(job, job.present.screens[number])),
     desk: Desk { laptop: job.present.laptop },
   }
 
+  // What the parts cost doesn't depend on where the plugs are today, or on which twin goes where.
+  // So that's settled first, with far fewer wirings to try.
   state.seat_next_dock(Cost {})
+  parts = state.best else return []
+
+  // Then the fewest new plugs are found, by allowing one more each time.
+  state.present_links = job.present.links()
+  state.found.clear()
+  for new_links in 0..=parts.new_links {
+    state.allowed = Cost { ..parts, new_links }
+    state.seat_next_dock(Cost {})
+    if not state.found.is_empty() { break }
+  }
+
   state.found
 }
 
@@ -52,34 +66,61 @@ fn entries(job: Job, scope: Scope) -> List<Entry> {
   found
 }
 
-// The least that has to be spent on USB graphics, because there are more screens than the laptop
-// can draw. Without this, every way to wire the other screens would look free until the very end.
-fn graphics_outlay(job: Job) -> Int {
+// What USB graphics would cost, for each model that fits, if there are more screens than the laptop
+// can draw and send. Without this, every way to wire the other screens would look free until the
+// very end. If the laptop needs no help, the one outlay is nothing.
+fn graphics_outlays(job: Job) -> List<Cost> {
   laptop = job.present.laptop
-  if job.present.screens.size <= laptop.pictures { return 0 }
+  free = Device.laptop(laptop).jacks().filter(jack => not job.marks.has(:taken(jack)))
+  sent = free.sum(jack => if jack.port().rate > 0 { jack.port().pictures } else { 0 })
+  if job.present.screens.size <= min(laptop.pictures, sent) { return [Cost {}] }
   fitting = Part.all.filter(part => {
-    part.kind == :graphics and laptop.ports().any(socket => socket.fits(part.ports()[0]))
+    part.kind == :graphics and free.any(jack => jack.port().fits(part.ports()[0]))
   })
 
-  fitting.map(part => if job.owned(part) > 0 { 0 } else { Int(part.price) }).min() else 0
+  fitting.map(part => with_part(job, Cost {}, part, 0))
+}
+
+// Whether the plug that's in this screen today could stay there.
+fn can_keep_its_plug(job: Job, screen: Screen) -> Bool {
+  link = screen.chain.last() else return false
+  link.from.device is :piece(piece)
+    and job.pieces.has(piece)
+    and link.from.port().flow != :input
+    and link.from.port().shape != :vga
+    and link.rate() >= screen.need()
+}
+
+// Adds one more of a model, of which `used` are in use already.
+fn with_part(job: Job, cost: Cost, part: Part, used: Int) -> Cost {
+  if used < job.on_desk(part) { return cost }
+  if used < job.owned(part) {
+    return Cost { ..cost, from_stock: cost.from_stock + part.price }
+  }
+
+  Cost { ..cost, spent: cost.spent + part.price }
 }
 
 // `desk` has the screens that are wired so far, in `order`, and `chain` is what's built of the next
 // one's. `in_use` has the pieces of both. The docks that are `staying` count as parked until the
-// desk is finished, even once they have screens.
+// desk is finished, even once they have screens. `needs_a_plug` says, in `order`, which screens are
+// sure to get a new one.
 type Search {
   job: Job,
   scope: Scope,
   staying: List<Piece>,
   order: List<Int>,
   entries: List<Entry>,
-  present_links: List<Link>,
   present_pieces: List<Piece>,
-  graphics_outlay: Int,
+  graphics_outlays: List<Cost>,
+  needs_a_plug: List<Bool>,
   desk: Desk,
   chain: List<Link> = [],
   in_use: List<Piece> = [],
   best: Cost? = none,
+  // These are set once the cost of the parts is known.
+  present_links: List<Link> = [],
+  allowed: Cost? = none,
   found: List<Desk> = [],
 }
   claim every desk in @found { uses_the_desk_first(@job, desk) }
@@ -202,34 +243,48 @@ fn Search.try_piece(edit self, piece: Piece, link: Link, cost: Cost) {
   _ = @chain.pop()
 }
 
-// Each such piece on the desk is worth trying, since one may be plugged in where it's needed. The
-// last is a stand-in for any other: one of those that's still idle at the end, or else a new one.
+// Once plugs are counted, each such piece on the desk is worth trying, since one may be plugged in
+// where it's needed. The last is a stand-in for any other: one of those that's still idle at the
+// end, or else a new one.
 fn Search.unused(self, part: Part) -> List<Piece> {
   on_desk = @job.pieces.filter(piece => piece.part == part)
   fetched = @in_use.count(piece => piece.part == part and not on_desk.has(piece))
   serial = @present_pieces.count(piece => piece.part == part) + fetched
-  on_desk.filter(piece => not @in_use.has(piece)) + [Piece { part, serial }]
+  idle = if @allowed is none { [] } else { on_desk.filter(piece => not @in_use.has(piece)) }
+  idle + [Piece { part, serial }]
 }
 
-fn Search.used(self, part: Part) -> Int { @in_use.count(piece => piece.part == part) }
-
 fn Search.with_piece(self, cost: Cost, piece: Piece) -> Cost {
-  (part, used) = (piece.part, @used(piece.part))
-  if used < @job.on_desk(part) { return cost }
-  if used < @job.owned(part) {
-    return Cost { ..cost, from_stock: cost.from_stock + part.price }
-  }
-
-  Cost { ..cost, spent: cost.spent + part.price }
+  with_part(@job, cost, piece.part, @in_use.count(it => it.part == piece.part))
 }
 
 // Adds a link to the cost, and returns none if the branch is then too dear to go on with.
 fn Search.within_budget(self, cost: Cost, link: Link) -> Cost? {
   total = Cost { ..cost, new_links: cost.new_links + Int(not link.is_seated_in(@present_links)) }
+  wired = @desk.screens.size + Int(link.to.device is :screen(_, _))
+  least = Cost { ..total, new_links: total.new_links + @needs_a_plug[wired..].count(it => it) }
   has_graphics = link.to.device.is_usb_graphics() or @in_use.any(it => it.part.kind == :graphics)
-  least = Cost { ..total, spent: total.spent + (if has_graphics { 0 } else { @graphics_outlay }) }
-  if @scope == :existing_parts and least.spent > 0 { return none }
-  if @best is some(best) and best <= least { none } else { total }
+  is_affordable = if has_graphics {
+    @can_afford(least, Cost {})
+  } else {
+    @graphics_outlays.any(outlay => @can_afford(least, outlay))
+  }
+
+  if is_affordable { total } else { none }
+}
+
+fn Search.can_afford(self, cost: Cost, outlay: Cost) -> Bool {
+  (spent, from_stock) = (cost.spent + outlay.spent, cost.from_stock + outlay.from_stock)
+  if @scope == :existing_parts and spent > 0 { return false }
+  if @allowed is some(most) {
+    return @found.is_empty()
+      and spent <= most.spent
+      and from_stock <= most.from_stock
+      and cost.new_links <= most.new_links
+  }
+
+  best = @best else return true
+  (spent, from_stock) < (best.spent, best.from_stock)
 }
 
 fn Search.can_add(self, link: Link) -> Bool {

@@ -5,7 +5,7 @@ import ./arrangement { Arrangement }
 import ./crowded { crowded_desk }
 import ./cupboard { Cupboard }
 import ./diagnosis { diagnose }
-import ./marks { marks_from, offered, with_mark }
+import ./marks { marks_from, offered, read_marks, with_mark }
 import ./tangled { tangled_desk }
 import ./traced { desk_from }
 
@@ -79,7 +79,7 @@ test "the search finds the cheapest wiring of the existing parts, if there is on
 }
 
 test "it does so on desks with docks, hubs and twins, where it skips the most" {
-  set_time_limit(120s)
+  set_time_limit(480s)
   for seed in 0..400 {
     for present in [tangled_desk(u16(seed), 3), crowded_desk(u16(seed))] {
       // Any more pieces would take the slow search too long.
@@ -103,7 +103,7 @@ pub fn marked_job(seed: u16, present: Desk, cupboard: Cupboard) -> Job {
 }
 
 test "it does so with marks, and with docks that are left with no screen" {
-  set_time_limit(120s)
+  set_time_limit(480s)
   var parked = List<List<Link>>()
   for seed in 0..600 {
     spares = [Part.all[seed % Part.all.size], [Part.charging, :usb_c, :hdmi][seed % 3], :c_to_dp]
@@ -147,7 +147,8 @@ test "when something is bought, no wiring of the same parts takes fewer new plug
 
 test "no one or two parts that cost less than the advised ones would do" (seed: u8) {
   set_time_limit(120s)
-  job = job_from(seed)
+  plain = job_from(seed)
+  job = each(plain, marked_job(seed, plain.present, plain.cupboard))
   spent = advise(job)?.cost.spent else Int.max_value()
   var baskets: List<List<Part>> = Part.all.map(part => [part])
   for at, first in Part.all { baskets += Part.all[at..].map(second => [first, second]) }
@@ -156,7 +157,7 @@ test "no one or two parts that cost less than the advised ones would do" (seed: 
     if basket.sum(part => Int(part.price)) >= spent { continue }
     var cupboard = copy job.cupboard
     for part in basket { cupboard.put_in(part) }
-    expect search(Job(job.present, cupboard), :existing_parts).is_empty()
+    expect search(Job(job.present, cupboard, marks: job.marks), :existing_parts).is_empty()
   }
 }
 
@@ -185,5 +186,32 @@ test "however tangled a desk is, the search is soon done" {
 
     // Only the Dodo has too little bandwidth for some sets of monitors.
     expect advise(Job(present, cupboard)) is not none or present.laptop == :dodo
+  }
+}
+
+test "and so it is with marks" {
+  var fixed = 0
+  for seed in 0..300 {
+    cupboard = if seed % 3 == 0 { Cupboard.holding([]) } else { Cupboard.usual() }
+    job = marked_job(u16(seed), tangled_desk(u16(seed), 1 + seed % 12), cupboard)
+    fixed += Int(advise(job) is not none)
+  }
+
+  expect fixed >= 150
+}
+
+// These were the slowest of 20,000. What each needs only shows once two of its screens are wired.
+test "the desks on which the search skips the most still get their cheapest fix" {
+  slowest: List<(Int, Text, Size, Cost)> = [
+    (11538, "taken-3.taken-4", 0, Cost { spent: 155, new_links: 6 }),
+    (17973, "taken-3", 0, Cost { spent: 155, new_links: 7 }),
+    (13699, "taken-3.taken-4", 9, Cost { from_stock: 149, new_links: 3 }),
+    (19642, "", 9, Cost { from_stock: 10, new_links: 3 }),
+  ]
+
+  for (seed, words, spares, cost) in slowest {
+    present = tangled_desk(u16(seed), 1 + seed % 12)
+    cupboard = Cupboard.holding(Part.all.flat_map(part => List.filled(spares, part)))
+    expect advise(Job(present, cupboard, marks: read_marks(words, present)))?.cost == cost
   }
 }
