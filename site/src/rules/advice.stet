@@ -8,6 +8,20 @@ import ./plan {
 }
 import ./search { search }
 
+// `without_marks` is what the fix would spend if no dock had to stay and no socket were taken. It's
+// there just if that's less, or if only that fix exists.
+pub data Advice { plan: Plan?, without_marks: Int? = none }
+
+pub fn weigh(job: Job) -> Advice {
+  plan = advise(job)
+  broken = job.marks.filter(mark => mark is :broken(_))
+  if broken == job.marks or plan?.cost.spent == 0 { return Advice { plan } }
+
+  other = advise(Job(job.present, job.cupboard, marks: broken)) else return Advice { plan }
+  if plan is some(fix) and fix.cost.spent <= other.cost.spent { return Advice { plan } }
+  Advice { plan, without_marks: other.cost.spent }
+}
+
 // Returns none if nothing that was tried works, even with new parts.
 pub fn advise(job: Job) -> Plan? {
   claim if result is some(plan) {

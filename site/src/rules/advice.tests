@@ -135,3 +135,29 @@ test "a desk that works is left alone, whatever has to stay or is taken" {
   plan = with_marks(answers, "stays-harbor.taken-2.taken-3.taken-4") else panic("it works")
   expect plan.desk() == plan.present and plan.cost == Cost {}
 }
+
+// What the fix spends, and what's said of the one without the marks.
+fn weighed(answers: Str, words: Str, cupboard: Cupboard = Cupboard.usual()) -> (Int?, Int?) {
+  present = Interview.read(answers).desk
+  advice = weigh(Job(present, cupboard, marks: read_marks(words, present)))
+  (advice.plan?.cost.spent, advice.without_marks)
+}
+
+test "the marks have a cost if the fix spends more, but not if it only takes dearer spares" {
+  answers = "blank.heron.clerk.none.none"
+  expect weighed(answers, "taken-3") == (some(0), none)
+  expect weighed(answers, "taken-3.taken-1") == (some(49), some(0))
+  expect weighed(answers, "taken-4", cupboard: Cupboard.holding([])) == (some(8), none)
+}
+
+test "what's broken is still broken in the fix that's compared" {
+  (answers, empty) = ("blank.heron.clerk.1.hdmi.laptop.none", Cupboard.holding([]))
+  expect weighed(answers, "broken-hdmi.taken-1", cupboard: empty) == (some(8), none)
+  expect weighed("blank.heron.clerk.1.hdmi.none.none", "broken-hdmi.taken-3", cupboard: empty)
+    == (some(19), some(8))
+}
+
+test "the marks are blamed for there being no fix only if there's one without them" {
+  expect weighed("blank.dodo.clerk.2.dp.harbor.none.none", "stays-harbor") == (none, some(0))
+  expect weighed("blurry.dodo.vista.1.hdmi.laptop.none", "taken-1") == (none, none)
+}
