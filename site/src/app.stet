@@ -1,6 +1,7 @@
 import icons { Icon }
 import widgets/toasts
 import ./rules/interview { Interview }
+import ./rules/marks { read_marks }
 import ./stock
 import ./ticket
 import ./views/asking { Asking, Trail }
@@ -11,9 +12,14 @@ import ./views/shelves { Shelves }
 // No code may book a fix without first looking for an earlier closing.
 claim before stock.book(_) { ticket.may_book returned true }
 
-view Page(answers: Text = "") at "/" {
+view Page(answers: Text = "", marks: Text = "") at "/" {
   var is_cupboard_open = false
   live interview = Interview.read(answers)
+  live marked = if @interview.question == :finished {
+    read_marks(marks, @interview.desk)
+  } else {
+    []
+  }
 
   <title>"Why the Second Screen Fails"</title>
   <header class="top">
@@ -33,11 +39,12 @@ view Page(answers: Text = "") at "/" {
         "The list of closed tickets couldn't be read, so there's no warning about those."
       </p>
     }
-    if @interview.question != :symptom { <Trail interview={@interview}/> }
+    if @interview.question != :symptom { <Trail interview={@interview} marks={@marked}/> }
     match @interview.question {
       :symptom => <Home interview={@interview}/>
       :finished => <Report
         desk={@interview.desk}
+        marks={@marked}
         reported={@interview.symptom}
         answers={@interview.address()}
       />

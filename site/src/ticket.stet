@@ -51,7 +51,7 @@ action offer_to_reopen(plan: Plan, closing: Closing) {
   }
 
   @saved.change(it => it.forget(closing))
-  router.push(link_to(closing.answers))
+  router.push(link_to(closing.answers, marks: plan.marks))
 }
 
 fn warn(refusal: Refusal, if_missing: Str) {

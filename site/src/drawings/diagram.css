@@ -69,6 +69,7 @@ path { fill: none; vector-effect: non-scaling-stroke; stroke-linecap: round }
 [data-tone=warning] { --tone: #f0c987 }
 [data-tone=stock] { --tone: #4fd6a0 }
 [data-tone=shop] { --tone: #ff9fd0 }
+[data-tone=stays] { --tone: #9cc7ff }
 .node[data-tone] { border-color: var(--tone) }
 .node[data-tone=fault] { box-shadow: 0 0 1.5rem #ff7a7055 }
 .flag {

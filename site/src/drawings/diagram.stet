@@ -6,7 +6,7 @@ import ./layout { Node, Wire, lay_out }
 import ./machines { Face, LaptopDrawing, MonitorDrawing }
 import ./parts { PartDrawing }
 
-pub type Tone = asked | fault | warning | stock | shop
+pub type Tone = asked | fault | warning | stock | shop | stays
 
 // A few words that are pinned to a device's card.
 pub data Flag { device: Device, text: Text, tone: Tone }

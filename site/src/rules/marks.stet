@@ -23,6 +23,10 @@ pub fn with_mark(marks: [Mark], mark: Mark) -> List<Mark> {
 
 pub fn without_mark(marks: [Mark], mark: Mark) -> List<Mark> { marks.filter(it => it != mark) }
 
+pub fn broken_pieces(marks: [Mark]) -> List<Piece> {
+  marks.filter_map(mark => if mark is :broken(piece) { piece } else { none })
+}
+
 type Subject = piece(Piece) | socket(Jack)
 
 fn Mark.subject(self) -> Subject {

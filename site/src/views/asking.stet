@@ -4,6 +4,7 @@ import ../drawings/connectors { Connector }
 import ../drawings/diagram { Diagram, Flag }
 import ../links { link_to }
 import ../rules/interview { Interview, Question }
+import ../rules/marks { Mark }
 import ../words/questions
 import ./choices { Choices }
 
@@ -38,10 +39,17 @@ fn pointer(question: Question) -> List<Flag> {
   [Flag { device, text: "You're here", tone: :asked }]
 }
 
-// The answers so far, of which there is at least one. Each is a link back to its question.
-pub view Trail(interview: Interview) {
+// The answers so far, of which there is at least one. Each is a link back to its question, which
+// clears the marks.
+pub view Trail(interview: Interview, marks: [Mark]) {
+  live back = if marks.is_empty() {
+    link_to(interview.address_at(interview.so_far.size - 1))
+  } else {
+    link_to(interview.address(), marks: marks[..marks.size - 1])
+  }
+
   <nav class="trail" aria-label="Your answers">
-    <a class="button small" href={link_to(interview.address_at(interview.so_far.size - 1))}>
+    <a class="button small" href={@back}>
       <Icon name={icons.arrow_left}/>"Back"
     </a>
     <div class="answers">

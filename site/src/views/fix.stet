@@ -1,10 +1,12 @@
 // The arrangement that's advised, and how to get there.
 import ../drawings/diagram { Diagram, Flag }
 import ../drawings/parts { PartDrawing }
+import ../rules/booking { put_away }
 import ../rules/desk { Desk, Piece }
 import ../rules/diagnosis { diagnose }
+import ../rules/marks { broken_pieces }
 import ../rules/plan { Plan }
-import ../rules/rewiring { left_over, steps }
+import ../rules/rewiring { steps }
 import ../stock
 import ../words/remedies
 
@@ -28,7 +30,7 @@ pub view Fix(present: Desk, plan: Plan) {
           }
         </ol>
       </div>
-      <Parts present={present} plan={plan}/>
+      <Parts plan={plan}/>
     </div>
   </section>
 }
@@ -43,6 +45,11 @@ pub view NoFix(present: Desk) {
 
 fn sources(plan: Plan) -> List<Flag> {
   plan.items.filter_map(item => match item.source {
+    :desk if plan.marks.has(:stays(item.piece)) => Flag {
+      device: :piece(item.piece),
+      text: "Stays",
+      tone: :stays,
+    }
     :desk => none
     :cupboard => Flag { device: :piece(item.piece), text: "From the cupboard", tone: :stock }
     :shop => Flag {
@@ -53,7 +60,7 @@ fn sources(plan: Plan) -> List<Flag> {
   })
 }
 
-view Parts(present: Desk, plan: Plan) {
+view Parts(plan: Plan) {
   <div class="panel">
     <h3>"Parts"</h3>
     if plan.items.all(item => item.source == :desk) {
@@ -77,8 +84,11 @@ view Parts(present: Desk, plan: Plan) {
           </button>
         </PartRow>
       }
-      for piece in left_over(present, plan.desk()) key piece.name() {
+      for piece in put_away(plan) key piece.name() {
         <PartRow piece={piece} note="No longer needed, so it goes in the cupboard"/>
+      }
+      for piece in broken_pieces(plan.marks) key piece.name() {
+        <PartRow piece={piece} note="Broken, so throw it away"/>
       }
     </ul>
     <p class="total">"To spend"<strong>"${plan.cost.spent}"</strong></p>

@@ -4,25 +4,28 @@ import locale
 import ../rules/advice { advise }
 import ../rules/desk { Desk }
 import ../rules/diagnosis { Symptom }
+import ../rules/marks { Mark }
 import ../rules/plan { Job, Plan }
 import ../stock
 import ../ticket
 import ../words/note
 import ./fix { Fix, NoFix }
+import ./marking { Marking }
 import ./verdict { Verdict }
 
 // `answers` is the address of the interview.
-pub view Report(desk: Desk, reported: Symptom, answers: Str) {
-  live advice = advise(Job(desk, stock.contents))
+pub view Report(desk: Desk, marks: [Mark], reported: Symptom, answers: Str) {
+  live advice = advise(Job(desk, stock.contents, marks: marks))
   live needs_fixing = @advice?.desk() != desk
 
-  <Verdict desk={desk} reported={reported}>
+  <Verdict desk={desk} marks={marks} reported={reported}>
     if @needs_fixing {
       <button class="primary" on.click={Window.scroll_to("fix")}>
         "See the fix"<Icon name={icons.arrow_down}/>
       </button>
     }
   </Verdict>
+  <Marking desk={desk} marks={marks} answers={answers}/>
   match @advice {
     some(plan) => if @needs_fixing { <Fix present={desk} plan={plan}/> }
     none => <NoFix present={desk}/>

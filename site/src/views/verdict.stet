@@ -2,12 +2,13 @@
 import ../drawings/diagram { Diagram, Flag }
 import ../rules/desk { Desk }
 import ../rules/diagnosis { Finding, Symptom, diagnose }
+import ../rules/marks { Mark }
 import ../rules/ports { Resolution }
 import ../words/causes
 
 // The children go beside the headline.
-pub view Verdict(desk: Desk, reported: Symptom, children: view()) {
-  live findings = diagnose(desk)
+pub view Verdict(desk: Desk, marks: [Mark], reported: Symptom, children: view()) {
+  live findings = diagnose(desk, marks: marks)
 
   <section id="verdict" aria-label="Diagnosis">
     <header>

@@ -1,0 +1,184 @@
+import json
+import test_tabs { BrowserTab, css, open_blank_tab, open_tab }
+import ../rules/catalog { Part }
+import ../rules/cupboard { Cupboard }
+import ../samples { Sample }
+
+with test_tabs
+
+const close_button = "It's fixed, so update the cupboard"
+const fine_wiring = "/?answers=blank.heron.clerk.1.hdmi.laptop.none"
+const slow_dock = "/?answers=blurry.heron.vista.3.dp.harbor.laptop.1.clerk.1.hdmi.harbor.none"
+const charging_lead = "/?answers=blank.heron.vista.3.dp.anchor.2.charging.laptop.2.none"
+
+fn saved_counts(tab: BrowserTab, parts: [Part]) -> List<Int> {
+  saved = tab.stored(:local, "cupboard") else panic("nothing was saved")
+  cupboard = json.try_decode<Cupboard>(saved) else panic("it can't be read")
+  parts.map(part => Int(cupboard.count(part)))
+}
+
+fn ticked(tab: BrowserTab) -> List<Text> { tab.texts(css("#marks label:has(:checked)")) }
+
+test "a ticket offers its pieces, its docks, and the sockets that the tracing didn't use" {
+  expect open_tab(slow_dock).texts(css("#marks :is(legend, label)")) == [
+    "It's broken", "Harbor dock", "DisplayPort cable", "HDMI cable",
+    "It has to stay", "Harbor dock",
+    "It's taken", "Right USB-C socket", "HDMI socket", "USB-A socket",
+  ]
+  expect open_tab(fine_wiring).texts(css("#marks legend")) == ["It's broken", "It's taken"]
+}
+
+test "a broken cable is the limit, is replaced, and never reaches the cupboard" {
+  tab = open_tab(fine_wiring)
+  expect tab.texts(css("h1")) == ["The cables and adapters are fine"]
+  expect tab.count(css("#verdict .alert")) == 1
+  tab.click("HDMI cable is broken")
+  expect tab.texts(css("h1")) == ["The HDMI cable is broken"]
+  expect tab.texts(css(".findings h2")) == ["Screen 1 stays blank"]
+  expect tab.count(css("#verdict .alert")) == 0
+  expect tab.texts(css("#fix h2")) == ["Take one HDMI cable from the cupboard"]
+  expect tab.texts(css(".steps li"))[0] == "Take out the HDMI cable."
+  expect tab.texts(css(".parts :is(strong, small)"))
+    == ["HDMI cable #2", "From the cupboard", "HDMI cable", "Broken, so throw it away"]
+  tab.click(close_button)
+  expect saved_counts(tab, [:hdmi]) == [2]
+  tab.click("Undo")
+  expect saved_counts(tab, [:hdmi]) == [3] and ticked(tab) == ["HDMI cable"]
+  expect tab.address() == "{fine_wiring}&marks=broken-hdmi"
+}
+
+test "with an empty cupboard, its replacement is bought" {
+  tab = open_tab("{fine_wiring}&marks=broken-hdmi")
+  tab.store(:local, "cupboard", `{"counts":[]}`)
+  expect tab.texts(css("#fix h2")) == ["Buy one HDMI cable, for $8"]
+  tab.click(close_button)
+  expect tab.address() == "/" and saved_counts(tab, Part.all).sum() == 0
+}
+
+test "a broken cable leaves its bandwidth to the other screen, and the red link is still explained" {
+  tab = open_tab("/?answers={Sample.shared_dock.answers}")
+  tab.click("DisplayPort cable is broken")
+  expect tab.texts(css(".findings h2")) == ["Screen 1 stays blank", "Screen 2 is sharp at 1440p"]
+  expect tab.texts(css("#verdict .over .figures")) == ["11.2 of 9.8"]
+  expect tab.texts(css(".findings h3 ~ p"))
+    == ["The Harbor dock is too slow to share. It carries 9.8 Gb/s, where its screens need 11.2."]
+  expect tab.texts(css("#fix h2")) == ["Take one HDMI cable from the cupboard"]
+  tab.click(close_button)
+  expect saved_counts(tab, [:hdmi, :dp]) == [2, 2]
+}
+
+test "a broken dock blanks both of its screens, and only its good cable is put away" {
+  tab = open_tab("/?answers={Sample.shared_dock.answers}")
+  tab.click("Harbor dock is broken")
+  expect tab.texts(css(".findings h2")) == ["Screen 1 stays blank", "Screen 2 stays blank"]
+  expect tab.texts(css("#fix h2")) == ["Take one USB-C-to-DisplayPort cable from the cupboard"]
+  tab.click(close_button)
+  expect saved_counts(tab, [:c_to_dp, :dp, :harbor]) == [0, 3, 0]
+}
+
+test "a dock that has to stay is moved aside, and drawn with no screen" {
+  tab = open_tab(slow_dock)
+  diagnosis = tab.texts(css("#verdict"))
+  expect tab.texts(css(".parts strong")).has("Harbor dock")
+  tab.click("Harbor dock has to stay")
+  expect tab.texts(css("#verdict")) == diagnosis
+  expect tab.texts(css("#fix [data-tone=stays] :is(strong, .flag)")) == ["Harbor dock", "Stays"]
+  expect tab.texts(css("#fix .joint")).last() == "right USB-C" and tab.count(css("#fix .over")) == 0
+  expect tab.texts(css(".steps li")) == [
+    "Take out the DisplayPort cable.",
+    "Unplug the Harbor dock from the Heron 14's left USB-C socket.",
+    "Unplug the HDMI cable from the Harbor dock's HDMI socket.",
+    "Plug the USB-C-to-DisplayPort cable into the Heron 14's left USB-C socket.",
+    "Plug the USB-C-to-DisplayPort cable into screen 1's DisplayPort socket.",
+    "Plug the HDMI cable into the Heron 14's HDMI socket.",
+    "Plug the Harbor dock into the Heron 14's right USB-C socket.",
+  ]
+  tab.click(close_button)
+  expect saved_counts(tab, [:c_to_dp, :dp, :harbor]) == [0, 3, 0]
+}
+
+test "an Anchor stays on its charging cable, or keeps its screen if that's broken" {
+  tab = open_tab(charging_lead)
+  tab.click("Anchor Pro dock has to stay")
+  expect tab.texts(css("#fix h2")) == ["Take one USB-C-to-DisplayPort cable from the cupboard"]
+  expect tab.texts(css("#fix .node strong")) == [
+    "Heron 14",
+    "USB-C-to-DisplayPort cable",
+    "Screen 1",
+    "USB-C charging cable",
+    "Anchor Pro dock",
+  ]
+  expect not tab.has_text(css(".steps"), "charging")
+  tab.click("USB-C charging cable is broken")
+  expect tab.texts(css("#fix h2")) == ["Take one USB-C video cable from the cupboard"]
+  expect tab.texts(css(".steps li")) == [
+    "Take out the USB-C charging cable.",
+    "Plug the USB-C video cable into the Heron 14's left USB-C socket.",
+    "Plug the USB-C video cable into the Anchor Pro dock's USB-C socket.",
+  ]
+  tab.click(close_button)
+  expect saved_counts(tab, [:usb_c, :charging]) == [0, 2]
+}
+
+test "marking a dock broken or staying clears the other" {
+  (stays, broken) = ("Anchor Pro dock has to stay", "Anchor Pro dock is broken")
+  tab = open_tab(charging_lead)
+  tab.click(stays)
+  tab.click(broken)
+  expect tab.is_checked(broken) and not tab.is_checked(stays)
+  tab.click(stays)
+  expect tab.is_checked(stays) and not tab.is_checked(broken)
+}
+
+test "a reload keeps the marks, and Back undoes the last change, even a clearing" {
+  tab = open_tab(slow_dock)
+  for box in ["USB-A socket is taken", "HDMI cable is broken", "USB-A socket is taken"] {
+    tab.click(box)
+  }
+
+  tab.reload()
+  expect ticked(tab) == ["HDMI cable"]
+  tab.back()
+  expect ticked(tab) == ["HDMI cable", "USB-A socket"]
+  tab.back()
+  expect ticked(tab) == ["USB-A socket"]
+}
+
+test "the page's own Back takes back the newest mark, and then the last answer" {
+  tab = open_tab("{slow_dock}&marks=taken-4.broken-hdmi")
+  tab.click("Back")
+  expect ticked(tab) == ["USB-A socket"]
+  tab.click("Back")
+  expect tab.address() == slow_dock
+  tab.click("Back")
+  expect tab.is_visible("No more screens")
+}
+
+test "a link's marks are ignored if they don't fit, or if its tracing isn't finished" {
+  expect ticked(open_tab("{fine_wiring}&marks=stays-harbor.taken-3.taken-4")) == ["USB-A socket"]
+  tab = open_tab("/?answers=blank.heron.clerk.1.hdmi.laptop&marks=broken-hdmi")
+  tab.click("No more screens")
+  expect tab.address() == fine_wiring
+}
+
+test "a mark is set and cleared by keyboard, and keeps the focus" {
+  tab = open_tab(fine_wiring)
+  tab.press_in("HDMI cable is broken", "space")
+  expect ticked(tab) == ["HDMI cable"] and tab.is_focused("HDMI cable is broken")
+  tab.press("space")
+  expect tab.address() == fine_wiring and tab.count(css("#fix")) == 0
+}
+
+test "on a phone, a mark is set and cleared by a tap, and stays in sight" {
+  set_time_limit(120s)
+  tab = open_blank_tab()
+  tab.add_touch_screen()
+  tab.resize(360, 700)
+  tab.visit(slow_dock)
+  for box in ["Harbor dock has to stay", "HDMI cable is broken", "HDMI cable is broken"] {
+    tab.tap(box)
+    expect 0.0 <= tab.bounding_box(box).y < 700.0 and not tab.overflows_horizontally(css("html"))
+  }
+
+  expect ticked(tab) == ["Harbor dock"]
+}
