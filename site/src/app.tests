@@ -1,4 +1,5 @@
 import test_tabs { css, open_tab, wait }
+import ./rules/marks { marks_from, write_marks }
 import ./rules/traced { interview_from }
 import ./samples { Sample }
 
@@ -53,6 +54,19 @@ test "any traced desk is drawn whole, and its fix has no link in the red" {
   expect tab.count(css("#verdict .node")) == 1 + desk.pieces().size + desk.screens.size
   expect tab.count(css("#verdict .joint")) == desk.links().size
   expect tab.count(css("#fix .over, #fix .idle, #fix .soft, #fix .no-signal")) == 0
+}
+
+test "so is one with marks, and its fix draws each dock that has to stay" {
+  set_time_limit(120s)
+  seed = u16(each(0..40))
+  interview = interview_from(seed)
+  marks = marks_from(seed, interview.desk, odds: 3)
+  tab = open_tab("/?answers={interview.address()}&marks={write_marks(marks)}")
+  expect tab.count(css("#marks :checked")) == marks.size
+  expect tab.count(css("#fix .over, #fix .soft, #fix .no-signal")) == 0
+  if tab.count(css("#fix figure")) > 0 {
+    expect tab.count(css("#fix [data-tone=stays]")) == marks.count(mark => mark is :stays(_))
+  }
 }
 
 test "a saved cupboard that can't be read is reported" {

@@ -1,6 +1,7 @@
 section { margin-top: 3rem; scroll-margin-top: 1rem }
 h2 { margin: 0; font-size: clamp(1.35rem, 2.8vw, 1.9rem); line-height: 1.15 }
 .why { margin: 0.4rem 0 1.1rem; color: var(--muted-foreground) }
+.alert { margin: 0 0 1.1rem }
 
 .details { display: flex; flex-wrap: wrap; align-items: start; gap: 0.9rem; margin-top: 1.1rem }
 .panel { flex: 1 1 22rem; padding: 1rem 1.15rem; border: 1px solid var(--border); border-radius: 0.9rem; background: var(--card) }

@@ -10,11 +10,14 @@ import ../rules/rewiring { steps }
 import ../stock
 import ../words/remedies
 
-pub view Fix(present: Desk, plan: Plan) {
+pub view Fix(present: Desk, plan: Plan, without_marks: Int?) {
   <section id="fix" aria-label="The fix">
     <p class="eyebrow">"The fix"</p>
     <h2>{remedies.headline(plan)}</h2>
-    <p class="why">{remedies.justification(plan)}</p>
+    <p class="why">{remedies.justification(plan, without_marks)}</p>
+    if without_marks is some(spent) {
+      <p class="alert warning">{remedies.cost_of_marks(spent)}</p>
+    }
     <Diagram
       desk={plan.desk()}
       label="The desk once it's fixed"
@@ -35,11 +38,11 @@ pub view Fix(present: Desk, plan: Plan) {
   </section>
 }
 
-pub view NoFix(present: Desk) {
+pub view NoFix(present: Desk, without_marks: Int?) {
   <section id="fix" aria-label="The fix">
     <p class="eyebrow">"The fix"</p>
-    <h2>{remedies.no_fix}</h2>
-    <p class="why">{remedies.why_no_fix(present)}</p>
+    <h2>{remedies.no_fix(without_marks)}</h2>
+    <p class="why">{remedies.why_no_fix(present, without_marks)}</p>
   </section>
 }
 

@@ -19,6 +19,19 @@ fn saved_counts(tab: BrowserTab, parts: [Part]) -> List<Int> {
 
 fn ticked(tab: BrowserTab) -> List<Text> { tab.texts(css("#marks label:has(:checked)")) }
 
+fn copy_note(tab: BrowserTab) -> Text {
+  tab.click("Copy a note for the ticket")
+  tab.copied() else panic("nothing was copied")
+}
+
+// What the page says that the marks cost. The note has to say the same.
+fn cost_of_marks(tab: BrowserTab) -> List<Text> {
+  said = tab.texts(css("#fix .alert"))
+  note = copy_note(tab)
+  expect note.lines().filter(line => line.contains("the marks")).join("\n") == said.join("\n")
+  said
+}
+
 test "a ticket offers its pieces, its docks, and the sockets that the tracing didn't use" {
   expect open_tab(slow_dock).texts(css("#marks :is(legend, label)")) == [
     "It's broken", "Harbor dock", "DisplayPort cable", "HDMI cable",
@@ -51,6 +64,7 @@ test "with an empty cupboard, its replacement is bought" {
   tab = open_tab("{fine_wiring}&marks=broken-hdmi")
   tab.store(:local, "cupboard", `{"counts":[]}`)
   expect tab.texts(css("#fix h2")) == ["Buy one HDMI cable, for $8"]
+    and cost_of_marks(tab).is_empty()
   tab.click(close_button)
   expect tab.address() == "/" and saved_counts(tab, Part.all).sum() == 0
 }
@@ -81,7 +95,7 @@ test "a dock that has to stay is moved aside, and drawn with no screen" {
   diagnosis = tab.texts(css("#verdict"))
   expect tab.texts(css(".parts strong")).has("Harbor dock")
   tab.click("Harbor dock has to stay")
-  expect tab.texts(css("#verdict")) == diagnosis
+  expect tab.texts(css("#verdict")) == diagnosis and cost_of_marks(tab).is_empty()
   expect tab.texts(css("#fix [data-tone=stays] :is(strong, .flag)")) == ["Harbor dock", "Stays"]
   expect tab.texts(css("#fix .joint")).last() == "right USB-C" and tab.count(css("#fix .over")) == 0
   expect tab.texts(css(".steps li")) == [
@@ -118,6 +132,105 @@ test "an Anchor stays on its charging cable, or keeps its screen if that's broke
   ]
   tab.click(close_button)
   expect saved_counts(tab, [:usb_c, :charging]) == [0, 2]
+}
+
+test "marks that rule out every fix are blamed, and the laptop isn't" {
+  tab = open_tab(slow_dock)
+  tab.click("Harbor dock has to stay")
+  fix = tab.texts(css("#fix"))
+  tab.click("Right USB-C socket is taken")
+  why = "Without them, there's one for $0. See whether a dock can go, or a socket can be freed."
+  for _ in 0..2 {
+    expect tab.texts(css("#fix :is(h2, .why)")) == ["The marks rule out every fix", why]
+    expect copy_note(tab).lines().last() == "The marks rule out every fix. {why}"
+    expect not tab.is_visible(close_button)
+    tab.reload()
+  }
+
+  tab.back()
+  expect tab.texts(css("#fix")) == fix and tab.is_visible(close_button)
+}
+
+test "they aren't blamed if there's no fix without them either" {
+  tab = open_tab("/?answers=blurry.dodo.vista.1.hdmi.laptop.none")
+  fix = tab.texts(css("#fix"))
+  tab.click("DisplayPort socket is taken")
+  expect tab.texts(css("#fix")) == fix
+  expect tab.has_text(css("#fix"), "Nothing in the catalog gets a 4K picture from the Dodo 15")
+  tab.click("HDMI cable is broken")
+  expect copy_note(tab).ends_with("or replace the laptop.\n- Throw away: HDMI cable")
+}
+
+test "a dock that has to stay can cost money, and the warning about closing disregards marks" {
+  address = "/?answers=blurry.osprey.vista.3.dp.harbor.laptop.none"
+  tab = open_tab(address)
+  tab.click("Harbor dock has to stay")
+  expect tab.texts(css("#fix h2")) == ["Buy one Mini DisplayPort cable, for $13"]
+  expect not tab.has_text(css(".steps"), "Harbor")
+  expect cost_of_marks(tab) == ["Without the marks, it would spend $0."]
+  tab.click(close_button)
+  tab.visit(address)
+  expect tab.has_text(css("footer .alert"), "A ticket with the same answers was closed")
+}
+
+test "each socket that's taken makes the fix dearer" {
+  tab = open_tab("/?answers={Sample.travel_hub.answers}")
+  tab.click("HDMI socket is taken")
+  expect tab.texts(css("#fix h2")) == ["Take one USB-C-to-HDMI adapter from the cupboard"]
+  expect tab.has_text(css(".steps"), "adapter into the Kestrel Pro's right USB-C socket")
+  tab.click("Right USB-C socket is taken")
+  expect tab.texts(css("#fix h2")) == ["Buy one Beacon graphics dock, for $139"]
+  expect tab.has_text(css(".steps"), "graphics dock into the Kestrel Pro's left USB-C socket")
+  expect tab.texts(css("#fix [data-tone=stock] strong")) == ["DisplayPort cable"]
+  expect cost_of_marks(tab) == ["Without the marks, it would spend $0."]
+  tab.click(close_button)
+  expect saved_counts(tab, [:pebble, :hdmi, :dp]) == [1, 4, 1]
+}
+
+test "a mark that spends no more has no cost, and changing an answer clears the marks" {
+  tab = open_tab("/?answers={Sample.thin_laptop.answers}")
+  tab.click("Front USB-C socket is taken")
+  expect tab.texts(css("#fix h2")) == ["Buy one Beacon graphics dock, for $139"]
+  expect cost_of_marks(tab).is_empty()
+  expect tab.texts(css("#fix .joint > span:first-child"))
+    == ["rear USB-C", "DisplayPort", "DisplayPort", "HDMI", "HDMI"]
+  expect tab.texts(css(".parts li:last-child :is(strong, small)"))
+    == ["Harbor dock", "No longer needed, so it goes in the cupboard"]
+  tab.click("Harbor dock has to stay")
+  expect tab.texts(css("#fix h2")) == ["The marks rule out every fix"]
+  expect tab.has_text(css("#fix"), "Without them, there's one for $139.")
+
+  tab.click(css(".trail li:nth-child(2) a", text: "Finch Air"))
+  again = [
+    "Finch Air", "Clerk 24", "DisplayPort", "DisplayPort cable", "Harbor dock", "Finch Air",
+    "Rear USB-C", "Clerk 24", "HDMI", "HDMI cable", "Harbor dock", "No more screens",
+  ]
+  for answer in again { tab.click(css("a.choice[aria-label='{answer}']")) }
+  expect tab.address() == "/?answers={Sample.thin_laptop.answers}" and ticked(tab).is_empty()
+}
+
+test "the note lists every mark, what's thrown away, and what the marks cost" {
+  tab = open_tab(
+    "/?answers=blank.osprey.vista.3.dp.harbor.laptop.none&marks=stays-harbor.broken-dp.taken-4"
+  )
+  expect copy_note(tab) == """
+    Reported: a blank screen on a desk with the Osprey 16.
+    Marked: Harbor dock has to stay.
+    Marked: DisplayPort cable is broken.
+    Marked: USB-A socket is taken.
+    Screen 1 (Vista 32) stays blank.
+    - The DisplayPort cable is broken. It's marked as broken, so nothing gets through it.
+    - The Harbor dock's DisplayPort socket is too slow. It carries 8.6 Gb/s. A 4K picture needs 12.5.
+    - The Harbor dock is too slow. It carries 9.8 Gb/s, where its screen needs 12.5.
+
+    Fix: Buy one Mini DisplayPort cable, for $13.
+    Without the marks, it would spend $0.
+    - Buy: Mini DisplayPort cable, $13
+    - Throw away: DisplayPort cable
+    1. Take out the DisplayPort cable.
+    2. Plug the Mini DisplayPort cable into the Osprey 16's Mini DisplayPort socket.
+    3. Plug the Mini DisplayPort cable into screen 1's DisplayPort socket.
+    """
 }
 
 test "marking a dock broken or staying clears the other" {

@@ -1,7 +1,7 @@
 // What's shown once the whole desk has been traced.
 import icons { Icon }
 import locale
-import ../rules/advice { advise }
+import ../rules/advice { weigh }
 import ../rules/desk { Desk }
 import ../rules/diagnosis { Symptom }
 import ../rules/marks { Mark }
@@ -15,8 +15,8 @@ import ./verdict { Verdict }
 
 // `answers` is the address of the interview.
 pub view Report(desk: Desk, marks: [Mark], reported: Symptom, answers: Str) {
-  live advice = advise(Job(desk, stock.contents, marks: marks))
-  live needs_fixing = @advice?.desk() != desk
+  live advice = weigh(Job(desk, stock.contents, marks: marks))
+  live needs_fixing = @advice.plan?.desk() != desk
 
   <Verdict desk={desk} marks={marks} reported={reported}>
     if @needs_fixing {
@@ -26,15 +26,17 @@ pub view Report(desk: Desk, marks: [Mark], reported: Symptom, answers: Str) {
     }
   </Verdict>
   <Marking desk={desk} marks={marks} answers={answers}/>
-  match @advice {
-    some(plan) => if @needs_fixing { <Fix present={desk} plan={plan}/> }
-    none => <NoFix present={desk}/>
+  match @advice.plan {
+    some(plan) => if @needs_fixing {
+      <Fix present={desk} plan={plan} without_marks={@advice.without_marks}/>
+    }
+    none => <NoFix present={desk} without_marks={@advice.without_marks}/>
   }
   <footer class="row">
-    if @advice is some(plan) and @needs_fixing {
+    if @advice.plan is some(plan) and @needs_fixing {
       <CloseButton plan={plan} answers={answers} last_closed={ticket.last_closed(answers)}/>
     }
-    <button on.click={ticket.copy_note(note.write(desk, reported, @advice))}>
+    <button on.click={ticket.copy_note(note.write(desk, marks, reported, @advice))}>
       <Icon name={icons.clipboard}/>"Copy a note for the ticket"
     </button>
     <a class="button ghost" href="/">"Trace another desk"</a>

@@ -1,16 +1,20 @@
 // A diagnosis and its fix as plain text, to paste into a ticket.
+import ../rules/advice { Advice }
 import ../rules/desk { Desk }
 import ../rules/diagnosis { Symptom, diagnose }
+import ../rules/marks { Mark, broken_pieces }
 import ../rules/plan { Plan }
 import ../rules/rewiring { steps }
 import ./causes
+import ./marked
 import ./remedies
 
-pub fn write(desk: Desk, reported: Symptom, advice: Plan?) -> Text {
-  findings = diagnose(desk)
+pub fn write(desk: Desk, marks: [Mark], reported: Symptom, advice: Advice) -> Text {
+  findings = diagnose(desk, marks: marks)
   var lines: List<Text> = [
     "Reported: a {reported.name} screen on a desk with the {desk.laptop.title}.",
   ]
+  for mark in marks { lines.push("Marked: {marked.statement(mark)}.") }
   for number, finding in findings {
     monitor = desk.screens[number].monitor
     lines.push("Screen {number + 1} ({monitor.title}) {causes.effect(finding, monitor.native)}.")
@@ -20,21 +24,31 @@ pub fn write(desk: Desk, reported: Symptom, advice: Plan?) -> Text {
   }
 
   if causes.unexplained(findings, reported) is some(doubt) { lines.push(doubt) }
-  match advice {
-    some(plan) => if plan.desk() != desk { lines += fix_lines(desk, plan) }
-    none => lines.push("{remedies.no_fix}. {remedies.why_no_fix(desk)}")
+  without_marks = advice.without_marks
+  match advice.plan {
+    some(plan) => if plan.desk() != desk { lines += fix_lines(desk, plan, without_marks) }
+    none => {
+      lines.push("{remedies.no_fix(without_marks)}. {remedies.why_no_fix(desk, without_marks)}")
+      lines += throw_away_lines(marks)
+    }
   }
 
   lines.join("\n")
 }
 
-fn fix_lines(present: Desk, plan: Plan) -> List<Text> {
+fn fix_lines(present: Desk, plan: Plan, without_marks: Int?) -> List<Text> {
   var lines: List<Text> = ["", "Fix: {remedies.headline(plan)}."]
+  if without_marks is some(spent) { lines.push(remedies.cost_of_marks(spent)) }
   for piece in plan.pieces_from(:shop) { lines.push("- Buy: {piece.name()}, ${piece.part.price}") }
   for piece in plan.pieces_from(:cupboard) { lines.push("- From the cupboard: {piece.name()}") }
+  lines += throw_away_lines(plan.marks)
   for at, step in steps(present, plan.desk()) {
     lines.push("{at + 1}. {remedies.instruction(step)}")
   }
 
   lines
+}
+
+fn throw_away_lines(marks: [Mark]) -> List<Text> {
+  broken_pieces(marks).map(piece => "- Throw away: {piece.name()}")
 }

@@ -19,17 +19,33 @@ fn counted(pieces: [Piece]) -> Text {
   if pieces is [only] { "one {only.part.title}" } else { "{pieces.size} parts" }
 }
 
-pub fn justification(plan: Plan) -> Str {
-  if plan.buys() {
+pub fn justification(plan: Plan, without_marks: Int?) -> Str {
+  if without_marks is not none {
+    "Of the arrangements that were tried, this was the cheapest that works and respects the marks."
+  } else if plan.buys() {
     "No arrangement that was tried works with just the parts on the desk and in the cupboard. This was the cheapest that does."
   } else {
     "Every screen gets a sharp picture of its own, and there's nothing to buy."
   }
 }
 
-pub const no_fix = "No arrangement was found that works"
+pub fn cost_of_marks(without_marks: Int) -> Text {
+  "Without the marks, it would spend ${without_marks}."
+}
 
-pub fn why_no_fix(desk: Desk) -> Text {
+pub fn no_fix(without_marks: Int?) -> Str {
+  if without_marks is none {
+    "No arrangement was found that works"
+  } else {
+    "The marks rule out every fix"
+  }
+}
+
+pub fn why_no_fix(desk: Desk, without_marks: Int?) -> Text {
+  if without_marks is some(spent) {
+    return "Without them, there's one for ${spent}. See whether a dock can go, or a socket can be freed."
+  }
+
   laptop = desk.laptop.title
   if hopeless_monitor(desk.laptop, desk.screens) is some(monitor) {
     "Nothing in the catalog gets a {monitor.native.label} picture from the {laptop} to a {monitor.title}. Swap that monitor for a smaller one, or replace the laptop."
