@@ -85,6 +85,14 @@ path { fill: none; vector-effect: non-scaling-stroke; stroke-linecap: round }
   white-space: nowrap;
 }
 
+/* A dock with no screen takes a lane beside two or three others, and a phone has little room. */
+@container (max-width: 30rem) {
+  .board.crowded { --pitch: 12rem }
+  .crowded .node { font-size: 0.68rem }
+  .crowded .flag { translate: 0 calc(0.45rem - 100%); padding-inline: 0.35rem; border-radius: 0.6rem; white-space: normal }
+  .crowded .joint { padding-inline: 0.2rem; font-size: 0.62rem }
+}
+
 /* Where there's room, it runs across, from the laptop on the left. */
 @container (min-width: 58rem) {
   .board { height: calc(var(--lanes) * 9.5rem); min-width: calc(var(--columns) * 10.7rem); max-width: calc(var(--columns) * 19rem) }

@@ -17,7 +17,12 @@ pub view Diagram(desk: Desk, label: Str, findings: [Finding] = [], flags: [Flag]
   live layout = lay_out(desk)
 
   <figure class="diagram dark" aria-label={label}>
-    <div class="board" style.--columns={@layout.columns} style.--lanes={@layout.lanes}>
+    <div
+      class="board"
+      class.crowded={@layout.lanes > 2 and not desk.parked.is_empty()}
+      style.--columns={@layout.columns}
+      style.--lanes={@layout.lanes}
+    >
       <svg class="wires" viewBox="0 0 1 1" preserveAspectRatio="none" aria-hidden="true">
         <g class="turn">
           <g transform="scale({1.0 / F64(@layout.columns)} {1.0 / F64(@layout.lanes)})">

@@ -30,7 +30,8 @@ pub fn lay_out(desk: Desk) -> Layout {
 
   for number, chain in desk.parked {
     for at, link in chain {
-      nodes.push(Node { device: link.to.device, column: at + 1, lane: F64(order.size + number) })
+      column = last - (chain.size - 1 - at)
+      nodes.push(Node { device: link.to.device, column, lane: F64(order.size + number) })
     }
   }
 

@@ -25,7 +25,7 @@ test "a dock with no screen has a lane of its own, beside the screens'" {
     ("Heron 14", 0, 1.0),
     ("HDMI cable", 1, 0.0),
     ("Screen 1", 2, 0.0),
-    ("Pebble travel hub", 1, 1.0),
+    ("Pebble travel hub", 2, 1.0),
     ("USB-C charging cable", 1, 2.0),
     ("Anchor Pro dock", 2, 2.0),
   ]
