@@ -13,11 +13,23 @@ import ./search { search }
 pub data Advice { plan: Plan?, without_marks: Int? = none }
 
 pub fn weigh(job: Job) -> Advice {
-  plan = advise(job)
-  broken = job.marks.filter(mark => mark is :broken(_))
-  if broken == job.marks or plan?.cost.spent == 0 { return Advice { plan } }
+  claim result.plan == advise(job)
 
-  other = advise(Job(job.present, job.cupboard, marks: broken)) else return Advice { plan }
+  claim match (result.plan, advise(job.without_restrictions())) {
+    (_, none) => result.without_marks is none
+    (none, some(free)) => result.without_marks == free.cost.spent
+    (some(fix), some(free)) => if free.cost.spent < fix.cost.spent {
+      result.without_marks == free.cost.spent
+    } else {
+      result.without_marks is none
+    }
+  }
+
+  plan = advise(job)
+  freer = job.without_restrictions()
+  if freer.marks == job.marks or plan?.cost.spent == 0 { return Advice { plan } }
+
+  other = advise(freer) else return Advice { plan }
   if plan is some(fix) and fix.cost.spent <= other.cost.spent { return Advice { plan } }
   Advice { plan, without_marks: other.cost.spent }
 }

@@ -2,7 +2,7 @@
 // `Arrangement.of` is the only way to get a value that's known to keep them. The two sides share
 // only `Jack.port` and `Desk.links`, which have their own claims, so that one slip can't change
 // both.
-import ./desk { Desk, Link, draws_its_own_pictures, is_drawn_by_laptop, max_pieces }
+import ./desk { Desk, Jack, Link, Piece, draws_its_own_pictures, is_drawn_by_laptop, max_pieces }
 
 // A desk on which every screen shows a sharp picture of its own.
 pub type Arrangement { pub readonly desk: Desk }
@@ -209,5 +209,55 @@ pub proof fn no_screen_is_left_copying(it: Arrangement, a: Int, b: Int, link: Li
 pub proof fn no_screen_is_left_starved(it: Arrangement) {
   claim every screen in it.desk.screens {
     every link in screen.chain { link.to.port().rate >= screen.monitor.native.rate }
+  }
+}
+
+// Whatever a link leads into is one of the desk's pieces, unless it's a screen.
+pub proof fn a_link_leads_to_a_piece(desk: Desk, link: Link, piece: Piece) {
+  require works(desk), desk.links().has(link), link.to.device == :piece(piece)
+  claim desk.pieces().has(piece)
+
+  if desk.screens.first_where(screen => screen.chain.has(link)) is some(screen)
+      and screen.chain.find(link) is some(at) {
+    prove at + 1 < screen.chain.size and screen.chain[at + 1].from.device == :piece(piece)
+  }
+}
+
+// Going by the catalog, a USB-C dock works only at the start of a chain, or after one USB-C cable.
+pub proof fn a_dock_is_fed_by_usb_c(desk: Desk, number: Int, at: Int, dock: Piece) {
+  require works(desk), desk.links() returns _, 0 <= number < desk.screens.size
+
+  spec chain = desk.screens[number].chain
+
+  require 0 <= at < chain.size, chain[at].from.device == :piece(dock)
+  require dock.part is :pebble | :harbor | :anchor | :beacon
+
+  claim chain[0].from.device == :laptop(desk.laptop) and chain[0].from.port().shape == :usb_c
+  claim at >= 1 and chain[at - 1].to.device == :piece(dock)
+  claim at == 1
+    or (at == 2
+      and chain[1].from.device == chain[0].to.device
+      and chain[0].to.device is :piece(cable)
+      and cable.part is :charging | :usb_c)
+
+  prove at >= 1 and desk.links().has(chain[at - 1])
+  usb_c_ports(chain[at - 1].to)
+  if at >= 2 {
+    usb_c_ports(chain[at - 1].from)
+    prove desk.links().has(chain[at - 2])
+    usb_c_ports(chain[at - 2].to)
+    usb_c_ports(chain[at - 2].from)
+  }
+}
+
+proof fn usb_c_ports(jack: Jack) {
+  claim if jack.device is :piece(piece) {
+    port = jack.port()
+    is_cable = piece.part is :charging | :usb_c
+    (if piece.part is :pebble | :harbor | :anchor | :beacon and port.flow != :output {
+      port.shape == :usb_c
+    })
+      and (if port.shape == :usb_c and port.flow != :input { is_cable })
+      and (if is_cable { port.shape == :usb_c and port.fitting == :plug })
   }
 }

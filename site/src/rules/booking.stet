@@ -38,6 +38,12 @@ pub fn book(edit cupboard: Cupboard, plan: Plan) {
     identical(cupboard, old cupboard)
   }
 
+  // Nobody later finds a broken piece on the shelf: no count gains more than the desk had sound.
+  claim every part: Part {
+    sound = plan.present.pieces().count(it => it.part == part and not plan.marks.has(:broken(it)))
+    cupboard.count(part) <= (old cupboard).count(part) + sound
+  }
+
   moves = movements(plan)
   cupboard.exchange(moves.taken, moves.returned)
 }
@@ -67,6 +73,7 @@ pub fn movements(plan: Plan) -> Movements {
     taken = result.taken.count(it => it == part)
     returned = result.returned.count(it => it == part)
     taken == how_many_from(:cupboard, part, plan.items)
+      and returned == how_many(part, put_away(plan))
       and how_many(part, plan.present.pieces()) + taken + how_many_from(:shop, part, plan.items)
         == how_many(part, plan.arrangement.desk.pieces()) + returned + broken(part, plan)
   }

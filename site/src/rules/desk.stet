@@ -35,7 +35,14 @@ pub fn Device.ports(self) -> [Port] {
 }
 
 pub fn Device.jacks(self) -> List<Jack> {
-  List.filled_by(@ports().size, index => Jack { device: self, index })
+  claim every jack: Jack { result.has(jack) == (jack.device == self) }
+
+  jacks = List.filled_by(@ports().size, index => Jack { device: self, index })
+  prove every jack: Jack {
+    if jack.device == self { jacks[jack.index] == jack }
+  }
+
+  jacks
 }
 
 pub fn Device.name(self) -> Text {
@@ -163,10 +170,14 @@ pub fn Desk.links(self) -> List<Link> {
     }
   }
 
-  for chain in @parked {
-    for link in chain {
-      if not links.has(link) { links.push(link) }
+  spec to_screens = links
+  parked = @parked.flat_map(chain => chain)
+  for at, link in parked {
+    invariant every it: Link {
+      links.has(it) == (to_screens.has(it) or parked[..at].has(it))
     }
+
+    if not links.has(link) { links.push(link) }
   }
 
   links
@@ -194,13 +205,33 @@ pub fn Desk.pieces(self) -> List<Piece> {
     }
   }
 
-  for chain in @parked {
-    for link in chain {
-      if link.to.device is :piece(piece) and not pieces.has(piece) { pieces.push(piece) }
+  spec with_screens = pieces
+  parked = @parked.flat_map(chain => chain)
+  for at, link in parked {
+    invariant every it: Piece {
+      pieces.has(it)
+        == (with_screens.has(it) or any seen in parked[..at] { seen.to.device == :piece(it) })
     }
+
+    if link.to.device is :piece(piece) and not pieces.has(piece) { pieces.push(piece) }
   }
 
   pieces
+}
+
+pub proof fn a_piece_has_a_link(desk: Desk, piece: Piece) {
+  require desk.pieces().has(piece), desk.links() returns _
+  claim any link in desk.links() {
+    link.from.device == :piece(piece) or link.to.device == :piece(piece)
+  }
+
+  prove every screen in desk.screens {
+    every link in screen.chain { desk.links().has(link) }
+  }
+
+  prove every chain in desk.parked {
+    every link in chain { desk.links().has(link) }
+  }
 }
 
 // Plugs `twin` in wherever `piece` is.
@@ -239,6 +270,8 @@ pub fn Desk.lack_on(self, link: Link) -> Lack? {
 }
 
 pub fn Desk.is_in_use(self, jack: Jack) -> Bool {
+  claim result == any link in @links() { link.from == jack or link.to == jack }
+
   @screens.any(screen => screen.chain.any(link => link.touches(jack)))
     or @parked.any(chain => chain.any(link => link.touches(jack)))
 }

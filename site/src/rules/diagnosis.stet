@@ -70,6 +70,9 @@ pub fn diagnose(desk: Desk, marks: [Mark] = []) -> List<Finding> {
   claim result.size == desk.screens.size
   claim every number, finding in result { gets_through(desk, result[..number], finding.showing) }
   claim every link in desk.links() { is_explained(desk, link, result) }
+  claim every number, finding in result {
+    blames_what_is_broken(desk.screens[number], marks, finding)
+  }
 
   var findings = serve_in_order(desk, marks)
   spec served = findings
@@ -82,6 +85,25 @@ pub fn diagnose(desk: Desk, marks: [Mark] = []) -> List<Finding> {
   }
 
   findings
+}
+
+// A screen behind a broken piece is blank, and its limit is the first of those from the laptop.
+spec fn blames_what_is_broken(screen: Screen, marks: [Mark], finding: Finding) -> Bool {
+  every at, link in screen.chain {
+    (finding.showing == :nothing or not is_broken(link.from.device, marks))
+      and leads_if_first_broken(screen.chain, at, marks, finding.limits)
+  }
+}
+
+spec fn leads_if_first_broken(chain: [Link], at: Int, marks: [Mark], limits: [Limit]) -> Bool {
+  is_first = every earlier in chain[..at] { not is_broken(earlier.from.device, marks) }
+  if is_first and chain[at].from.device is :piece(piece) and marks.has(:broken(piece)) {
+    limits.first() == Limit.broken(piece)
+  }
+}
+
+spec fn is_broken(device: Device, marks: [Mark]) -> Bool {
+  device is :piece(piece) and marks.has(:broken(piece))
 }
 
 // Whether each link on the way to the next screen has room for the picture that it's said to show,
@@ -128,6 +150,9 @@ spec fn is_explained(desk: Desk, link: Link, findings: [Finding]) -> Bool {
 fn serve_in_order(desk: Desk, marks: [Mark]) -> List<Finding> {
   claim result.size == desk.screens.size
   claim every number, finding in result { gets_through(desk, result[..number], finding.showing) }
+  claim every number, finding in result {
+    blames_what_is_broken(desk.screens[number], marks, finding)
+  }
 
   var streams = List<Stream>(), findings = List<Finding>()
   for number, screen in desk.screens {
@@ -153,6 +178,8 @@ spec fn taken_on(link: Link, streams: [Stream]) -> Int {
 }
 
 fn examine(desk: Desk, marks: [Mark], number: Int, streams: [Stream]) -> Finding {
+  claim blames_what_is_broken(desk.screens[number], marks, result)
+
   spec chain = desk.screens[number].chain
   claim if result.showing is :own(size) {
     every link in chain { taken_on(link, streams) + size.rate <= link.rate() }
@@ -260,8 +287,15 @@ fn bottleneck_for(copied: Stream, ends: [End]) -> Bottleneck? {
 
 // The one that's nearest the laptop comes first.
 fn broken_in(chain: [Link], marks: [Mark]) -> List<Limit> {
+  claim every at in 0..chain.size { leads_if_first_broken(chain, at, marks, result) }
+  claim result.is_empty() == every link in chain { not is_broken(link.from.device, marks) }
+
   var limits = List<Limit>()
-  for link in chain {
+  for done, link in chain {
+    invariant limits.is_empty()
+      == every it in chain[..done] { not is_broken(it.from.device, marks) }
+    invariant every at in 0..done { leads_if_first_broken(chain, at, marks, limits) }
+
     if link.from.device is :piece(piece) and marks.has(:broken(piece)) {
       limits.push(:broken(piece))
     }
@@ -317,6 +351,7 @@ fn explain_if_red(desk: Desk, link: Link, edit findings: List<Finding>) {
   claim findings.size == (old findings).size
   claim every number, before in old findings {
     findings[number].showing == before.showing
+      and (before.limits.is_empty() or findings[number].limits.first() == before.limits.first())
       and every limit in before.limits { findings[number].limits.has(limit) }
   }
 

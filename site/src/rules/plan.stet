@@ -3,7 +3,7 @@ import ./arrangement { Arrangement, works }
 import ./catalog { Part }
 import ./cupboard { Cupboard }
 import ./desk { Desk, Piece, is_same_seat }
-import ./marks { Mark, are_respected, respects }
+import ./marks { Mark, are_respected, respects, the_right_pieces_are_kept }
 import ./counting
 
 // The desk as it is today, and the spare parts that could go on it. `pieces` has those on the desk
@@ -15,12 +15,23 @@ pub type Job {
   pub readonly cupboard: Cupboard,
 }
   claim @pieces == @present.pieces().filter(piece => not @marks.has(:broken(piece)))
+  claim @pieces.all_distinct(it => it)
 
 pub fn Job.new(present: Desk, cupboard: Cupboard, marks: [Mark] = []) -> Job {
   claim result.present == present and result.marks == marks and identical(result.cupboard, cupboard)
 
   pieces = present.pieces().filter(piece => not marks.has(:broken(piece)))
   Job { present, marks, pieces, cupboard }
+}
+
+// The same job, if no dock had to stay and no socket were taken.
+pub fn Job.without_restrictions(self) -> Job {
+  claim result.present == @present and identical(result.cupboard, @cupboard)
+  claim every mark: Mark {
+    result.marks.has(mark) == (mark is :broken(_) and @marks.has(mark))
+  }
+
+  Job { ..self, marks: @marks.filter(mark => mark is :broken(_)) }
 }
 
 pub fn Job.on_desk(self, part: Part) -> Int { count_of(part, @pieces) }
@@ -54,6 +65,11 @@ pub type Plan {
   pub readonly cost: Cost,
 }
   claim respects(@arrangement.desk, @marks)
+  // Nobody is told to use a broken piece again, and no dock that has to stay is sent away.
+  claim every item in @items { not @marks.has(:broken(item.piece)) }
+  claim every dock: Piece {
+    if @marks.has(:stays(dock)) { @arrangement.desk.pieces().has(dock) }
+  }
   // There's one item for each piece of the arrangement, and no others.
   claim is_permutation(@items.map(item => item.piece), @arrangement.desk.pieces())
   // An item is marked as the desk's just if that very piece is on the desk today.
@@ -192,6 +208,8 @@ pub fn Job.plan(self, desk: Desk) -> Plan? {
   if not @is_served_by(desk) or not are_respected(@marks, desk) { return none }
   arrangement = try Arrangement.of(desk)
   items = @find_parts(desk.pieces())
+  proof the_right_pieces_are_kept(desk, @marks)
+  prove every piece in desk.pieces() { @pieces.has(piece) == @present.pieces().has(piece) }
   proof counting.buying_means_a_shortage(self, desk.pieces(), items)
   prove if desk == @present {
     every item in items { item.source == :desk }
