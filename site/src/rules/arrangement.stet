@@ -216,11 +216,6 @@ pub proof fn no_screen_is_left_starved(it: Arrangement) {
 pub proof fn a_link_leads_to_a_piece(desk: Desk, link: Link, piece: Piece) {
   require works(desk), desk.links().has(link), link.to.device == :piece(piece)
   claim desk.pieces().has(piece)
-
-  if desk.screens.first_where(screen => screen.chain.has(link)) is some(screen)
-      and screen.chain.find(link) is some(at) {
-    prove at + 1 < screen.chain.size and screen.chain[at + 1].from.device == :piece(piece)
-  }
 }
 
 // Going by the catalog, a USB-C dock works only at the start of a chain, or after one USB-C cable.

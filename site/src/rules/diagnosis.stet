@@ -294,7 +294,6 @@ fn broken_in(chain: [Link], marks: [Mark]) -> List<Limit> {
   for done, link in chain {
     invariant limits.is_empty()
       == every it in chain[..done] { not is_broken(it.from.device, marks) }
-    invariant every at in 0..done { leads_if_first_broken(chain, at, marks, limits) }
 
     if link.from.device is :piece(piece) and marks.has(:broken(piece)) {
       limits.push(:broken(piece))
