@@ -300,6 +300,9 @@ pub fn Job.cheapest(self, tried: [Desk]) -> Plan? {
     }
 
     plan = @plan(desk) else continue
+
+    // No plan costs less than nothing, so none can beat leaving the desk alone.
+    prove plan.cost.spent >= 0 and plan.cost.from_stock >= 0 and plan.cost.new_links >= 0
     if best is some(so_far) and so_far.cost <= plan.cost { continue }
     best = plan
   }
