@@ -161,3 +161,39 @@ test "the marks are blamed for there being no fix only if there's one without th
   expect weighed("blank.dodo.clerk.2.dp.harbor.none.none", "stays-harbor") == (none, some(0))
   expect weighed("blurry.dodo.vista.1.hdmi.laptop.none", "taken-1") == (none, none)
 }
+
+// For each screen, the pieces on its way once it's fixed.
+fn ways(answers: Str) -> List<Text> {
+  plan = with_marks(answers, "") else panic("there's a fix")
+  plan.desk().screens.map(screen => {
+    screen.chain
+      .filter_map(link => if link.to.device is :piece(it) { it.word() } else { none })
+      .join(" ")
+  })
+}
+
+test "a splitter's socket goes to its screen, though the laptop's is free too" {
+  expect ways("blank.osprey.clerk.1.hdmi.splitter.2.harbor.laptop.clerk.2.dp.none.none")
+    == ["harbor hdmi", "harbor dp"]
+}
+
+test "a loose cable goes into the hub, since leaving that with one screen would take another plug" {
+  expect ways("blank.osprey.clerk.2.dp.dp_hub.2.anchor.2.usb_c.laptop.clerk.2.dp-2.none.none")
+    == ["usb_c anchor dp_hub dp", "usb_c anchor dp_hub dp-2"]
+}
+
+test "two hubs in a row both stay if they feed two screens" {
+  expect ways(
+    "blank.dodo.clerk.2.dp.dp_hub.2.dp_hub-2.2.laptop.clerk.2.dp-2.dp_hub.clerk.1.hdmi.none"
+  ) == ["dp_hub-2 dp_hub dp", "dp_hub-2 dp_hub dp-2", "spark hdmi"]
+}
+
+test "the Pebble stays with one screen, whose plug wouldn't fit its socket" {
+  expect ways("blank.kestrel.clerk.1.hdmi.pebble.2.laptop.1.clerk.1.hdmi-2.none.none")
+    == ["pebble hdmi", "hdmi-2"]
+}
+
+test "a desk that works keeps a splitter with one screen" {
+  plan = with_marks("blank.heron.clerk.1.hdmi.splitter.2.laptop.none", "") else panic("it works")
+  expect plan.desk() == plan.present and plan.cost == Cost {}
+}

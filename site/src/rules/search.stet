@@ -6,10 +6,11 @@ import ./catalog { Monitor, Part }
 import ./desk { Desk, Device, Jack, Link, Piece, Screen, max_pieces }
 import ./plan { Cost, Job, uses_the_desk_first }
 import ./ports { Port }
+import ./splitters { without_lone_splitters }
 
 pub type Scope = existing_parts | whole_catalog
 
-// Returns the arrangement that looked cheapest, if any was found.
+// Returns the arrangements that looked cheapest when they were found, if any were.
 pub fn search(job: Job, scope: Scope) -> List<Desk> {
   claim every desk in result { uses_the_desk_first(job, desk) }
 
@@ -31,13 +32,15 @@ pub fn search(job: Job, scope: Scope) -> List<Desk> {
   state.seat_next_dock(Cost {})
   parts = state.best else return []
 
-  // Then the fewest new plugs are found, by allowing one more each time.
+  // Then the fewest new plugs are found, by allowing one more each time. A splitter or hub with one
+  // screen only comes out once a wiring is finished, so that its socket goes to that screen. That
+  // takes another plug, so the first wiring that's found may yet be beaten.
   state.present_links = job.present.links()
   state.found.clear()
   for new_links in 0..=parts.new_links {
     state.allowed = Cost { ..parts, new_links }
     state.seat_next_dock(Cost {})
-    if not state.found.is_empty() { break }
+    if not state.could_take_fewer_plugs(new_links + 1) { break }
   }
 
   state.found
@@ -160,10 +163,13 @@ fn Search.try_seat(edit self, pieces: [Piece], chain: [Link], cost: Cost) {
 
 fn Search.wire_next_screen(edit self, cost: Cost) {
   if @desk.screens.size == @job.present.screens.size {
+    desk = without_lone_splitters(@finished_desk())
+    new_links = desk.links().count(link => not link.is_seated_in(@present_links))
+    if @allowed is not none and not @could_take_fewer_plugs(new_links) { return }
+
     // `finished_desk` isn't trusted to have used every idle twin.
-    desk = @finished_desk()
     if @job.would_idle_a_twin(desk) { return }
-    @best = cost
+    @best = Cost { ..cost, new_links }
     @found.push(desk)
     return
   }
@@ -277,7 +283,7 @@ fn Search.can_afford(self, cost: Cost, outlay: Cost) -> Bool {
   (spent, from_stock) = (cost.spent + outlay.spent, cost.from_stock + outlay.from_stock)
   if @scope == :existing_parts and spent > 0 { return false }
   if @allowed is some(most) {
-    return @found.is_empty()
+    return @could_take_fewer_plugs(most.new_links)
       and spent <= most.spent
       and from_stock <= most.from_stock
       and cost.new_links <= most.new_links
@@ -285,6 +291,10 @@ fn Search.can_afford(self, cost: Cost, outlay: Cost) -> Bool {
 
   best = @best else return true
   (spent, from_stock) < (best.spent, best.from_stock)
+}
+
+fn Search.could_take_fewer_plugs(self, new_links: Int) -> Bool {
+  @found.is_empty() or (@best is some(best) and new_links < best.new_links)
 }
 
 fn Search.can_add(self, link: Link) -> Bool {

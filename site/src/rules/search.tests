@@ -35,8 +35,16 @@ fn every_chain(so_far: [Link], open: Jack, screen: Device, pool: [Piece]) -> Lis
   chains
 }
 
+fn has_splitter_with_one_screen(desk: Desk) -> Bool {
+  desk.links().any(link => {
+    link.to.device is :piece(piece)
+      and [Part.splitter, :dp_hub].has(piece.part)
+      and desk.screens_on(link) == 1
+  })
+}
+
 // The lowest cost of any wiring of the parts that the job owns, and those in the basket, as
-// plan.stet judges them.
+// plan.stet judges them. No splitter or hub may be left with one screen.
 fn lowest_cost(job: Job, basket: [Part] = []) -> Cost? {
   laptop = job.present.laptop
   pool = Part.all.flat_map(part => {
@@ -69,7 +77,14 @@ fn lowest_cost(job: Job, basket: [Part] = []) -> Cost? {
     })
   }
 
-  desks.filter_map(desk => job.plan(desk)?.cost).min()
+  plans = desks.filter_map(desk => job.plan(desk))
+  allowed = plans.filter(plan => not has_splitter_with_one_screen(plan.desk()))
+  lowest = allowed.map(plan => plan.cost).min()
+
+  // That rule never costs money, or worth from the cupboard.
+  regardless = plans.map(plan => plan.cost).min()
+  expect (lowest?.spent, lowest?.from_stock) == (regardless?.spent, regardless?.from_stock)
+  lowest
 }
 
 test "the search finds the cheapest wiring of the existing parts, if there is one" (seed: u16) {
@@ -205,8 +220,8 @@ test "the desks on which the search skips the most still get their cheapest fix"
   slowest: List<(Int, Text, Size, Cost)> = [
     (11538, "taken-3.taken-4", 0, Cost { spent: 155, new_links: 6 }),
     (17973, "taken-3", 0, Cost { spent: 155, new_links: 7 }),
-    (13699, "taken-3.taken-4", 9, Cost { from_stock: 149, new_links: 3 }),
-    (19642, "", 9, Cost { from_stock: 10, new_links: 3 }),
+    (13699, "taken-3.taken-4", 9, Cost { from_stock: 149, new_links: 5 }),
+    (19642, "", 9, Cost { from_stock: 10, new_links: 4 }),
   ]
 
   for (seed, words, spares, cost) in slowest {
