@@ -1,4 +1,7 @@
 import test_tabs { css, open_tab }
+import ../rules/catalog { Part }
+import ../samples { Sample }
+import ./marking { close_button, copy_note, saved_counts }
 
 with test_tabs
 
@@ -74,4 +77,146 @@ test "of two fixes that buy the same cable, the one with fewer new plugs is advi
     "Plug the HDMI cable into the Heron 14's HDMI socket.",
     "Plug the HDMI cable into screen 1's HDMI socket.",
   ]
+}
+
+test "Walt's splitter comes out and goes in the cupboard, until that's undone" {
+  tab = open_tab("/?answers={Sample.third_screen.answers}")
+  expect tab.texts(css("h1, #fix h2"))
+    == ["The HDMI splitter passes only one picture", "Replug what's already on the desk"]
+  expect tab.texts(css(".steps li")) == [
+    "Take out the HDMI splitter.",
+    "Plug the HDMI cable into the Osprey 16's HDMI socket.",
+    "Plug the HDMI–DVI cable into the Harbor dock's HDMI socket.",
+  ]
+  expect tab.texts(css("#fix .node strong")).sorted() == [
+    "DisplayPort cable", "HDMI cable", "HDMI–DVI cable", "Harbor dock", "Osprey 16", "Screen 1",
+    "Screen 2", "Screen 3",
+  ]
+  expect tab.texts(css(".parts :is(strong, small)"))
+    == ["HDMI splitter", "No longer needed, so it goes in the cupboard"]
+  tab.click(close_button)
+  expect saved_counts(tab, [:splitter]) == [2]
+  tab.click("Undo")
+  expect saved_counts(tab, [:splitter]) == [1]
+}
+
+test "a splitter comes out whether the adapter for its other screen is fetched or bought" {
+  tab = open_tab(
+    "/?answers=copying.heron.clerk.1.hdmi.splitter.2.laptop.clerk.1.hdmi-2.splitter.none"
+  )
+  steps: List<Text> = [
+    "Take out the HDMI splitter.",
+    "Plug the USB-C-to-HDMI adapter into the Heron 14's left USB-C socket.",
+    "Plug the HDMI cable into the USB-C-to-HDMI adapter's HDMI socket.",
+    "Plug the HDMI cable #2 into the Heron 14's HDMI socket.",
+  ]
+  expect tab.texts(css("#fix h2")) == ["Take one USB-C-to-HDMI adapter from the cupboard"]
+  expect tab.texts(css(".steps li")) == steps
+  tab.store(:local, "cupboard", `{"counts":[]}`)
+  expect tab.texts(css("#fix h2")) == ["Buy one USB-C-to-HDMI adapter, for $15"]
+  expect tab.texts(css(".steps li")) == steps
+  tab.click(close_button)
+  expect saved_counts(tab, [:splitter]) == [1] and saved_counts(tab, Part.all).sum() == 1
+}
+
+test "a hub comes out, and its screen's cable goes into the laptop" {
+  tab = open_tab("/?answers=blurry.dodo.draft.2.dp.dp_hub.2.laptop.clerk.1.dp_to_hdmi.dp_hub.none")
+  expect tab.texts(css("#fix h2")) == ["Take one HDMI cable from the cupboard"]
+  expect tab.texts(css(".steps li")) == [
+    "Take out the DisplayPort hub.",
+    "Take out the DisplayPort-to-HDMI cable.",
+    "Plug the DisplayPort cable into the Dodo 15's DisplayPort socket.",
+    "Plug the HDMI cable into the Dodo 15's HDMI socket.",
+    "Plug the HDMI cable into screen 2's HDMI socket.",
+  ]
+  tab.click(close_button)
+  expect saved_counts(tab, [:dp_hub, :dp_to_hdmi, :hdmi]) == [1, 2, 2]
+}
+
+test "a sharp screen's splitter comes out too, on the page and in the note" {
+  tab = open_tab(
+    "/?answers=blank.heron.clerk.1.hdmi.splitter.2.laptop.clerk.2.c_to_dp.laptop.2.none"
+  )
+  expect tab.texts(css(".findings h2")) == ["Screen 1 is sharp at 1080p", "Screen 2 stays blank"]
+  steps = tab.texts(css(".steps li"))
+  expect steps == [
+    "Take out the HDMI splitter.",
+    "Unplug the USB-C-to-DisplayPort cable from the Heron 14's right USB-C socket.",
+    "Plug the HDMI cable into the Heron 14's HDMI socket.",
+    "Plug the USB-C-to-DisplayPort cable into the Heron 14's left USB-C socket.",
+  ]
+  numbered = List.filled_by(4, at => "{at + 1}. {steps[at]}").join("\n")
+  expect copy_note(tab).ends_with("Fix: Replug what's already on the desk.\n{numbered}")
+}
+
+test "two splitters in a row both come out" {
+  tab = open_tab(
+    "/?answers=copying.heron.ledger.1.hdmi_dvi.splitter.2.splitter-2.2.laptop.clerk.1.hdmi.splitter-2.none"
+  )
+  expect tab.texts(css("#fix h2")) == ["Take one USB-C-to-HDMI adapter from the cupboard"]
+  expect tab.texts(css(".steps li"))[..2]
+    == ["Take out the HDMI splitter #2.", "Take out the HDMI splitter."]
+  tab.click(close_button)
+  expect saved_counts(tab, [:splitter]) == [3]
+}
+
+test "a hub comes out if a broken cable's screen leaves it, and stays if that screen can't" {
+  tab = open_tab("/?answers=blank.dodo.clerk.2.dp.dp_hub.2.laptop.clerk.2.dp-2.dp_hub.none")
+  tab.click("DisplayPort cable #2 is broken")
+  expect tab.texts(css("#fix h2")) == ["Take one HDMI cable from the cupboard"]
+  tab.click(close_button)
+  expect saved_counts(tab, [:dp_hub, :hdmi, :dp]) == [1, 2, 2]
+  tab.click("Undo")
+  tab.click("HDMI socket is taken")
+  expect tab.texts(css("#fix h2")) == ["Take one DisplayPort cable from the cupboard"]
+  expect tab.texts(css("#fix .node strong")).has("DisplayPort hub")
+  expect tab.texts(css(".parts strong")) == ["DisplayPort cable #3", "DisplayPort cable #2"]
+}
+
+test "a broken splitter isn't put in the cupboard" {
+  tab = open_tab("/?answers={Sample.third_screen.answers}&marks=broken-splitter")
+  expect tab.texts(css(".parts :is(strong, small)"))
+    == ["HDMI splitter", "Broken, so throw it away"]
+  tab.click(close_button)
+  expect saved_counts(tab, [:splitter]) == [1]
+}
+
+test "a hub comes out of a dock, and the dock is left where it is with one screen" {
+  tab = open_tab(
+    "/?answers=blurry.osprey.draft.2.dp.dp_hub.2.harbor.laptop.draft.2.dp-2.dp_hub.none"
+  )
+  expect tab.texts(css("#fix h2")) == ["Take one HDMI cable from the cupboard"]
+  expect tab.texts(css(".steps li")) == [
+    "Take out the DisplayPort hub.",
+    "Take out the DisplayPort cable #2.",
+    "Plug the DisplayPort cable into the Harbor dock's DisplayPort socket.",
+    "Plug the HDMI cable into the Osprey 16's HDMI socket.",
+    "Plug the HDMI cable into screen 2's HDMI socket.",
+  ]
+}
+
+test "Priya's and Sofia's notes leave their docks with one screen" {
+  expect copy_note(open_tab("/?answers={Sample.shared_dock.answers}")) == """
+    Reported: a blurry screen on a desk with the Heron 14.
+    Screen 1 (Draft 27) is sharp at 1440p.
+    Screen 2 (Draft 27) drops from 1440p to 1080p.
+    - The Harbor dock is too slow to share. It carries 9.8 Gb/s. Other screens take 5.6, which leaves 4.2. A 1440p picture needs 5.6.
+
+    Fix: Replug what's already on the desk.
+    1. Unplug the HDMI cable from the Harbor dock's HDMI socket.
+    2. Plug the HDMI cable into the Heron 14's HDMI socket.
+    """
+  expect copy_note(open_tab("/?answers={Sample.thin_laptop.answers}")) == """
+    Reported: a copying screen on a desk with the Finch Air.
+    Screen 1 (Clerk 24) is sharp at 1080p.
+    Screen 2 (Clerk 24) copies screen 1.
+    - The Finch Air's rear USB-C socket passes only one picture. Any more screens behind it can only be given a copy.
+    - The Finch Air draws only one picture for monitors. Only USB graphics can add another, and an ordinary dock can't.
+
+    Fix: Buy one Beacon graphics dock, for $139.
+    - Buy: Beacon graphics dock, $139
+    1. Unplug the HDMI cable from the Harbor dock's HDMI socket.
+    2. Plug the Beacon graphics dock into the Finch Air's front USB-C socket.
+    3. Plug the HDMI cable into the Beacon graphics dock's HDMI socket.
+    """
 }

@@ -6,12 +6,12 @@ import ../samples { Sample }
 
 with test_tabs
 
-const close_button = "It's fixed, so update the cupboard"
+pub const close_button = "It's fixed, so update the cupboard"
 const fine_wiring = "/?answers=blank.heron.clerk.1.hdmi.laptop.none"
 const slow_dock = "/?answers=blurry.heron.vista.3.dp.harbor.laptop.1.clerk.1.hdmi.harbor.none"
 const charging_lead = "/?answers=blank.heron.vista.3.dp.anchor.2.charging.laptop.2.none"
 
-fn saved_counts(tab: BrowserTab, parts: [Part]) -> List<Int> {
+pub fn saved_counts(tab: BrowserTab, parts: [Part]) -> List<Int> {
   saved = tab.stored(:local, "cupboard") else panic("nothing was saved")
   cupboard = json.try_decode<Cupboard>(saved) else panic("it can't be read")
   parts.map(part => Int(cupboard.count(part)))
@@ -19,7 +19,7 @@ fn saved_counts(tab: BrowserTab, parts: [Part]) -> List<Int> {
 
 fn ticked(tab: BrowserTab) -> List<Text> { tab.texts(css("#marks label:has(:checked)")) }
 
-fn copy_note(tab: BrowserTab) -> Text {
+pub fn copy_note(tab: BrowserTab) -> Text {
   tab.click("Copy a note for the ticket")
   tab.copied() else panic("nothing was copied")
 }
