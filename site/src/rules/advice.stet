@@ -7,6 +7,7 @@ import ./plan {
   uses_the_cupboard_first, uses_the_desk_first,
 }
 import ./search { search }
+import ./splitters { has_no_lone_splitter }
 
 // `without_marks` is what the fix would spend if no dock had to stay and no socket were taken. It's
 // there just if that's less, or if only that fix exists.
@@ -61,6 +62,11 @@ pub fn advise(job: Job) -> Plan? {
 
   // Nor is that desk rewired, or given spares.
   claim if solves(job, job.present) and result is some(plan) { changes_nothing(plan) }
+
+  // No other desk is left with a splitter or a hub that feeds just one screen.
+  claim if not solves(job, job.present) and result is some(plan) {
+    has_no_lone_splitter(plan.desk())
+  }
 
   // There's advice just if something that was tried works, and then it's the cheapest of those.
   spec existing = tried_with_existing_parts(job)

@@ -6,13 +6,15 @@ import ./catalog { Monitor, Part }
 import ./desk { Desk, Device, Jack, Link, Piece, Screen, max_pieces }
 import ./plan { Cost, Job, uses_the_desk_first }
 import ./ports { Port }
-import ./splitters { without_lone_splitters }
+import ./splitters { has_no_lone_splitter, without_lone_splitters }
 
 pub type Scope = existing_parts | whole_catalog
 
 // Returns the arrangements that looked cheapest when they were found, if any were.
 pub fn search(job: Job, scope: Scope) -> List<Desk> {
-  claim every desk in result { uses_the_desk_first(job, desk) }
+  claim every desk in result {
+    uses_the_desk_first(job, desk) and has_no_lone_splitter(desk)
+  }
 
   order = hardest_first(job.present.screens)
   var state = Search {
@@ -126,7 +128,9 @@ type Search {
   allowed: Cost? = none,
   found: List<Desk> = [],
 }
-  claim every desk in @found { uses_the_desk_first(@job, desk) }
+  claim every desk in @found {
+    uses_the_desk_first(@job, desk) and has_no_lone_splitter(desk)
+  }
   claim every method { identical(@job, old @job) }
 
 fn Search.seat_next_dock(edit self, cost: Cost) {
