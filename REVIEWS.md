@@ -48,3 +48,69 @@ README.md allows each of these.
 - **A dock that isn't marked to stay can be sent to the cupboard,** with no word about what else is
   plugged into it. `blurry.heron.vista.3.dp.harbor.laptop.1.none` takes away the Harbor dock, though
   the right USB-C socket is free for it.
+
+## 2027-01-09, second review, at 1eb2f37
+
+One cosmetic bug, on a phone. None was found in the questions, a diagnosis or the note. The code is
+as it was for the review above, so its bug is still open.
+
+### What was tried
+
+This looked where the review above didn't, on the built page in Chromium.
+
+- 2,783 generated desks, with backward pieces and some with a broken one, but no loose ones. Each was
+  built from the laptop outward, and then traced by pressing the cards. Every answer that was needed
+  was offered. What each screen shows, and each red link's label, agreed with a separate model of
+  README.md's rules. The note had the page's causes and steps. Which piece is blamed wasn't modeled.
+- Those desks' diagrams, measured for overlaps at widths of 1280, 1024, 768 and 390.
+- The cupboard's search, and a half-typed count meeting +, −, the reset, Back and another tab's closing.
+- Tracing by keyboard. Double clicks on a sample, and on closing a ticket that's been closed before.
+  That closing, and quick marks, again with the processor slowed 20 times.
+- Coming back to a cached page after another tab has closed its ticket, blocked storage, plain HTTP,
+  and links with extra parameters, stray characters or bad escapes.
+- Gaps that README.md names. Those that could hurt are listed below.
+
+### Bugs
+
+**1. On a phone, link labels cover each other when three cables go straight into the laptop.** It's
+cosmetic. Earlier closing notes mention it, but it wasn't recorded here.
+
+- Input: at a width of 390, open
+  `/?answers=blurry.osprey.vista.3.mini_dp.laptop.vista.4.usb_c.laptop.clerk.1.thin_hdmi.laptop`.
+- Right answer: three whole labels above the laptop, as at 768. README.md says that the diagram "stays
+  readable" on a narrow screen.
+- What it did: "Mini DisplayPort, 12.5 of 17.2" is cut to "Mini DisplayP, 12.5 of 17.". In 86 of the
+  2,783 desks, over a quarter of some label was covered, in the diagnosis or the fix. At the wider
+  sizes, none was.
+
+### For the owner to decide
+
+Each of these looks deliberate, or README.md allows it. The first matters most.
+
+- **Closing books today's fix, which may not be the one that was carried out.** Open
+  `blank.heron.clerk.1.hdmi.laptop.clerk.2.dp.none.none`, and fit the USB-C-to-DisplayPort *cable* that
+  it asks for. Before closing it, close `blank.heron.clerk.2.dp.c_dp_adapter.laptop.1.none&marks=broken-dp`
+  in another tab, which puts a USB-C-to-DisplayPort *adapter* in the cupboard. The first fix changes to
+  that adapter, with no message, and closing books it. The saved counts are then 1 such cable, 0 such
+  adapters and 2 DisplayPort cables, where the shelf has 0, 1 and 3. Coming back to the first ticket by
+  its link, in one tab, changes the fix too.
+- **One monitor that can't be made sharp leaves the blank one with no fix.** In
+  `blank.dodo.vista.3.dp.laptop.clerk.2.dp_to_hdmi.laptop.none`, screen 2 is blank from a backward cable,
+  and an HDMI cable from the cupboard would mend it. The page names that fault, but advises only
+  swapping screen 1 or the laptop. There are no steps, and no way to book the cable out.
+- **It isn't there, on the first of two like spares, writes off both.** With just two HDMI cables in
+  stock, open `blurry.osprey.clerk.1.thin_hdmi.laptop.clerk.1.thin_hdmi-2.c_hdmi_adapter.laptop.none`.
+  Someone who finds one has to press the second row's button, and nothing says so. The first sets the
+  count to 0, and the fix buys two. The message does give the new count, with Undo.
+- **Reset the stock doesn't ask first, and its Undo lasts ten seconds.** After that, every count that
+  was entered is gone for good. It resets all the parts, even when a search shows only one.
+- **The note doesn't say to bring left-over parts back,** though closing counts them in. Walt's says
+  only "Take out the HDMI splitter", and he brought that one from home.
+- **A dock whose only screen's cable has fallen out is bought again.** It's on no chain, so it can't be
+  traced. `blank.finch.clerk.1.c_to_hdmi.laptop.1.clerk.2.dp.none.none` buys a Beacon for $139, without
+  asking whether there's one on the desk.
+- **A dead laptop socket can't be marked while its cable is in it,** either as broken or as taken.
+  `blank.heron.clerk.1.hdmi.laptop.none` points only to the monitor's power and menu.
+- **A dear spare goes before a cheap purchase, with no word of the cheaper way.** With just an Anchor Pro
+  and a USB-C video cable in stock, `blank.heron.ledger.1.hdmi_dvi.laptop.clerk.2.dp.none.none` takes
+  both, worth $203, where a $17 adapter would do.
