@@ -1,10 +1,9 @@
 // The cupboard, which is kept in this browser and shared by its tabs.
 import storage
 import widgets/toasts
-import ./rules/booking
+import ./rules/booking { Movements }
 import ./rules/catalog { Part }
 import ./rules/cupboard { Cupboard, Recount, Refusal }
-import ./rules/plan { Plan }
 
 // Far above any real stock, and far enough below the largest Size that retyping a count makes room.
 const most_typed = 1_000_000
@@ -36,9 +35,9 @@ pub fn ask_to_retype(part: Part) {
 pub fn remove_one(part: Part) { @saved.change(it => _ = it.take_out(part)) }
 
 // Each of these changes nothing if it fails.
-pub fn book(plan: Plan) fails Refusal { @saved.change(it => booking.book(edit it, plan)) }
+pub fn book(moves: Movements) fails Refusal { @saved.change(it => booking.book(edit it, moves)) }
 
-pub fn unbook(plan: Plan) fails Refusal { @saved.change(it => booking.unbook(edit it, plan)) }
+pub fn unbook(moves: Movements) fails Refusal { @saved.change(it => booking.unbook(edit it, moves)) }
 
 // For when the list promised more than the shelf holds.
 pub fn correct(part: Part, found: Size) {

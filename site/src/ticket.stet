@@ -24,7 +24,7 @@ pub fn close(plan: Plan, answers: Str, is_warned: Bool) {
     return toasts.show("A ticket with the same answers has just been closed.", kind: :warning)
   }
 
-  stock.book(plan) catch refusal {
+  stock.book(movements(plan)) catch refusal {
     return warn(refusal, "One of those spares has just been taken.")
   }
 
@@ -46,7 +46,7 @@ action offer_to_reopen(plan: Plan, closing: Closing) {
   moves = movements(plan)
   summary = "Ticket closed: {moves.taken.size} out of the cupboard, {moves.returned.size} in."
   if not await toasts.show_with_button(summary, "Undo", kind: :success) { return }
-  stock.unbook(plan) catch refusal {
+  stock.unbook(moves) catch refusal {
     return warn(refusal, "That can't be undone, since a part that was put back has gone.")
   }
 

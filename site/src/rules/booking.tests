@@ -15,15 +15,16 @@ fn listed(cupboard: Cupboard) -> List<Part> {
 }
 
 test "a fix is booked and unbooked, and neither can overdraw the cupboard" {
-  plan = with_three_kinds_of_part()
+  moves = movements(with_three_kinds_of_part())
+  expect moves == Movements { taken: [:dp], bought: [:c_dp_adapter], returned: [:charging] }
   var cupboard = Cupboard.holding([:dp, :vga])
-  book(edit cupboard, plan)
+  book(edit cupboard, moves)
   expect listed(cupboard) == [:charging, :vga]
-  expect book(edit cupboard, plan) fails Refusal.missing
+  expect book(edit cupboard, moves) fails Refusal.missing
   expect listed(cupboard) == [:charging, :vga]
-  unbook(edit cupboard, plan)
+  unbook(edit cupboard, moves)
   expect listed(cupboard) == [:dp, :vga]
-  expect unbook(edit cupboard, plan) fails Refusal.missing
+  expect unbook(edit cupboard, moves) fails Refusal.missing
   expect listed(cupboard) == [:dp, :vga]
 }
 
@@ -42,9 +43,23 @@ test "a broken piece isn't put in the cupboard, and Undo doesn't take one out" {
   wire(edit fixed, "HDMI", [via(:hdmi, serial: 1)], :clerk, "HDMI")
   var cupboard = Cupboard.holding([:hdmi, :c_to_dp, :harbor])
   job = Job(present, cupboard, marks: read_marks("broken-harbor.broken-hdmi", present))
-  plan = job.plan(fixed) else panic("it works")
-  book(edit cupboard, plan)
+  moves = movements(job.plan(fixed) else panic("it works"))
+  book(edit cupboard, moves)
   expect listed(cupboard) == [:dp, :harbor]
-  unbook(edit cupboard, plan)
+  unbook(edit cupboard, moves)
   expect listed(cupboard) == [:hdmi, :c_to_dp, :harbor]
+}
+
+test "two fixes that move the same parts are alike, whichever screen has which" {
+  var present = one_screen(:heron, "", [], :clerk, "HDMI")
+  wire(edit present, "", [], :clerk, "HDMI")
+  var one_way = one_screen(:heron, "HDMI", [via(:hdmi)], :clerk, "HDMI")
+  wire(edit one_way, "left USB-C", [via(:c_to_dp)], :clerk, "DisplayPort")
+  var other_way = one_screen(:heron, "left USB-C", [via(:c_to_dp)], :clerk, "DisplayPort")
+  wire(edit other_way, "HDMI", [via(:hdmi)], :clerk, "HDMI")
+  job = Job(present, Cupboard.usual())
+  for fixed in [one_way, other_way] {
+    expect job.plan(fixed).map(movements)
+      == Movements { taken: [:hdmi, :c_to_dp], bought: [], returned: [] }
+  }
 }
