@@ -37,32 +37,38 @@ pub fn remove_one(part: Part) { @saved.change(it => _ = it.take_out(part)) }
 // Each of these changes nothing if it fails.
 pub fn book(moves: Movements) fails Refusal { @saved.change(it => booking.book(edit it, moves)) }
 
-pub fn unbook(moves: Movements) fails Refusal { @saved.change(it => booking.unbook(edit it, moves)) }
+pub fn unbook(moves: Movements) fails Refusal {
+  @saved.change(it => booking.unbook(edit it, moves))
+}
 
 // For when the list promised more than the shelf holds.
-pub fn correct(part: Part, found: Size) {
-  recount = @saved.change(it => {
+pub fn correct(part: Part, found: Size) -> Recount {
+  @saved.change(it => {
     before = copy it
     it.set(part, found)
     Recount { before, after: it }
   })
-
-  offer_undo("{part.title}: {found} in the cupboard.", recount)
 }
 
-pub fn reset() {
-  before = @saved.change(it => replace(edit it, Cupboard.usual()))
-  offer_undo("The cupboard has its usual stock.", Recount { before, after: Cupboard.usual() })
-}
-
-action offer_undo(summary: Text, recount: Recount) {
+pub action reset() {
   overlap if running
 
-  if not await toasts.show_with_button(summary, "Undo") { return }
+  before = @saved.change(it => replace(edit it, Cupboard.usual()))
+  _ = await offer_undo("The cupboard has its usual stock.", Recount {
+    before,
+    after: Cupboard.usual(),
+  })
+}
+
+// Returns whether Undo was pressed.
+pub fn offer_undo(summary: Text, recount: Recount) -> Bool {
+  if not await toasts.show_with_button(summary, "Undo") { return false }
   for part in @saved.change(it => it.undo(recount)) {
     toasts.show(
       "{part.title}: the count has changed since, so it wasn't put back to {recount.before.count(part)}.",
       kind: :warning,
     )
   }
+
+  true
 }

@@ -3,35 +3,67 @@ import router
 import storage
 import widgets/toasts
 import ./links { link_to }
-import ./rules/booking { movements }
+import ./rules/booking { Movements }
+import ./rules/catalog { Part }
 import ./rules/closings { Closing, Closings }
 import ./rules/cupboard { Refusal }
-import ./rules/plan { Plan }
+import ./rules/first_fixes { FirstFixes, ticket_id }
+import ./rules/marks { Mark }
 import ./stock
 
-// These are kept apart from the cupboard, so that damage to either leaves the other.
+// These are kept apart from the cupboard, so that damage to one leaves the others.
 live saved = storage.slot("closings", Closings())
+live first_fixes = storage.slot("first-fixes", FirstFixes())
 
 pub live are_closings_unreadable = @saved.is_unreadable
 
 pub fn last_closed(answers: Str) -> Moment? { @saved.value.latest(answers) }
 
+pub fn first_fix(id: Str) -> Movements? { @first_fixes.value.of(id) }
+
+pub fn open(id: Str, shown: Movements) {
+  if @first_fixes.is_unreadable {
+    toasts.show("The tickets' first fixes couldn't be read, so they start afresh.", kind: :warning)
+  }
+
+  @first_fixes.change(it => it.open(id, shown))
+}
+
+// Makes this the first fix of a ticket that's open, unless it has one.
+pub fn note_fix(id: Str, shown: Movements) {
+  @first_fixes.change(it => if it.of(id) is none { _ = it.replace(id, shown) })
+}
+
+// The fix on show can't be carried out, so the next one counts as the first, unless that's undone.
+pub action report_missing(id: Text, part: Part, found: Size) {
+  overlap if running
+
+  // The count goes first, so that another tab with this ticket has the next fix when it hears.
+  recount = stock.correct(part, found)
+  first = @first_fixes.change(it => it.replace(id, none))
+  if not await stock.offer_undo("{part.title}: {found} in the cupboard.", recount) { return }
+
+  // A ticket that's been closed meanwhile stays forgotten.
+  @first_fixes.change(it => if it.of(id) is not none { _ = it.replace(id, first) })
+}
+
 // Books the spares out and the left-over parts in. The start page then takes the ticket's place in
 // the history, so that Back doesn't offer to book them again. `is_warned` says whether the page
 // shows that the ticket has been closed before.
-pub fn close(plan: Plan, answers: Str, is_warned: Bool) {
+pub fn close(answers: Str, marks: [Mark], moves: Movements, is_warned: Bool) {
   if not may_book(answers, is_warned) {
     return toasts.show("A ticket with the same answers has just been closed.", kind: :warning)
   }
 
-  stock.book(movements(plan)) catch refusal {
+  stock.book(moves) catch refusal {
     return warn(refusal, "One of those spares has just been taken.")
   }
 
   closing = Closing { answers, at: Clock.now() }
   @saved.change(it => it.remember(closing))
+  first = @first_fixes.change(it => it.replace(ticket_id(answers, marks), none))
   router.replace("/")
-  offer_to_reopen(plan, closing)
+  offer_to_reopen(closing, marks, moves, first)
 }
 
 pub fn may_book(answers: Str, is_warned: Bool) -> Bool {
@@ -40,10 +72,9 @@ pub fn may_book(answers: Str, is_warned: Bool) -> Bool {
   is_warned or last_closed(answers) is none
 }
 
-action offer_to_reopen(plan: Plan, closing: Closing) {
+action offer_to_reopen(closing: Closing, marks: List<Mark>, moves: Movements, first: Movements?) {
   overlap if running
 
-  moves = movements(plan)
   summary = "Ticket closed: {moves.taken.size} out of the cupboard, {moves.returned.size} in."
   if not await toasts.show_with_button(summary, "Undo", kind: :success) { return }
   stock.unbook(moves) catch refusal {
@@ -51,7 +82,15 @@ action offer_to_reopen(plan: Plan, closing: Closing) {
   }
 
   @saved.change(it => it.forget(closing))
-  router.push(link_to(closing.answers, marks: plan.marks))
+  if first is some(fix) {
+    id = ticket_id(closing.answers, marks)
+    @first_fixes.change(it => {
+      it.open(id, fix)
+      _ = it.replace(id, fix)
+    })
+  }
+
+  router.push(link_to(closing.answers, marks: marks))
 }
 
 fn warn(refusal: Refusal, if_missing: Str) {

@@ -195,7 +195,9 @@ test "a closing that's refused for a missing spare isn't remembered" {
   tab = open_tab(backward_cable)
   tab.store(:local, "cupboard", json.encode(Cupboard.holding([])), is_heard: false)
   tab.click(close_button)
-  expect tab.is_visible("One of those spares has just been taken.") and warned_of(tab) is none
+  expect tab.is_visible("One of those spares has just been taken.")
+  tab.store(:local, "cupboard", json.encode(Cupboard.usual()))
+  expect warned_of(tab) is none
 }
 
 test "a reset of the stock forgets no closing" {

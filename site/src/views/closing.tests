@@ -5,12 +5,13 @@ import ../rules/catalog { Part }
 import ../rules/cupboard { Cupboard }
 import ../rules/marks { marks_from, write_marks }
 import ../rules/traced { interview_from }
+import ../samples { Sample }
 import ./marking { close_button, saved_counts }
 
 with test_tabs
 
 const close_first = "Close with the first fix"
-const close_today = "Close with today's fix"
+pub const close_today = "Close with today's fix"
 
 // Its fix takes the USB-C-to-DisplayPort cable, and leaves a DisplayPort cable over.
 const loose_cable = "/?answers=blank.heron.clerk.1.hdmi.laptop.clerk.2.dp.none.none"
@@ -53,6 +54,139 @@ test "a ticket whose fix has changed can be closed with the first, or with today
   expect_both_fixes(tab)
   tab.click(close_today)
   expect saved_counts(tab, cable_adapter_and_dp) == [1, 0, 2]
+}
+
+fn type_count(tab: BrowserTab, part: Part, count: Int) {
+  tab.click("Cupboard")
+  tab.type("Search the parts", part.title)
+  tab.type("{part.title} in stock", "{count}")
+  tab.click("Close")
+}
+
+fn expect_one_fix(tab: BrowserTab, headline: Str) {
+  expect tab.texts(css("#fix h2")) == [headline]
+  expect closing_buttons(tab).size == 1 and not tab.has_text(css("footer"), "has changed")
+}
+
+test "a closing that leaves the fix as it was isn't mentioned, and nor is a missing spare" {
+  tab = open_tab(loose_cable)
+  open_tab("/?answers=blank.heron.clerk.2.dp_to_hdmi.laptop.none").click(close_button)
+  expect_one_fix(tab, "Take one USB-C-to-DisplayPort cable from the cupboard")
+  twin = open_tab(loose_cable)
+  tab.click("USB-C-to-DisplayPort cable isn't there")
+  for it in [tab, twin] { expect_one_fix(it, "Take 2 parts from the cupboard") }
+
+  // That fix is now the first.
+  open_tab(frees_an_adapter).click(close_button)
+  expect tab.texts(css("#first-fix li")) == [
+    "From the cupboard: HDMI cable",
+    "From the cupboard: USB-C-to-HDMI adapter",
+    "Into the cupboard: DisplayPort cable",
+  ]
+}
+
+test "undoing a missing spare brings back the first fix, unless the ticket has been closed" {
+  tab = open_tab(loose_cable)
+  open_tab(frees_an_adapter).click(close_button)
+  tab.click("USB-C-to-DisplayPort adapter isn't there")
+  expect_one_fix(tab, "Take one USB-C-to-DisplayPort cable from the cupboard")
+  if each("open", "closed") == "open" {
+    tab.click("Undo")
+    expect_both_fixes(tab)
+  } else {
+    tab.click(close_button)
+    tab.click(css(".toast[data-kind=info] button", text: "Undo"))
+    tab.visit(loose_cable)
+    expect_one_fix(tab, "Take one USB-C-to-DisplayPort adapter from the cupboard")
+  }
+}
+
+test "a first fix whose spare has gone is listed, but can't be booked" {
+  tab = open_tab(loose_cable)
+  type_count(tab, :c_to_dp, 0)
+  before = saved_counts(tab, Part.all)
+  tab.click(close_first)
+  expect tab.is_visible("One of those spares has just been taken.")
+  expect saved_counts(tab, Part.all) == before and tab.address() == loose_cable
+  expect closing_buttons(tab) == [close_first, close_today]
+}
+
+test "a part that was bought isn't taken from the cupboard, though one has come in since" {
+  tab = open_tab("/?answers={Sample.thin_laptop.answers}")
+  tab.store(:local, "cupboard", json.encode(Cupboard.holding([:beacon])))
+  expect tab.texts(css("#first-fix li")) == ["Buy: Beacon graphics dock"]
+  expect tab.texts(css("#todays-fix li")) == ["From the cupboard: Beacon graphics dock"]
+  tab.click(close_first)
+  expect saved_counts(tab, [:beacon]) == [1]
+}
+
+test "closing forgets the first fix, and the warning about closing twice is for both" {
+  tab = open_tab(loose_cable)
+  tab.click(close_button)
+  tab.store(:local, "cupboard", json.encode(Cupboard.holding([:c_dp_adapter])))
+  tab.visit(loose_cable)
+  expect_one_fix(tab, "Take one USB-C-to-DisplayPort adapter from the cupboard")
+  tab.store(:local, "cupboard", json.encode(Cupboard.holding([:c_to_dp])))
+  expect tab.has_text(css("footer .alert"), "A ticket with the same answers was closed")
+  expect closing_buttons(tab) == [
+    "It's another desk, so close with the first fix",
+    "It's another desk, so close with today's fix",
+  ]
+}
+
+test "a tab that hasn't heard of a closing books neither fix at the first press" {
+  elsewhere = open_tab(loose_cable, browser: "another")
+  elsewhere.click(close_button)
+  tab = open_tab(loose_cable)
+  open_tab(frees_an_adapter).click(close_button)
+  tab.store(:local, "closings", elsewhere.stored(:local, "closings"), is_heard: false)
+  tab.click(each(close_first, close_today))
+  expect tab.is_visible("A ticket with the same answers has just been closed.")
+  expect saved_counts(tab, cable_adapter_and_dp) == [1, 1, 2]
+}
+
+test "a tab that still shows a closed ticket remembers its next fix, until that's undone" {
+  (tab, twin) = (open_tab(loose_cable), open_tab(loose_cable))
+  tab.click(close_button)
+  expect_one_fix(twin, "Take 2 parts from the cupboard")
+  open_tab(frees_an_adapter).click(close_button)
+  expect twin.texts(css("#first-fix li")).has("From the cupboard: USB-C-to-HDMI adapter")
+  tab.click("Undo")
+  for it in [tab, twin] { expect_both_fixes(it) }
+}
+
+test "a ticket with other marks has a first fix of its own" {
+  tab = open_tab(loose_cable)
+  open_tab(frees_an_adapter).click(close_button)
+  tab.click("USB-A socket is taken")
+  expect_one_fix(tab, "Take one USB-C-to-DisplayPort adapter from the cupboard")
+  tab.back()
+  expect_both_fixes(tab)
+}
+
+test "a first fix outlasts 99 other tickets, counting from when its own was last opened" {
+  set_time_limit(240s)
+  (tab, other) = (open_tab(loose_cable), open_tab(frees_an_adapter))
+  other.click(close_button)
+  tab.reload()
+  monitors = ["ledger", "clerk", "draft"]
+  for number in 0..100 {
+    expect closing_buttons(tab).size == 2
+    laptop = ["heron", "finch", "kestrel", "osprey"][number % 4]
+    screens = "{monitors[number / 4 % 3]}.none.{monitors[number / 12 % 3]}.none.none"
+    other.visit("/?answers={["blank", "blurry", "copying"][number / 36]}.{laptop}.{screens}")
+  }
+
+  expect closing_buttons(tab).size == 1
+}
+
+test "first fixes that can't be read are reported, and start afresh" {
+  tab = open_tab("/")
+  tab.store(:local, "first-fixes", "damaged")
+  tab.visit(loose_cable)
+  expect tab.is_visible("The tickets' first fixes couldn't be read, so they start afresh.")
+  open_tab(frees_an_adapter).click(close_button)
+  expect_both_fixes(tab)
 }
 
 // The models that the fix on show lists with a note that starts like this.

@@ -4,13 +4,15 @@ import ../drawings/parts { PartDrawing }
 import ../rules/booking { put_away }
 import ../rules/desk { Desk, Piece }
 import ../rules/diagnosis { diagnose }
+import ../rules/first_fixes { ticket_id }
 import ../rules/marks { broken_pieces }
 import ../rules/plan { Plan }
 import ../rules/rewiring { steps }
-import ../stock
+import ../ticket
 import ../words/remedies
 
-pub view Fix(present: Desk, plan: Plan, without_marks: Int?) {
+// `answers` is the address of the interview.
+pub view Fix(answers: Str, present: Desk, plan: Plan, without_marks: Int?) {
   <section id="fix" aria-label="The fix">
     <p class="eyebrow">"The fix"</p>
     <h2>{remedies.headline(plan)}</h2>
@@ -33,7 +35,7 @@ pub view Fix(present: Desk, plan: Plan, without_marks: Int?) {
           }
         </ol>
       </div>
-      <Parts plan={plan}/>
+      <Parts answers={answers} plan={plan}/>
     </div>
   </section>
 }
@@ -63,7 +65,7 @@ fn sources(plan: Plan) -> List<Flag> {
   })
 }
 
-view Parts(plan: Plan) {
+view Parts(answers: Str, plan: Plan) {
   <div class="panel">
     <h3>"Parts"</h3>
     if plan.items.all(item => item.source == :desk) {
@@ -81,7 +83,7 @@ view Parts(plan: Plan) {
           <button
             class="small"
             aria-label="{piece.name()} isn't there"
-            on.click={stock.correct(piece.part, found)}
+            on.click={ticket.report_missing(ticket_id(answers, plan.marks), piece.part, found)}
           >
             "It isn't there"
           </button>

@@ -1,6 +1,7 @@
 import test_tabs { css, open_tab }
 import ../rules/catalog { Part }
 import ../samples { Sample }
+import ./closing { close_today }
 import ./marking { close_button, copy_note, saved_counts }
 
 with test_tabs
@@ -115,7 +116,7 @@ test "a splitter comes out whether the adapter for its other screen is fetched o
   tab.store(:local, "cupboard", `{"counts":[]}`)
   expect tab.texts(css("#fix h2")) == ["Buy one USB-C-to-HDMI adapter, for $15"]
   expect tab.texts(css(".steps li")) == steps
-  tab.click(close_button)
+  tab.click(close_today)
   expect saved_counts(tab, [:splitter]) == [1] and saved_counts(tab, Part.all).sum() == 1
 }
 

@@ -61,8 +61,9 @@ test "a broken cable is the limit, is replaced, and never reaches the cupboard" 
 }
 
 test "with an empty cupboard, its replacement is bought" {
-  tab = open_tab("{fine_wiring}&marks=broken-hdmi")
+  tab = open_blank_tab()
   tab.store(:local, "cupboard", `{"counts":[]}`)
+  tab.visit("{fine_wiring}&marks=broken-hdmi")
   expect tab.texts(css("#fix h2")) == ["Buy one HDMI cable, for $8"]
     and cost_of_marks(tab).is_empty()
   tab.click(close_button)

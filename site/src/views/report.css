@@ -1,2 +1,1 @@
 footer { margin-top: 1.5rem }
-footer .alert { flex-basis: 100%; margin: 0 }

@@ -1,14 +1,15 @@
 // What's shown once the whole desk has been traced.
 import icons { Icon }
-import locale
 import ../rules/advice { weigh }
+import ../rules/booking { movements }
 import ../rules/desk { Desk }
 import ../rules/diagnosis { Symptom }
 import ../rules/marks { Mark }
-import ../rules/plan { Job, Plan }
+import ../rules/plan { Job }
 import ../stock
 import ../ticket
 import ../words/note
+import ./closing { Closing }
 import ./fix { Fix, NoFix }
 import ./marking { Marking }
 import ./verdict { Verdict }
@@ -28,34 +29,17 @@ pub view Report(desk: Desk, marks: [Mark], reported: Symptom, answers: Str) {
   <Marking desk={desk} marks={marks} answers={answers}/>
   match @advice.plan {
     some(plan) => if @needs_fixing {
-      <Fix present={desk} plan={plan} without_marks={@advice.without_marks}/>
+      <Fix answers={answers} present={desk} plan={plan} without_marks={@advice.without_marks}/>
     }
     none => <NoFix present={desk} without_marks={@advice.without_marks}/>
   }
   <footer class="row">
     if @advice.plan is some(plan) and @needs_fixing {
-      <CloseButton plan={plan} answers={answers} last_closed={ticket.last_closed(answers)}/>
+      <Closing answers={answers} marks={marks} today={movements(plan)}/>
     }
     <button on.click={ticket.copy_note(note.write(desk, marks, reported, @advice))}>
       <Icon name={icons.clipboard}/>"Copy a note for the ticket"
     </button>
     <a class="button ghost" href="/">"Trace another desk"</a>
   </footer>
-}
-
-// `last_closed` is a parameter, so that the handler has what's on show, and nothing newer.
-view CloseButton(plan: Plan, answers: Str, last_closed: Moment?) {
-  if last_closed is some(at) {
-    <p class="alert warning" role="status">
-      "A ticket with the same answers was closed in this browser on {locale.moment_date(at)}."
-    </p>
-  }
-  <button class="primary" on.click={ticket.close(plan, answers, last_closed is not none)}>
-    <Icon name={icons.check}/>
-    if last_closed is none {
-      "It's fixed, so update the cupboard"
-    } else {
-      "It's another desk, so update the cupboard"
-    }
-  </button>
 }

@@ -1,5 +1,6 @@
 // The wording of a fix.
 import ../rules/advice { hopeless_monitor }
+import ../rules/booking { Movements }
 import ../rules/desk { Desk, Jack, Link, Piece }
 import ../rules/plan { Plan }
 import ../rules/rewiring { Step }
@@ -52,6 +53,18 @@ pub fn why_no_fix(desk: Desk, without_marks: Int?) -> Text {
   } else {
     "The {laptop} can drive each of these monitors, but not all of them together. Do without one, or replace the laptop."
   }
+}
+
+// A line for each part that a fix moves.
+pub fn parts_moved(moves: Movements) -> List<Text> {
+  lines = moves.bought.map(part => "Buy: {part.title}")
+    + moves.taken.map(part => "From the cupboard: {part.title}")
+    + moves.returned.map(part => "Into the cupboard: {part.title}")
+  if lines.is_empty() { ["No part is taken, bought or put back."] } else { lines }
+}
+
+pub fn close_with(fix: Str, is_warned: Bool) -> Text {
+  if is_warned { "It's another desk, so close with {fix}" } else { "Close with {fix}" }
 }
 
 pub fn instruction(step: Step) -> Text {
