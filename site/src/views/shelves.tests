@@ -1,6 +1,7 @@
 import json
-import test_tabs { becomes_true, css, open_tab }
+import test_tabs { BrowserTab, becomes_true, css, open_tab, wait }
 import ../rules/cupboard { Cupboard }
+import ./marking { saved_counts }
 
 with test_tabs
 
@@ -162,4 +163,42 @@ test "One more of a part whose count can't go up is refused, with a warning" {
     "DisplayPort-to-HDMI cable: the count is too large to add to. Retype it in the cupboard."
   )
   expect tab.value("DisplayPort-to-HDMI cable in stock") == "72057594037927936"
+}
+
+fn sorted_by_stock() -> BrowserTab {
+  tab = open_tab("/")
+  tab.click("Cupboard")
+  tab.click("In stock")
+  tab
+}
+
+fn titles(tab: BrowserTab) -> List<Text> { tab.texts(css("tbody .title strong")) }
+
+// The usual counts, but for one part's.
+fn usual_but(part: Part, count: Int) -> List<Int> {
+  Part.all.map(it => if it == part { count } else { Int(Cupboard.usual().count(it)) })
+}
+
+test "in the sorted cupboard, three clicks in one place change one part's count by three" {
+  set_time_limit(120s)
+  (button, part, count) = each(("One more", Part.harbor, 3), ("One fewer", Part.hdmi, 0))
+  pause = each(50ms, 700ms)
+  tab = sorted_by_stock()
+  tab.hover("{button} {part.title}")
+  for _ in 0..3 {
+    tab.pointer_down()
+    tab.pointer_up()
+    wait(pause)
+  }
+
+  expect saved_counts(tab, Part.all) == usual_but(part, count)
+}
+
+test "pressing One fewer down to 0 by keyboard keeps the focus there" {
+  set_time_limit(120s)
+  tab = sorted_by_stock()
+  tab.press_in("One fewer HDMI splitter", "enter")
+  expect tab.value("HDMI splitter in stock") == "0" and tab.is_focused("One fewer HDMI splitter")
+  tab.press("enter")
+  expect saved_counts(tab, Part.all) == usual_but(:splitter, 0)
 }
