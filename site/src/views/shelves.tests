@@ -1,4 +1,5 @@
 import json
+import random
 import test_tabs { BrowserTab, becomes_true, css, open_tab, wait }
 import ../rules/cupboard { Cupboard }
 import ./marking { saved_counts }
@@ -201,4 +202,53 @@ test "pressing One fewer down to 0 by keyboard keeps the focus there" {
   expect tab.value("HDMI splitter in stock") == "0" and tab.is_focused("One fewer HDMI splitter")
   tab.press("enter")
   expect saved_counts(tab, Part.all) == usual_but(:splitter, 0)
+}
+
+test "however a count changes, only sorting moves a row, and the focus stays where it was" {
+  set_time_limit(240s)
+  var rng = random.new(each(0..3)), cupboard = Cupboard.usual(), sorts = 1
+  tab = sorted_by_stock()
+  var order = titles(tab)
+  for _ in 0..25 {
+    part = Part.all[rng.below(Part.all.size)]
+    var control = "{part.title} in stock"
+    match rng.below(6) {
+      0 => {
+        control = "One more {part.title}"
+        tab.press_in(control, "enter")
+        cupboard.put_in(part)
+      }
+      1 => {
+        control = "One fewer {part.title}"
+        for _ in 0..2 {
+          if cupboard.take_out(part) { tab.press_in(control, "space") } else { tab.focus(control) }
+        }
+      }
+      2 => {
+        cupboard.set(part, rng.below(9))
+        tab.type(control, "{cupboard.count(part)}")
+        tab.press("enter")
+      }
+      3 => {
+        tab.focus(control)
+        cupboard.set(part, rng.below(9))
+        tab.store(:local, "cupboard", json.encode(cupboard))
+      }
+      4 => {
+        control = "Search the parts"
+        for words in [part.title, ""] { tab.type(control, words) }
+      }
+      else => {
+        // The heading sorts upward, then downward, and then not at all.
+        control = "In stock"
+        tab.click(control)
+        sorts += 1
+        sign = [0, 1, -1][sorts % 3]
+        order = Part.all.sorted_by(it => sign * cupboard.count(it)).map(it => Text(it.title))
+      }
+    }
+
+    expect titles(tab) == order and tab.is_focused(control)
+    expect tab.value("{part.title} in stock") == "{cupboard.count(part)}"
+  }
 }
