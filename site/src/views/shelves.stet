@@ -1,14 +1,14 @@
 // The catalog of parts, with how many of each are in the cupboard.
 import fields
 import icons { Icon }
-import extra/data_table
+import extra/data_table { Query }
 import widgets/dialog
 import ../drawings/parts { PartDrawing }
 import ../rules/catalog { Part }
 import ../rules/ports { gigabits }
 import ../stock
 
-// `rate` and `pictures` are those of the port that faces the laptop.
+// `rate` and `pictures` are those of the port that faces the laptop. `count` is only for sorting.
 data Row { part: Part, title: Text, rate: Int, pictures: Int, price: Int, count: Size }
 Row is fields.Fields
 
@@ -25,14 +25,30 @@ fn row_for(part: Part, count: Size) -> Row {
 }
 
 pub view Shelves(on.close) {
-  live rows = Part.all.map(part => row_for(part, stock.contents.count(part)))
+  var query = Query {}
+
+  // The rows go by the stock as it was when they were last sorted, so a changed count moves none.
+  var stock_when_sorted = stock.contents
+  live rows = Part.all.map(part => row_for(part, @stock_when_sorted.count(part)))
   live columns = [
     data_table.column("title", "Part", width: 370, cell_class: "wrap"),
     data_table.column("rate", "Gb/s", width: 90, searchable: false),
     data_table.column("price", "Price", width: 80, searchable: false),
     data_table.column("count", "In stock", width: 140, searchable: false),
   ]
-  live table = data_table.table(@rows, row => row.part.name, @columns, is_paged: false)
+  live table = data_table.table(
+    @rows,
+    row => row.part.name,
+    @columns,
+    @query,
+    is_paged: false,
+    on.query: show(value),
+  )
+
+  fn show(next: Query) {
+    if next.sort != @query.sort { @stock_when_sorted = stock.contents }
+    @query = next
+  }
 
   // A field that's removed while it has the focus never reports what was typed in it.
   action close() {
@@ -63,7 +79,7 @@ pub view Shelves(on.close) {
           "title" => <Title row={row}/>
           "rate" => if row.rate == 0 { "No video" } else { {gigabits(row.rate)} }
           "price" => "${row.price}"
-          else => <Counter part={row.part} count={row.count}/>
+          else => <Counter part={row.part} count={stock.contents.count(row.part)}/>
         }
       }
     </data_table.Table>
@@ -91,12 +107,13 @@ fn habit(row: Row) -> Text {
   }
 }
 
+// At 0, One fewer does nothing. It isn't `disabled`, since it would then lose the focus.
 view Counter(part: Part, count: Size) {
   <div class="counter" class.none-left={count == 0}>
     <button
       class="icon small"
       aria-label="One fewer {part.title}"
-      disabled={count == 0}
+      aria-disabled={count == 0}
       on.click={stock.remove_one(part)}
     >
       <Icon name={icons.minus}/>
