@@ -221,3 +221,56 @@ test "Priya's and Sofia's notes leave their docks with one screen" {
     3. Plug the HDMI cable into the Beacon graphics dock's HDMI socket.
     """
 }
+
+test "the other samples' notes are as they should be, word for word" {
+  expect copy_note(open_tab("/?answers={Sample.backward_cable.answers}")) == """
+    Reported: a blank screen on a desk with the Heron 14.
+    Screen 1 (Clerk 24) is sharp at 1080p.
+    Screen 2 (Clerk 24) stays blank.
+    - The DisplayPort-to-HDMI cable is the wrong way round. It turns DisplayPort into HDMI, and can't do the reverse. Here its HDMI end faces the laptop.
+
+    Fix: Take one HDMI cable from the cupboard.
+    - From the cupboard: HDMI cable
+    1. Take out the DisplayPort-to-HDMI cable.
+    2. Plug the HDMI cable into the Heron 14's HDMI socket.
+    3. Plug the HDMI cable into screen 2's HDMI socket.
+    """
+  expect copy_note(open_tab("/?answers={Sample.travel_hub.answers}")) == """
+    Reported: a copying screen on a desk with the Kestrel Pro.
+    Screen 1 (Draft 27) is sharp at 1440p.
+    Screen 2 (Draft 27) copies screen 1.
+    - The Pebble travel hub passes only one picture. Any more screens behind it can only be given a copy.
+    - The Kestrel Pro's left USB-C socket passes only one picture. Any more screens behind it can only be given a copy.
+
+    Fix: Replug what's already on the desk.
+    1. Unplug the HDMI cable #2 from the Pebble travel hub's HDMI 2 socket.
+    2. Plug the HDMI cable #2 into the Kestrel Pro's HDMI socket.
+    """
+  expect copy_note(open_tab("/?answers={Sample.wrong_lead.answers}")) == """
+    Reported: a blank screen on a desk with the Osprey 16.
+    Screen 1 (Vista 32) stays blank.
+    - The USB-C charging cable carries no video. The plug fits, but it's only for power and data.
+    Screen 2 (Draft 27) stays blank.
+    - The USB-C charging cable carries no video. The plug fits, but it's only for power and data.
+
+    Fix: Take one USB-C video cable from the cupboard.
+    - From the cupboard: USB-C video cable
+    1. Take out the USB-C charging cable.
+    2. Plug the USB-C video cable into the Osprey 16's USB-C socket.
+    3. Plug the USB-C video cable into the Anchor Pro dock's USB-C socket.
+    """
+  expect copy_note(open_tab("/?answers={Sample.third_screen.answers}")) == """
+    Reported: a copying screen on a desk with the Osprey 16.
+    Screen 1 (Clerk 24) is sharp at 1080p.
+    Screen 2 (Clerk 24) is sharp at 1080p.
+    Screen 3 (Ledger 22) copies screen 2.
+    - The HDMI splitter passes only one picture. Any more screens behind it can only be given a copy.
+    - The Harbor dock's HDMI socket passes only one picture. Any more screens behind it can only be given a copy.
+    - The Harbor dock passes only 2 pictures. Any more screens behind it can only be given a copy.
+
+    Fix: Replug what's already on the desk.
+    1. Take out the HDMI splitter.
+    2. Plug the HDMI cable into the Osprey 16's HDMI socket.
+    3. Plug the HDMI–DVI cable into the Harbor dock's HDMI socket.
+    """
+}
