@@ -2,10 +2,13 @@
 import random
 import ./advice { advise }
 import ./arrangement { Arrangement }
+import ./catalog { Laptop }
 import ./crowded { crowded_desk }
 import ./cupboard { Cupboard }
-import ./diagnosis { diagnose }
+import ./diagnosis { Showing, diagnose }
+import ./ledger { diagnose_by_ledger }
 import ./marks { marks_from, offered, read_marks, with_mark }
+import ./ports { Resolution }
 import ./tangled { tangled_desk }
 import ./traced { desk_from }
 
@@ -184,6 +187,50 @@ test "all that the search finds is sound, and the pieces it calls the desk's are
     plan = job.plan(desk) else panic("the search found an arrangement that doesn't work")
     expect plan.items.all(item => (item.source == :desk) == job.pieces.has(item.piece))
     expect diagnose(desk).all(finding => finding.symptom() is none)
+  }
+}
+
+// The largest digital picture that any chain of the catalog's parts gives this monitor alone, going
+// by the slow diagnosis.
+fn largest_alone(laptop: Laptop, monitor: Monitor) -> Resolution {
+  pool = Part.all.filter(part => part != :vga).map(part => Piece { part })
+  var largest = Resolution.hd
+  for jack in Device.laptop(laptop).jacks() {
+    for chain in every_chain([], jack, :screen(0, monitor), pool) {
+      findings = diagnose_by_ledger(Desk { laptop, screens: [Screen { monitor, chain }] })
+      if findings[0].showing is :own(size) and size.rate > largest.rate { largest = size }
+      if largest == monitor.native { return largest }
+    }
+  }
+
+  largest
+}
+
+test "every screen is fixed at the largest size that it could have alone, if there's room for that" {
+  set_time_limit(240s)
+  laptop = each(Laptop.all)
+  largest = Monitor.all.map(monitor => largest_alone(laptop, monitor))
+  var sets = Monitor.all.map(monitor => List.filled(1, Screen { monitor }))
+  for count in 1..3 {
+    shorter = sets.filter(screens => screens.size == count)
+    sets += shorter.flat_map(screens => Monitor.all.map(monitor => screens + [Screen { monitor }]))
+  }
+
+  for screens in sets {
+    sizes = screens.map(screen => largest[Int(screen.monitor)])
+    plan = advise(Job(Desk { laptop, screens }, Cupboard.usual()))
+    if plan is some(it) {
+      expect diagnose_by_ledger(it.desk()).map(finding => finding.showing)
+        == sizes.map(size => Showing.own(size))
+    }
+
+    // There's room if there would be for monitors that are sharp at those sizes.
+    stand_ins = sizes.map(size => {
+      Screen { monitor: Monitor.all.last_where(it => it.native == size) else panic("there's one") }
+    })
+
+    expect (plan is none)
+      == (advise(Job(Desk { laptop, screens: stand_ins }, Cupboard.usual())) is none)
   }
 }
 
