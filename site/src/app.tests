@@ -1,4 +1,5 @@
 import test_tabs { css, open_tab, wait }
+import ./rules/desk { Desk }
 import ./rules/marks { marks_from, write_marks }
 import ./rules/traced { interview_from }
 import ./samples { Sample }
@@ -46,6 +47,12 @@ test "the diagram grows with each answer, and marks where the tracing has got to
   expect tab.count(css(".flag")) == 0
 }
 
+fn expect_no_soft_screen_but_the_dodos_vistas(tab: test_tabs.BrowserTab, desk: Desk) {
+  is_drawn = tab.count(css("#fix figure")) > 0
+  expect tab.count(css("#fix .soft"))
+    == desk.screens.count(screen => is_drawn and desk.laptop == :dodo and screen.monitor == :vista)
+}
+
 test "any traced desk is drawn whole, and its fix has no link in the red" {
   set_time_limit(120s)
   interview = interview_from(u16(each(0..40)))
@@ -53,7 +60,8 @@ test "any traced desk is drawn whole, and its fix has no link in the red" {
   tab = open_tab("/?answers={interview.address()}")
   expect tab.count(css("#verdict .node")) == 1 + desk.pieces().size + desk.screens.size
   expect tab.count(css("#verdict .joint")) == desk.links().size
-  expect tab.count(css("#fix .over, #fix .idle, #fix .soft, #fix .no-signal")) == 0
+  expect tab.count(css("#fix .over, #fix .idle, #fix .no-signal")) == 0
+  expect_no_soft_screen_but_the_dodos_vistas(tab, desk)
 }
 
 test "so is one with marks, and its fix draws each dock that has to stay" {
@@ -63,7 +71,8 @@ test "so is one with marks, and its fix draws each dock that has to stay" {
   marks = marks_from(seed, interview.desk, odds: 3)
   tab = open_tab("/?answers={interview.address()}&marks={write_marks(marks)}")
   expect tab.count(css("#marks :checked")) == marks.size
-  expect tab.count(css("#fix .over, #fix .soft, #fix .no-signal")) == 0
+  expect tab.count(css("#fix .over, #fix .no-signal")) == 0
+  expect_no_soft_screen_but_the_dodos_vistas(tab, interview.desk)
   if tab.count(css("#fix figure")) > 0 {
     expect tab.count(css("#fix [data-tone=stays]")) == marks.count(mark => mark is :stays(_))
   }

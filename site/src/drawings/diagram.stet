@@ -12,8 +12,14 @@ pub type Tone = asked | fault | warning | stock | shop | stays
 pub data Flag { device: Device, text: Text, tone: Tone }
 
 // Without `findings`, the screens are off and the wires have no figures. A device gets the
-// first of its flags.
-pub view Diagram(desk: Desk, label: Str, findings: [Finding] = [], flags: [Flag] = []) {
+// first of its flags. A fix's figures are for the sizes that it plans, and not the native ones.
+pub view Diagram(
+  desk: Desk,
+  label: Str,
+  findings: [Finding] = [],
+  flags: [Flag] = [],
+  is_fix: Bool = false,
+) {
   live layout = lay_out(desk)
 
   <figure class="diagram dark" aria-label={label}>
@@ -38,7 +44,8 @@ pub view Diagram(desk: Desk, label: Str, findings: [Finding] = [], flags: [Flag]
       }
       for at, wire in @layout.wires key at {
         has_figures = not findings.is_empty() and desk.screens_on(wire.link) > 0
-        <Joint wire={wire} desk={desk} has_figures={has_figures}/>
+        need = if is_fix { desk.planned_need_on(wire.link) } else { desk.need_on(wire.link) }
+        <Joint wire={wire} desk={desk} need={need} has_figures={has_figures}/>
       }
     </div>
   </figure>
@@ -105,11 +112,11 @@ fn outcome(finding: Finding) -> Text {
 }
 
 // Names the socket where two devices meet, and compares what's needed there with what it carries.
-view Joint(wire: Wire, desk: Desk, has_figures: Bool) {
+view Joint(wire: Wire, desk: Desk, need: Int, has_figures: Bool) {
   live (column, lane) = wire.middle()
   live socket = if wire.link.from.port().fitting == :socket { wire.link.from } else { wire.link.to }
-  live (need, rate) = (desk.need_on(wire.link), wire.link.rate())
-  live lack = desk.lack_on(wire.link)
+  live rate = wire.link.rate()
+  live lack = desk.lack_for(wire.link, need)
 
   <div
     class="joint"
@@ -119,14 +126,14 @@ view Joint(wire: Wire, desk: Desk, has_figures: Bool) {
   >
     <span>{@socket.port().label}</span>
     if has_figures {
-      <span class="meter" style.--filled="{min(100, 100 * @need / max(1, @rate))}%"></span>
+      <span class="meter" style.--filled="{min(100, 100 * need / max(1, @rate))}%"></span>
       <span class="figures">
         if @lack == :video {
           "No video"
         } else if @lack == :pictures {
           {wire.link.pictures().with_noun("picture", "pictures")}
         } else {
-          "{gigabits(@need)} of {gigabits(@rate)}"
+          "{gigabits(need)} of {gigabits(@rate)}"
         }
       </span>
     }

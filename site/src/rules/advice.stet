@@ -1,7 +1,5 @@
 // Decides what to tell the service desk.
-import ./catalog { Laptop, Monitor }
-import ./cupboard { Cupboard }
-import ./desk { Desk, Screen }
+import ./desk { Desk }
 import ./plan {
   Job, Plan, changes_nothing, is_in_stock, is_no_dearer, needs_only_existing_parts, solves,
   uses_the_cupboard_first, uses_the_desk_first,
@@ -97,12 +95,4 @@ spec fn is_cheapest_of(job: Job, tried: [Desk], plan: Plan) -> Bool {
 // The present wiring comes first, so that it wins a tie.
 fn tried_with_existing_parts(job: Job) -> List<Desk> {
   [job.present] + search(job, :existing_parts)
-}
-
-// The first monitor that nothing could be found for, even as the laptop's only one.
-pub fn hopeless_monitor(laptop: Laptop, screens: [Screen]) -> Monitor? {
-  screens.map(screen => screen.monitor).first_where(monitor => {
-    alone = Desk { laptop, screens: [Screen { monitor }] }
-    advise(Job(alone, Cupboard.holding([]))) is none
-  })
 }

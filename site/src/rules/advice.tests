@@ -1,4 +1,5 @@
 import ./catalog { Part }
+import ./cupboard { Cupboard }
 import ./desk { Piece }
 import ./interview { Interview }
 import ./marks { read_marks }
@@ -49,8 +50,9 @@ test "a laptop that draws one picture needs USB graphics for a second" {
     == some(([], [:beacon]))
 }
 
-test "nothing is advised when the laptop has no port that's fast enough" {
-  expect advised(one_screen(:dodo, "HDMI", [via(:hdmi)], :vista, "HDMI 1"), Part.all) is none
+test "a laptop with no port that's fast enough for 4K gives 1440p, and not the 1080p it has today" {
+  expect advised(one_screen(:dodo, "HDMI", [via(:hdmi)], :vista, "HDMI 1"), Part.all)
+    == some(([:dp], []))
 }
 
 test "a cable that works isn't moved to another screen, only to be replaced by its twin" {
@@ -159,7 +161,7 @@ test "what's broken is still broken in the fix that's compared" {
 
 test "the marks are blamed for there being no fix only if there's one without them" {
   expect weighed("blank.dodo.clerk.2.dp.harbor.none.none", "stays-harbor") == (none, some(0))
-  expect weighed("blurry.dodo.vista.1.hdmi.laptop.none", "taken-1") == (none, none)
+  expect weighed("blurry.dodo.vista.1.hdmi.laptop.vista.none.vista.none", "taken-1") == (none, none)
 }
 
 // For each screen, the pieces on its way once it's fixed.

@@ -1,10 +1,11 @@
 // The rules that everything the page proposes has to keep. The spec functions say them, and
 // `Arrangement.of` is the only way to get a value that's known to keep them. The two sides share
-// only `Jack.port` and `Desk.links`, which have their own claims, so that one slip can't change
-// both.
+// only `Jack.port`, `Desk.links` and `planned_size`, which have their own claims, so that one slip
+// can't change both.
 import ./desk { Desk, Jack, Link, Piece, draws_its_own_pictures, is_drawn_by_laptop, max_pieces }
+import ./sizes { planned_size }
 
-// A desk on which every screen shows a sharp picture of its own.
+// A desk on which every screen shows a picture of its own, which is sharp unless it never could be.
 pub type Arrangement { pub readonly desk: Desk }
   claim every_screen_is_reached(@desk)
   claim every_parked_dock_is_reached(@desk)
@@ -85,7 +86,7 @@ fn is_contested(links: [Link], link: Link) -> Bool {
 fn has_bandwidth(desk: Desk) -> Bool {
   claim result == no_link_is_overloaded(desk)
 
-  desk.screens.all(screen => screen.chain.all(link => desk.need_on(link) <= link.rate()))
+  desk.screens.all(screen => screen.chain.all(link => desk.planned_need_on(link) <= link.rate()))
 }
 
 fn has_pictures(desk: Desk) -> Bool {
@@ -163,12 +164,17 @@ spec fn signals_run_forward(desk: Desk) -> Bool {
   }
 }
 
-// Both ends of a link carry what all of its screens need at their native resolutions. The socket
-// that feeds USB graphics is left out, since it sends data and not video.
+// Both ends of a link carry what all of its screens need at their planned sizes. The socket that
+// feeds USB graphics is left out, since it sends data and not video.
 spec fn no_link_is_overloaded(desk: Desk) -> Bool {
   every screen in desk.screens {
     every link in screen.chain {
-      needed = desk.screens.sum(it => if it.chain.has(link) { it.monitor.native.rate } else { 0 })
+      needed = desk.screens.sum(it => if it.chain.has(link) {
+        planned_size(desk.laptop, it.monitor).rate
+      } else {
+        0
+      })
+
       needed <= link.to.port().rate
         and (needed <= link.from.port().rate or draws_its_own_pictures(link.to.device))
     }
@@ -208,7 +214,9 @@ pub proof fn no_screen_is_left_copying(it: Arrangement, a: Int, b: Int, link: Li
 // And another: a screen is still blurry, because something on its way is too slow for it.
 pub proof fn no_screen_is_left_starved(it: Arrangement) {
   claim every screen in it.desk.screens {
-    every link in screen.chain { link.to.port().rate >= screen.monitor.native.rate }
+    every link in screen.chain {
+      link.to.port().rate >= planned_size(it.desk.laptop, screen.monitor).rate
+    }
   }
 }
 

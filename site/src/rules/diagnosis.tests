@@ -91,10 +91,22 @@ test "a VGA cable is named even if it isn't the piece at the screen" {
   expect diagnose(desk) == diagnose_by_ledger(desk)
 }
 
+// Whether every screen is sharp, but for a Vista on the Dodo, which has to have its own at 1440p.
+pub fn is_at_its_best(desk: Desk) -> Bool {
+  findings = diagnose(desk)
+  List.filled_by(findings.size, number => number).all(number => {
+    if desk.laptop == :dodo and desk.screens[number].monitor == :vista {
+      findings[number].showing == :own(:quad_hd)
+    } else {
+      findings[number].symptom() is none
+    }
+  })
+}
+
 test "the diagnosis finds fault with just those desks that break a proved rule" (seed: u16) {
   desk = each(desk_from(seed), crowded_desk(seed))
   findings = diagnose(desk)
-  expect findings.all(finding => finding.symptom() is none) == (Arrangement.of(desk) is not none)
+  expect is_at_its_best(desk) == (Arrangement.of(desk) is not none)
   expect findings.all(finding => (finding.symptom() is none) == finding.limits.is_empty())
 }
 

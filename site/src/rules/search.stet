@@ -16,7 +16,7 @@ pub fn search(job: Job, scope: Scope) -> List<Desk> {
     uses_the_desk_first(job, desk) and has_no_lone_splitter(desk)
   }
 
-  order = hardest_first(job.present.screens)
+  order = hardest_first(job.present)
   var state = Search {
     job,
     scope,
@@ -50,8 +50,9 @@ pub fn search(job: Job, scope: Scope) -> List<Desk> {
 
 // The screens' numbers. The one that needs the most has the fewest ways to be wired, so beginning
 // with it finds dead ends early.
-fn hardest_first(screens: [Screen]) -> List<Int> {
-  List.filled_by(screens.size, number => number).sorted_by(number => -screens[number].need())
+fn hardest_first(desk: Desk) -> List<Int> {
+  numbers = List.filled_by(desk.screens.size, number => number)
+  numbers.sorted_by(number => -desk.planned_need(desk.screens[number].monitor))
 }
 
 // A port by which a picture can enter a part.
@@ -93,7 +94,7 @@ fn can_keep_its_plug(job: Job, screen: Screen) -> Bool {
     and job.pieces.has(piece)
     and link.from.port().flow != :input
     and link.from.port().shape != :vga
-    and link.rate() >= screen.need()
+    and link.rate() >= job.present.planned_need(screen.monitor)
 }
 
 // Adds one more of a model, of which `used` are in use already.
@@ -314,8 +315,8 @@ fn Search.can_add(self, link: Link) -> Bool {
 
 // Whether the next screen's picture can pass, beside those that already do.
 fn Search.has_room(self, link: Link) -> Bool {
-  need = @next_monitor().native.rate
-  @desk.need_on(link) + need <= link.rate() and @desk.screens_on(link) < link.pictures()
+  need = @desk.planned_need(@next_monitor())
+  @desk.planned_need_on(link) + need <= link.rate() and @desk.screens_on(link) < link.pictures()
 }
 
 // Whether the piece between these links is only worth trying if another screen branches off there.

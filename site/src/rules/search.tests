@@ -5,7 +5,7 @@ import ./arrangement { Arrangement }
 import ./catalog { Laptop }
 import ./crowded { crowded_desk }
 import ./cupboard { Cupboard }
-import ./diagnosis { Showing, diagnose }
+import ./diagnosis { Showing, is_at_its_best }
 import ./ledger { diagnose_by_ledger }
 import ./marks { marks_from, offered, read_marks, with_mark }
 import ./ports { Resolution }
@@ -186,7 +186,7 @@ test "all that the search finds is sound, and the pieces it calls the desk's are
   for desk in search(job, :whole_catalog) {
     plan = job.plan(desk) else panic("the search found an arrangement that doesn't work")
     expect plan.items.all(item => (item.source == :desk) == job.pieces.has(item.piece))
-    expect diagnose(desk).all(finding => finding.symptom() is none)
+    expect is_at_its_best(desk)
   }
 }
 

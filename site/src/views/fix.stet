@@ -20,11 +20,13 @@ pub view Fix(answers: Str, present: Desk, plan: Plan, without_marks: Int?) {
     if without_marks is some(spent) {
       <p class="alert warning">{remedies.cost_of_marks(spent)}</p>
     }
+    <SizeLimits desk={present} has_fix={true}/>
     <Diagram
       desk={plan.desk()}
       label="The desk once it's fixed"
       findings={diagnose(plan.desk())}
       flags={sources(plan)}
+      is_fix={true}
     />
     <div class="details">
       <div class="panel">
@@ -45,7 +47,22 @@ pub view NoFix(present: Desk, without_marks: Int?) {
     <p class="eyebrow">"The fix"</p>
     <h2>{remedies.no_fix(without_marks)}</h2>
     <p class="why">{remedies.why_no_fix(present, without_marks)}</p>
+    <SizeLimits desk={present} has_fix={false}/>
   </section>
+}
+
+// For a desk that works as well as it ever can, with a screen that isn't sharp.
+pub view LeftAlone(present: Desk) {
+  <section id="fix" aria-label="The fix">
+    <p class="eyebrow">"The fix"</p>
+    <h2>{remedies.left_alone}</h2>
+    <p class="why">"Every screen already gets the largest picture that it can."</p>
+    <SizeLimits desk={present} has_fix={true}/>
+  </section>
+}
+
+view SizeLimits(desk: Desk, has_fix: Bool) {
+  for limit in remedies.size_limits(desk, has_fix) { <p class="alert warning">{limit}</p> }
 }
 
 fn sources(plan: Plan) -> List<Flag> {

@@ -52,7 +52,7 @@ test "a desk that works gets no fix" {
 }
 
 test "when nothing works, the page says whether one monitor is to blame" {
-  too_big = open_tab("/?answers=blurry.dodo.clerk.none.vista.none.none")
+  too_big = open_tab("/?answers=blurry.dodo.draft.none.vista.none.draft.none")
   expect too_big.texts(css("#fix h2")) == ["No arrangement was found that works"]
   expect too_big.has_text(css("#fix"), "gets a 4K picture from the Dodo 15 to a Vista 32")
   too_many = open_tab("/?answers=blurry.dodo.draft.none.draft.none.draft.none")

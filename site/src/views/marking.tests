@@ -153,7 +153,7 @@ test "marks that rule out every fix are blamed, and the laptop isn't" {
 }
 
 test "they aren't blamed if there's no fix without them either" {
-  tab = open_tab("/?answers=blurry.dodo.vista.1.hdmi.laptop.none")
+  tab = open_tab("/?answers=blurry.dodo.vista.1.hdmi.laptop.vista.none.vista.none")
   fix = tab.texts(css("#fix"))
   tab.click("DisplayPort socket is taken")
   expect tab.texts(css("#fix")) == fix

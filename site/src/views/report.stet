@@ -10,7 +10,7 @@ import ../stock
 import ../ticket
 import ../words/note
 import ./closing { Closing }
-import ./fix { Fix, NoFix }
+import ./fix { Fix, LeftAlone, NoFix }
 import ./marking { Marking }
 import ./verdict { Verdict }
 
@@ -30,6 +30,8 @@ pub view Report(desk: Desk, marks: [Mark], reported: Symptom, answers: Str) {
   match @advice.plan {
     some(plan) => if @needs_fixing {
       <Fix answers={answers} present={desk} plan={plan} without_marks={@advice.without_marks}/>
+    } else if not desk.lowered_monitors().is_empty() {
+      <LeftAlone present={desk}/>
     }
     none => <NoFix present={desk} without_marks={@advice.without_marks}/>
   }

@@ -26,9 +26,15 @@ pub fn write(desk: Desk, marks: [Mark], reported: Symptom, advice: Advice) -> Te
   if causes.unexplained(findings, reported) is some(doubt) { lines.push(doubt) }
   without_marks = advice.without_marks
   match advice.plan {
-    some(plan) => if plan.desk() != desk { lines += fix_lines(desk, plan, without_marks) }
+    some(plan) => if plan.desk() != desk {
+      lines += fix_lines(desk, plan, without_marks)
+    } else if not desk.lowered_monitors().is_empty() {
+      lines.push("{remedies.left_alone}.")
+      lines += remedies.size_limits(desk, true)
+    }
     none => {
       lines.push("{remedies.no_fix(without_marks)}. {remedies.why_no_fix(desk, without_marks)}")
+      lines += remedies.size_limits(desk, false)
       lines += throw_away_lines(marks)
     }
   }
@@ -39,6 +45,7 @@ pub fn write(desk: Desk, marks: [Mark], reported: Symptom, advice: Advice) -> Te
 fn fix_lines(present: Desk, plan: Plan, without_marks: Int?) -> List<Text> {
   var lines: List<Text> = ["", "Fix: {remedies.headline(plan)}."]
   if without_marks is some(spent) { lines.push(remedies.cost_of_marks(spent)) }
+  lines += remedies.size_limits(present, true)
   for piece in plan.pieces_from(:shop) { lines.push("- Buy: {piece.name()}, ${piece.part.price}") }
   for piece in plan.pieces_from(:cupboard) { lines.push("- From the cupboard: {piece.name()}") }
   lines += throw_away_lines(plan.marks)

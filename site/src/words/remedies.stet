@@ -1,10 +1,12 @@
 // The wording of a fix.
-import ../rules/advice { hopeless_monitor }
 import ../rules/booking { Movements }
 import ../rules/desk { Desk, Jack, Link, Piece }
 import ../rules/plan { Plan }
 import ../rules/rewiring { Step }
+import ../rules/sizes { planned_size }
 import ./names { full_name, the }
+
+pub const left_alone = "No rewiring would do better"
 
 pub fn headline(plan: Plan) -> Text {
   spares = plan.pieces_from(:cupboard)
@@ -25,8 +27,10 @@ pub fn justification(plan: Plan, without_marks: Int?) -> Str {
     "Of the arrangements that were tried, this was the cheapest that works and respects the marks."
   } else if plan.buys() {
     "No arrangement that was tried works with just the parts on the desk and in the cupboard. This was the cheapest that does."
-  } else {
+  } else if plan.desk().lowered_monitors().is_empty() {
     "Every screen gets a sharp picture of its own, and there's nothing to buy."
+  } else {
+    "Every screen gets the largest picture of its own that it can, and there's nothing to buy."
   }
 }
 
@@ -48,11 +52,34 @@ pub fn why_no_fix(desk: Desk, without_marks: Int?) -> Text {
   }
 
   laptop = desk.laptop.title
-  if hopeless_monitor(desk.laptop, desk.screens) is some(monitor) {
-    "Nothing in the catalog gets a {monitor.native.label} picture from the {laptop} to a {monitor.title}. Swap that monitor for a smaller one, or replace the laptop."
+  if desk.lowered_monitors().first() is some(monitor) {
+    size = planned_size(desk.laptop, monitor).label
+    "Even with the {monitor.title} at {size}, the {laptop} can't drive all of these monitors together. Do without one, or replace the laptop."
   } else {
     "The {laptop} can drive each of these monitors, but not all of them together. Do without one, or replace the laptop."
   }
+}
+
+// A paragraph for each model of monitor that can never be sharp on this laptop.
+pub fn size_limits(desk: Desk, has_fix: Bool) -> List<Text> {
+  laptop = desk.laptop.title
+  desk.lowered_monitors().map(monitor => {
+    numbers = List
+      .filled_by(desk.screens.size, number => number)
+      .filter(number => desk.screens[number].monitor == monitor)
+      .map(number => "{number + 1}")
+    last = numbers.size - 1
+    (screens, gets, it) = if last == 0 {
+      ("Screen {numbers[0]}", "gets", "it")
+    } else {
+      ("Screens {numbers[..last].join(", ")} and {numbers[last]}", "get", "them")
+    }
+
+    size = planned_size(desk.laptop, monitor).label
+    "{screens} {if has_fix { gets } else { "can get" }} only {size}, the most that the {laptop} can give {it}. "
+      + "Nothing in the catalog gets a {monitor.native.label} picture from the {laptop} to a {monitor.title}, "
+      + "so a sharp picture needs another monitor or laptop. Swap that monitor for a smaller one, or replace the laptop."
+  })
 }
 
 // A line for each part that a fix moves.
