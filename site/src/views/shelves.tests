@@ -1,11 +1,12 @@
 import json
 import random
-import test_tabs { BrowserTab, becomes_true, css, open_tab, wait }
+import test_tabs { BrowserTab, becomes_true, css, open_tab, role, wait }
 import ../rules/cupboard { Cupboard }
 import ./marking { saved_counts }
 
 with test_tabs
 
+pub const confirm_reset = "Replace every count"
 const backward_cable = "/?answers=blank.heron.clerk.2.dp_to_hdmi.laptop.none"
 
 test "a part's row gives its rate, its price and its stock" {
@@ -251,4 +252,29 @@ test "however a count changes, only sorting moves a row, and the focus stays whe
     expect titles(tab) == order and tab.is_focused(control)
     expect tab.value("{part.title} in stock") == "{cupboard.count(part)}"
   }
+}
+
+fn with_twelve_harbors_out_of_sight() -> BrowserTab {
+  tab = open_tab("/")
+  tab.click("Cupboard")
+  tab.type("Harbor dock in stock", "12")
+  tab.type("Search the parts", "beacon")
+  tab
+}
+
+test "a reset asks first, even after a double click, and can still be undone" {
+  set_time_limit(120s)
+  tab = with_twelve_harbors_out_of_sight()
+  tab.double_click("Reset the stock")
+  expect saved_counts(tab, Part.all) == usual_but(:harbor, 12)
+  expect tab.has_text(role(:dialog, "Reset the stock?"), "Every part's count will be replaced")
+  if each("Cancel", "Escape") == "Cancel" { tab.click("Cancel") } else { tab.press("escape") }
+  expect saved_counts(tab, Part.all) == usual_but(:harbor, 12) and tab.is_focused("Reset the stock")
+
+  wait(1s)
+  tab.click("Reset the stock")
+  tab.click(confirm_reset)
+  expect saved_counts(tab, Part.all) == usual_but(:harbor, 0)
+  tab.click("Undo")
+  expect saved_counts(tab, Part.all) == usual_but(:harbor, 12)
 }
