@@ -1,4 +1,5 @@
 import icons { Icon }
+import widgets/dialog
 import widgets/toasts
 import ./rules/interview { Interview }
 import ./rules/marks { read_marks }
@@ -11,6 +12,9 @@ import ./views/shelves { Shelves }
 
 // No code may book a fix without first looking for an earlier closing.
 claim before stock.book(_) { ticket.may_book returned true }
+
+// Nor may any replace every count without asking.
+claim before stock.reset() { dialog.confirm returned true }
 
 view Page(answers: Text = "", marks: Text = "") at "/" {
   var is_cupboard_open = false
