@@ -56,5 +56,6 @@ view Page(answers: Text = "", marks: Text = "") at "/" {
     }
   </main>
   if @is_cupboard_open { <Shelves on.close={@is_cupboard_open = false}/> }
+  <dialog.ConfirmDialog/>
   <toasts.ToastList/>
 }

@@ -1,5 +1,6 @@
 // The cupboard, which is kept in this browser and shared by its tabs.
 import storage
+import widgets/dialog
 import widgets/toasts
 import ./rules/booking { Movements }
 import ./rules/catalog { Part }
@@ -50,14 +51,21 @@ pub fn correct(part: Part, found: Size) -> Recount {
   })
 }
 
-pub action reset() {
+pub action ask_to_reset() {
   overlap if running
 
+  is_confirmed = await dialog.confirm(
+    "Reset the stock?",
+    detail: "Every part's count will be replaced with the usual one, including any that a search hides.",
+    accept: "Replace every count",
+    is_destructive: true,
+  )
+  if is_confirmed { _ = await offer_undo("The cupboard has its usual stock.", reset()) }
+}
+
+pub fn reset() -> Recount {
   before = @saved.change(it => replace(edit it, Cupboard.usual()))
-  _ = await offer_undo("The cupboard has its usual stock.", Recount {
-    before,
-    after: Cupboard.usual(),
-  })
+  Recount { before, after: Cupboard.usual() }
 }
 
 // Returns whether Undo was pressed.

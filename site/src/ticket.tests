@@ -3,6 +3,7 @@ import test_tabs { css, open_blank_tab, open_tab, wait }
 import ./rules/catalog { Part }
 import ./rules/cupboard { Cupboard }
 import ./samples { Sample }
+import ./views/shelves { confirm_reset }
 
 with test_tabs
 
@@ -205,6 +206,7 @@ test "a reset of the stock forgets no closing" {
   tab.click(close_button)
   tab.click("Cupboard")
   tab.click("Reset the stock")
+  tab.click(confirm_reset)
   tab.visit(backward_cable)
   expect saved_count(tab, :hdmi) == 3 and warned_of(tab) is not none
 }

@@ -71,7 +71,7 @@ pub view Shelves(on.close) {
     </header>
     <div class="row">
       <data_table.Search table={@table} label="Search the parts"/>
-      <button class="ghost end" on.click={stock.reset()}>"Reset the stock"</button>
+      <button class="ghost end" on.click={stock.ask_to_reset()}>"Reset the stock"</button>
     </div>
     <data_table.Table table={@table} label="Parts">
       view cell(row, field) {

@@ -29,6 +29,7 @@ test "counts are kept after a reload, and a reset can be undone" {
   tab.click("Cupboard")
   expect tab.value("Premium HDMI cable in stock") == "2" and tab.value("HDMI cable in stock") == "2"
   tab.click("Reset the stock")
+  tab.click(confirm_reset)
   expect tab.texts(css(".top .badge")) == ["20"]
   tab.click("Undo")
   expect tab.texts(css(".top .badge")) == ["21"]
@@ -97,6 +98,7 @@ test "undoing a reset keeps a count that another tab has entered since" {
   first.click("Cupboard")
   first.click("One more Premium HDMI cable")
   first.click("Reset the stock")
+  first.click(confirm_reset)
   second.click("Cupboard")
   second.click("One more Beacon graphics dock")
   first.click("Undo")
