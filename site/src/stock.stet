@@ -60,7 +60,9 @@ pub action ask_to_reset() {
     accept: "Replace every count",
     is_destructive: true,
   )
-  if is_confirmed { _ = await offer_undo("The cupboard has its usual stock.", reset()) }
+  if is_confirmed {
+    _ = await offer_undo("The cupboard has its usual stock.", reset())
+  }
 }
 
 pub fn reset() -> Recount {

@@ -31,7 +31,7 @@ pub fn open(id: Str, shown: Movements) {
 
 // Makes this the first fix of a ticket that's open, unless it has one.
 pub fn note_fix(id: Str, shown: Movements) {
-  @first_fixes.change(it => if it.of(id) is none { _ = it.replace(id, shown) })
+  @first_fixes.change(it => if it.of(id) is none { _ = it.replace(id, copy shown) })
 }
 
 // The fix on show can't be carried out, so the next one counts as the first, unless that's undone.
@@ -86,7 +86,7 @@ action offer_to_reopen(closing: Closing, marks: List<Mark>, moves: Movements, fi
     id = ticket_id(closing.answers, marks)
     @first_fixes.change(it => {
       it.open(id, fix)
-      _ = it.replace(id, fix)
+      _ = it.replace(id, copy fix)
     })
   }
 
