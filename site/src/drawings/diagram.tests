@@ -1,4 +1,6 @@
 import test_tabs { BoundingBox, BrowserTab, css, open_tab }
+import ../rules/marks { marks_from, write_marks }
+import ../rules/traced { interview_from }
 import ../samples { Sample }
 
 with test_tabs
@@ -35,4 +37,32 @@ test "on a phone, the labels of three cables into the laptop don't cover each ot
   tab.resize(390, 800)
   expect tab.count(css("figure")) == 2
   expect_clear_labels(tab)
+}
+
+// These have the most lanes, the most columns, and the longest labels and flags.
+const fullest: List<Text> = [
+  "blank.osprey.vista.3.dp.harbor.laptop.vista.none.clerk.none&marks=stays-harbor",
+  "blank.heron.clerk.2.dp.anchor.2.none.clerk.1.hdmi.pebble.2.none.none&marks=stays-anchor.stays-pebble",
+  "blank.osprey.vista.1.hdmi.splitter.2.dp_hdmi_adapter.anchor.2.usb_c.laptop.vista.2.hdmi-2.splitter.draft.2.dp.anchor",
+  "blank.osprey.vista.3.mini_dp.laptop.vista.1.hdmi.splitter.2.dp_hdmi_adapter.dp_hub.2.c_dp_adapter.laptop.vista.3.dp.dp_hub",
+]
+
+test "on any desk, at any width from 390 up, every label is clear" {
+  set_time_limit(480s)
+  generated = List.filled_by(20, seed => {
+    interview = interview_from(u16(seed))
+    "{interview.address()}&marks={write_marks(marks_from(u16(seed), interview.desk))}"
+  })
+
+  tab = open_tab("/")
+  for ticket in fullest + generated {
+    tab.visit("/?answers={ticket}")
+    expect tab.is_visible("Diagnosis")
+
+    // The diagram's styles change just below 530 and 970.
+    for width in [390, 530, 970, 1280] {
+      tab.resize(width, 800)
+      expect_clear_labels(tab)
+    }
+  }
 }

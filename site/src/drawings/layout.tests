@@ -1,3 +1,4 @@
+import ../rules/diagnosis { desks_from }
 import ../rules/traced { desk_from }
 import ../rules/wiring { one_screen, park, via, wire }
 
@@ -41,4 +42,18 @@ test "no two devices overlap, and every wire runs toward the screens" (seed: u16
   }
 
   expect layout.wires.all(wire => wire.from.column < wire.to.column)
+}
+
+// A label is at most a lane wide, and fills the gap between two columns.
+test "each label has a gap to itself, in the lane of the device that its link leads to" {
+  for desk in List.filled_by(300, seed => u16(seed)).flat_map(desks_from) {
+    wires = lay_out(desk).wires
+    for at, wire in wires {
+      (column, lane) = wire.middle()
+      expect F64(wire.from.column) < column < F64(wire.to.column) and lane == wire.to.lane
+      for (other_column, other_lane) in wires[..at].map(other => other.middle()) {
+        expect (other_column - column).abs() >= 1.0 or (other_lane - lane).abs() >= 1.0
+      }
+    }
+  }
 }
