@@ -1,5 +1,7 @@
 .diagram {
   container-type: inline-size;
+  /* Nothing is written in this size. It makes 58em the width that the diagram needs to run across. */
+  font-size: max(1rem, var(--columns) * 10.7rem / 58);
   overflow-x: auto;
   margin: 0;
   padding: 0.75rem 0.25rem;
@@ -9,8 +11,8 @@
 }
 
 /* Upward is the default: the laptop is at the bottom, and the screens are along the top. */
-.board { position: relative; height: calc(var(--columns) * var(--pitch, 10.5rem)); max-width: calc(var(--lanes) * 14rem); margin-inline: auto }
-.board:not(:has(.meter)) { --pitch: 8.5rem }
+.board { position: relative; height: calc(var(--columns) * var(--pitch, 11.5rem)); max-width: calc(var(--lanes) * 14rem); margin-inline: auto }
+.board:not(:has(.meter)) { --pitch: 9.5rem }
 .wires { position: absolute; inset: 0; width: 100%; height: 100%; max-width: none; overflow: visible }
 .turn { transform: matrix(0, -1, 1, 0, 0, 1) }
 .node, .joint {
@@ -39,6 +41,8 @@
 .joint {
   display: grid;
   gap: 2px;
+  width: max-content;
+  max-width: calc(100% / var(--lanes) - 0.25rem);
   padding: 0.15rem 0.35rem;
   border: 1px solid #32434f;
   border-radius: 0.4rem;
@@ -46,9 +50,8 @@
   color: #c5d1dc;
   font-size: 0.68rem;
   line-height: 1.15;
-  white-space: nowrap;
 }
-.figures { font-variant-numeric: tabular-nums; font-weight: 600; color: #eef3f7 }
+.figures { font-variant-numeric: tabular-nums; font-weight: 600; color: #eef3f7; white-space: nowrap }
 .meter { height: 3px; border-radius: 2px; background: linear-gradient(90deg, #4fd6a0 var(--filled), #32434f 0) }
 .joint.over { border-color: #ff7a70 }
 .joint.over .figures { color: #ff9a92 }
@@ -85,17 +88,18 @@ path { fill: none; vector-effect: non-scaling-stroke; stroke-linecap: round }
   white-space: nowrap;
 }
 
-/* A dock with no screen takes a lane beside two or three others, and a phone has little room. */
+/* A phone has little room, and less when a dock with no screen takes a lane beside two or three others. */
 @container (max-width: 30rem) {
-  .board.crowded { --pitch: 12rem }
+  .flag { padding-inline: 0.3rem }
+  .board.crowded { --pitch: 13rem }
   .crowded .node { font-size: 0.68rem }
-  .crowded .flag { translate: 0 calc(0.45rem - 100%); padding-inline: 0.35rem; border-radius: 0.6rem; white-space: normal }
+  .crowded .flag { translate: 0 calc(0.45rem - 100%); border-radius: 0.6rem; white-space: normal }
   .crowded .joint { padding-inline: 0.2rem; font-size: 0.62rem }
 }
 
 /* Where there's room, it runs across, from the laptop on the left. */
-@container (min-width: 58rem) {
-  .board { height: calc(var(--lanes) * 9.5rem); min-width: calc(var(--columns) * 10.7rem); max-width: calc(var(--columns) * 19rem) }
+@container (min-width: 58em) {
+  .board { height: calc(var(--lanes) * 9.5rem); max-width: calc(var(--columns) * 19rem) }
   .turn { transform: none }
   .node, .joint {
     left: calc((var(--column) + 0.5) / var(--columns) * 100%);
@@ -103,5 +107,5 @@ path { fill: none; vector-effect: non-scaling-stroke; stroke-linecap: round }
   }
   .node { width: min(10rem, 100% / var(--columns) - 4.9rem); padding: 0.5rem 0.35rem; font-size: 0.8rem }
   .node > :global(svg) { height: auto; max-height: 5rem; width: 100% }
-  .joint { max-width: 5.2rem; white-space: normal }
+  .joint { max-width: 4.7rem; padding-inline: 0.2rem }
 }

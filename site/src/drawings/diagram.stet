@@ -22,11 +22,10 @@ pub view Diagram(
 ) {
   live layout = lay_out(desk)
 
-  <figure class="diagram dark" aria-label={label}>
+  <figure class="diagram dark" aria-label={label} style.--columns={@layout.columns}>
     <div
       class="board"
       class.crowded={@layout.lanes > 2 and not desk.parked.is_empty()}
-      style.--columns={@layout.columns}
       style.--lanes={@layout.lanes}
     >
       <svg class="wires" viewBox="0 0 1 1" preserveAspectRatio="none" aria-hidden="true">
@@ -113,7 +112,7 @@ fn outcome(finding: Finding) -> Text {
 
 // Names the socket where two devices meet, and compares what's needed there with what it carries.
 view Joint(wire: Wire, desk: Desk, need: Int, has_figures: Bool) {
-  live (column, lane) = wire.middle()
+  live (column, lane) = wire.label_place()
   live socket = if wire.link.from.port().fitting == :socket { wire.link.from } else { wire.link.to }
   live rate = wire.link.rate()
   live lack = desk.lack_for(wire.link, need)

@@ -24,6 +24,9 @@ fn expect_clear_labels(tab: BrowserTab) {
     expect frames.any(frame => is_inside(label, frame))
     expect (labels[..at] + cards).filter(other => other.overlaps(label)) == []
   }
+
+  flags = boxes(tab, ".flag")
+  for at, flag in flags { expect not flags[..at].any(other => other.overlaps(flag)) }
 }
 
 test "on a phone, the labels of three cables into the laptop don't cover each other" {
@@ -41,7 +44,8 @@ test "on a phone, the labels of three cables into the laptop don't cover each ot
 
 // These have the most lanes, the most columns, and the longest labels and flags.
 const fullest: List<Text> = [
-  "blank.osprey.vista.3.dp.harbor.laptop.vista.none.clerk.none&marks=stays-harbor",
+  "blank.osprey.clerk.none.clerk.none.clerk.none",
+  "blank.heron.vista.3.dp.anchor.2.none.clerk.none.clerk.1.hdmi.pebble.2.none&marks=stays-pebble",
   "blank.heron.clerk.2.dp.anchor.2.none.clerk.1.hdmi.pebble.2.none.none&marks=stays-anchor.stays-pebble",
   "blank.osprey.vista.1.hdmi.splitter.2.dp_hdmi_adapter.anchor.2.usb_c.laptop.vista.2.hdmi-2.splitter.draft.2.dp.anchor",
   "blank.osprey.vista.3.mini_dp.laptop.vista.1.hdmi.splitter.2.dp_hdmi_adapter.dp_hub.2.c_dp_adapter.laptop.vista.3.dp.dp_hub",
@@ -59,7 +63,8 @@ test "on any desk, at any width from 390 up, every label is clear" {
     tab.visit("/?answers={ticket}")
     expect tab.is_visible("Diagnosis")
 
-    // The diagram's styles change just below 530 and 970.
+    // At 530 the diagram has just lost a phone's styles, and at 970 it has just begun to run
+    // across.
     for width in [390, 530, 970, 1280] {
       tab.resize(width, 800)
       expect_clear_labels(tab)

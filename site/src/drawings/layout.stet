@@ -86,20 +86,14 @@ fn node_of(nodes: [Node], device: Device) -> Node {
   nodes.first_where(node => node.device == device) else panic("every device has a node")
 }
 
-// A wire's path, in a box that has one unit for each column and lane. It changes lanes in the first
-// gap, where nothing is in its way. `shift` moves it sideways, to make room for another.
+// A wire's path, in a box that has one unit for each column and lane. It changes lanes as it leaves
+// its first device, where nothing is in its way, and so runs straight through its label. `shift`
+// moves it sideways, to make room for another.
 pub fn Wire.path(self, shift: F64 = 0.0) -> Text {
   (x, end) = (F64(@from.column) + 0.5, F64(@to.column) + 0.5)
   (from, to) = (@from.lane + 0.5 + shift, @to.lane + 0.5 + shift)
-  "M{x} {from}H{x + 0.25}C{x + 0.55} {from} {x + 0.45} {to} {x + 0.75} {to}H{end}"
+  "M{x} {from}C{x + 0.1} {to} {x + 0.1} {to} {x + 0.36} {to}H{end}"
 }
 
-// Where the wire's label goes, as a column and a lane.
-pub fn Wire.middle(self) -> (F64, F64) {
-  column = F64(@from.column + @to.column) / 2.0
-  if @to.column == @from.column + 1 {
-    (column, (@from.lane + @to.lane) / 2.0)
-  } else {
-    (column + 0.25, @to.lane)
-  }
-}
+// Where the wire's label goes, as a column and a lane. No other wire has that lane in that gap.
+pub fn Wire.label_place(self) -> (F64, F64) { (F64(@from.column) + 0.5, @to.lane) }

@@ -49,9 +49,9 @@ test "each label has a gap to itself, in the lane of the device that its link le
   for desk in List.filled_by(300, seed => u16(seed)).flat_map(desks_from) {
     wires = lay_out(desk).wires
     for at, wire in wires {
-      (column, lane) = wire.middle()
+      (column, lane) = wire.label_place()
       expect F64(wire.from.column) < column < F64(wire.to.column) and lane == wire.to.lane
-      for (other_column, other_lane) in wires[..at].map(other => other.middle()) {
+      for (other_column, other_lane) in wires[..at].map(other => other.label_place()) {
         expect (other_column - column).abs() >= 1.0 or (other_lane - lane).abs() >= 1.0
       }
     }
