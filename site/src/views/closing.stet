@@ -2,8 +2,8 @@
 import icons { Icon }
 import locale
 import ../rules/booking { Movements }
-import ../rules/marks { Mark }
 import ../rules/first_fixes { ticket_id }
+import ../rules/marks { Mark }
 import ../ticket
 import ../words/remedies
 
