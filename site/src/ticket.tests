@@ -162,6 +162,13 @@ test "a ticket that was closed in another tab gives the date, and can be closed 
   expect warned_of(open_tab("{backward_cable}.toaster")) is not none
 }
 
+test "the same wiring with another complaint gets no warning about closing twice" {
+  tab = open_tab(backward_cable)
+  tab.click(close_button)
+  tab.visit("/?answers=blurry.heron.clerk.2.dp_to_hdmi.laptop.none")
+  expect warned_of(tab) is none
+}
+
 test "the date is that of the latest closing, where the reader is" {
   tab = open_blank_tab()
   tab.set_time_zone("Pacific/Honolulu")

@@ -111,6 +111,19 @@ test "a first fix whose spare has gone is listed, but can't be booked" {
   expect closing_buttons(tab) == [close_first, close_today]
 }
 
+test "a fix that was shown between the first and today's isn't offered" {
+  tab = open_tab("/?answers=blank.heron.clerk.2.dp_to_hdmi.laptop.none")
+  type_count(tab, :hdmi, 0)
+  expect tab.texts(css("#fix h2")) == ["Take one USB-C-to-DisplayPort cable from the cupboard"]
+  type_count(tab, :c_to_dp, 0)
+  left_over = "Into the cupboard: DisplayPort-to-HDMI cable"
+  expect tab.texts(css("#first-fix li")) == ["From the cupboard: HDMI cable", left_over]
+  expect tab.texts(css("#todays-fix li")) == ["Buy: HDMI cable", left_over]
+  expect closing_buttons(tab) == [close_first, close_today]
+  type_count(tab, :hdmi, 1)
+  expect_one_fix(tab, "Take one HDMI cable from the cupboard")
+}
+
 test "a part that was bought isn't taken from the cupboard, though one has come in since" {
   tab = open_tab("/?answers={Sample.thin_laptop.answers}")
   tab.store(:local, "cupboard", json.encode(Cupboard.holding([:beacon])))
@@ -187,6 +200,32 @@ test "first fixes that can't be read are reported, and start afresh" {
   expect tab.is_visible("The tickets' first fixes couldn't be read, so they start afresh.")
   open_tab(frees_an_adapter).click(close_button)
   expect_both_fixes(tab)
+}
+
+// The text is written out, so that no change to the code can change it too.
+test "the cupboard, closings and first fixes that a browser has already saved still work" {
+  tab = open_blank_tab()
+  tab.store(:local, "cupboard", `{"counts":[["c_to_dp",1],["c_dp_adapter",1]]}`)
+  tab.store(
+    :local,
+    "closings",
+    `{"all":[{"answers":"blank.heron.clerk.1.hdmi.laptop.clerk.2.dp.none.none","at":"2027-01-05T12:00:00Z"}]}`,
+  )
+  tab.store(
+    :local,
+    "first-fixes",
+    `{"all":[{"ticket":"blank.heron.clerk.1.hdmi.laptop.clerk.2.dp.none.none&taken-2.taken-4","fix":{"taken":["c_to_dp"],"bought":[],"returned":["dp"]}}]}`,
+  )
+  tab.visit("{loose_cable}&marks=taken-4.taken-2")
+  expect not tab.screen().contains("couldn't be read")
+  expect tab.is_visible("A ticket with the same answers was closed in this browser on Jan 5, 2027.")
+  expect tab.texts(css("#fix h2")) == ["Take one USB-C-to-DisplayPort adapter from the cupboard"]
+  expect closing_buttons(tab) == [
+    "It's another desk, so close with the first fix",
+    "It's another desk, so close with today's fix",
+  ]
+  tab.click("It's another desk, so close with the first fix")
+  expect saved_counts(tab, cable_adapter_and_dp) == [0, 1, 1]
 }
 
 // The models that the fix on show lists with a note that starts like this.

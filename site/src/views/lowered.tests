@@ -63,6 +63,31 @@ test "a desk that works at that size is left alone, with nothing to close" {
   expect_the_limit_is_told(tab)
 }
 
+test "a desk that's left alone gets a fix once its cable is broken, still at the lower size" {
+  tab = open_tab("/?answers=blurry.dodo.vista.3.dp.laptop.none&marks=taken-2.taken-4")
+  expect tab.texts(css("#fix h2")) == ["No rewiring would do better"]
+  expect not tab.is_visible("See the fix") and tab.count(css("footer .primary")) == 0
+  tab.click("DisplayPort cable is broken")
+  expect tab.texts(css("#fix h2")) == ["Take one DisplayPort cable from the cupboard"]
+  expect_the_limit_is_told(tab)
+  expect copy_note(tab)
+    .contains("\n- From the cupboard: DisplayPort cable #2\n- Throw away: DisplayPort cable\n")
+  tab.click(close_button)
+  expect saved_counts(tab, [:dp]) == [1]
+}
+
+test "two screens that can never be sharp are named in one sentence" {
+  tab = open_tab("/?answers=blank.dodo.vista.none.clerk.none.vista.none")
+  expect tab.texts(css("#fix h2")) == ["Buy one Spark graphics adapter, for $49"]
+  for said in [tab.texts(css("#fix"))[0], copy_note(tab)] {
+    expect said.contains("Screens 1 and 3 get only 1440p, the most that the Dodo 15 can give them.")
+  }
+
+  tab.click(close_button)
+  expect tab.is_visible("Ticket closed: 3 out of the cupboard, 0 in.")
+  expect saved_counts(tab, [:hdmi, :dp]) == [1, 1]
+}
+
 test "no size is lowered to make room for other screens" {
   drafts = open_tab("/?answers=blank.dodo.draft.none.draft.none.draft.none")
   expect drafts.texts(css("#fix :is(h2, .why, .alert)")) == [
@@ -89,4 +114,15 @@ test "nor is it lowered further for a mark" {
   tab.click("USB-A socket is taken")
   expect tab.texts(css("#fix h2")) == ["The marks rule out every fix"]
   expect tab.has_text(css("#fix"), swap_it)
+}
+
+test "when the marks rule out every fix, the note still gives the size and what to throw away" {
+  tab = open_tab("/?answers=blank.dodo.vista.1.hdmi.laptop.none&marks=broken-hdmi.taken-1.taken-4")
+  expect tab.is_visible("See the fix") and tab.count(css("footer .primary")) == 0
+  lines = copy_note(tab).lines().map(line => Text(line))
+  expect lines[lines.size - 3..] == [
+    "The marks rule out every fix. Without them, there's one for $0. See whether a dock can go, or a socket can be freed.",
+    "Screen 1 can get only 1440p, the most that the Dodo 15 can give it. {swap_it}",
+    "- Throw away: HDMI cable",
+  ]
 }

@@ -73,6 +73,17 @@ test "when the second of two spares is missing, the first is still counted" {
   expect tab.texts(css(".top .badge")) == ["18"]
 }
 
+test "when the first of two like spares is missing, both are written off" {
+  tab = open_tab("/?answers=blank.kestrel.clerk.none.clerk.none.clerk.none")
+  spares = tab.texts(css("#fix [data-tone=stock] strong"))
+  expect spares.size == 4 and spares.has("HDMI cable") and spares.has("HDMI cable #2")
+  tab.click("HDMI cable isn't there")
+  expect tab.is_visible("HDMI cable: 0 in the cupboard.")
+    and tab.texts(css(".top .badge")) == ["17"]
+  expect tab.texts(css("#fix h2")) == ["Buy 2 parts, for $16"]
+  expect tab.count(css("footer .primary")) == 1
+}
+
 test "a fix follows the stock that another tab enters" {
   ticket = open_tab("/?answers=copying.finch.clerk.2.dp.harbor.laptop.1.clerk.1.hdmi.harbor.none")
   expect ticket.texts(css("#fix h2")) == ["Buy one Beacon graphics dock, for $139"]
