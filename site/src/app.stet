@@ -2,16 +2,16 @@ import icons { Icon }
 import widgets/dialog
 import widgets/toasts
 import ./rules/interview { Interview }
-import ./rules/marks { read_marks }
+import ./rules/ticket { Ticket }
 import ./stock
-import ./ticket
+import ./tickets
 import ./views/asking { Asking, Trail }
 import ./views/home { Home }
 import ./views/report { Report }
 import ./views/shelves { Shelves }
 
 // No code may book a fix without first looking for an earlier closing.
-claim before stock.book(_) { ticket.may_book returned true }
+claim before stock.book(_) { tickets.may_book returned true }
 
 // Nor may any replace every count without asking.
 claim before stock.reset() { dialog.confirm returned true }
@@ -19,11 +19,7 @@ claim before stock.reset() { dialog.confirm returned true }
 view Page(answers: Text = "", marks: Text = "") at "/" {
   var is_cupboard_open = false
   live interview = Interview.read(answers)
-  live marked = if @interview.question == :finished {
-    read_marks(marks, @interview.desk)
-  } else {
-    []
-  }
+  live ticket = Ticket.of(@interview, marks)
 
   <title>"Why the Second Screen Fails"</title>
   <header class="top">
@@ -38,21 +34,18 @@ view Page(answers: Text = "", marks: Text = "") at "/" {
         "The saved cupboard couldn't be read, so the usual stock is assumed."
       </p>
     }
-    if ticket.are_closings_unreadable {
+    if tickets.are_closings_unreadable {
       <p class="alert warning">
         "The list of closed tickets couldn't be read, so there's no warning about those."
       </p>
     }
-    if @interview.question != :symptom { <Trail interview={@interview} marks={@marked}/> }
-    match @interview.question {
-      :symptom => <Home interview={@interview}/>
-      :finished => <Report
-        desk={@interview.desk}
-        marks={@marked}
-        reported={@interview.symptom}
-        answers={@interview.address()}
-      />
-      else => <Asking interview={@interview}/>
+    if @interview.question != :symptom { <Trail interview={@interview} ticket={@ticket}/> }
+    if @ticket is some(ticket) {
+      <Report ticket={ticket}/>
+    } else if @interview.question == :symptom {
+      <Home interview={@interview}/>
+    } else {
+      <Asking interview={@interview}/>
     }
   </main>
   if @is_cupboard_open { <Shelves on.close={@is_cupboard_open = false}/> }

@@ -1,12 +1,13 @@
-import ./rules/marks { Mark, write_marks }
+// The page's addresses. Since every answer and mark is in one, Back undoes the last, and a link
+// shares them.
+import ./rules/marks { write_marks }
+import ./rules/ticket { Ticket }
 
-// The address of an interview. Since all its answers and marks are there, Back undoes one, and a
-// link shares them.
-pub fn link_to(answers: Str, marks: [Mark] = []) -> Href {
-  if answers.is_empty() { return "/" }
-  if marks.is_empty() {
-    "/?answers={answers}"
-  } else {
-    "/?answers={answers}&marks={write_marks(marks)}"
-  }
+pub fn link_to(answers: Str) -> Href {
+  if answers.is_empty() { "/" } else { "/?answers={answers}" }
+}
+
+pub fn link_to_ticket(ticket: Ticket) -> Href {
+  if ticket.marks.is_empty() { return link_to(ticket.answers) }
+  "/?answers={ticket.answers}&marks={write_marks(ticket.marks)}"
 }

@@ -6,7 +6,7 @@ const remembered = 100
 // Older ones are kept as well, so that one that's pushed out by a closing is back if that's undone.
 const kept = 2 * remembered
 
-// `answers` is the address of the ticket's interview.
+// It has no marks, since the warning about closing twice disregards them.
 pub data Closing { answers: Text, at: Moment }
 pub Closing is Json
 

@@ -1,17 +1,12 @@
 // The first fix that this browser showed for each of the tickets that were opened last.
 import json { Json }
 import ./booking { Movements }
-import ./marks { Mark }
+import ./ticket { Ticket }
 
 const remembered = 100
 
-// Tickets are the same if their answers and marks are, whichever mark was set first.
-pub fn ticket_id(answers: Str, marks: [Mark]) -> Text {
-  "{answers}&{marks.map(mark => mark.word()).sorted().join(".")}"
-}
-
-// A ticket keeps its place when its fix is forgotten, so a tab that still shows it can give it
-// another without pushing any ticket out.
+// `ticket` is a ticket's id. It keeps its place when its fix is forgotten, so a tab that still
+// shows it can give it another without pushing any ticket out.
 data Opened { ticket: Text, fix: Movements? }
 Opened is Json
 
@@ -21,32 +16,32 @@ pub FirstFixes is Json
 
 pub fn FirstFixes.new() -> FirstFixes { FirstFixes {} }
 
-pub fn FirstFixes.of(self, ticket: Str) -> Movements? {
-  @all.last_where(opened => opened.ticket == ticket)?.fix
+pub fn FirstFixes.of(self, ticket: Ticket) -> Movements? {
+  @all.last_where(opened => opened.ticket == ticket.id)?.fix
 }
 
 // `shown` becomes the ticket's first fix, unless it has one.
-pub fn FirstFixes.open(edit self, ticket: Str, shown: Movements) {
+pub fn FirstFixes.open(edit self, ticket: Ticket, shown: Movements) {
   claim @of(ticket) == ((old self).of(ticket) else shown)
 
   // It's now the latest, and the 99 others that were opened last are as they were.
-  spec others = (old @all).filter(opened => opened.ticket != ticket)
-  claim @all.last()?.ticket == ticket
+  spec others = (old @all).filter(opened => opened.ticket != ticket.id)
+  claim @all.last()?.ticket == ticket.id
   claim @all[..@all.size - 1] == if others.size <= 99 { others } else { others[others.size - 99..] }
 
   fix = @of(ticket) else shown
-  @all.retain(opened => opened.ticket != ticket)
-  @all.push(Opened { ticket, fix })
+  @all.retain(opened => opened.ticket != ticket.id)
+  @all.push(Opened { ticket: ticket.id, fix })
   @all.remove_range(0, max(0, @all.size - remembered))
 }
 
 // Returns the fix that the ticket had. It does nothing for a ticket that isn't remembered.
-pub fn FirstFixes.replace(edit self, ticket: Str, fix: Movements?) -> Movements? {
+pub fn FirstFixes.replace(edit self, ticket: Ticket, fix: Movements?) -> Movements? {
   claim result == (old self).of(ticket)
-  claim if (old @all).any(opened => opened.ticket == ticket) { @of(ticket) == fix }
+  claim if (old @all).any(opened => opened.ticket == ticket.id) { @of(ticket) == fix }
   claim @all.map(opened => opened.ticket) == (old @all).map(opened => opened.ticket)
-  claim every at, opened in old @all { opened.ticket == ticket or @all[at] == opened }
+  claim every at, opened in old @all { opened.ticket == ticket.id or @all[at] == opened }
 
-  at = try @all.find_last_where(opened => opened.ticket == ticket)
+  at = try @all.find_last_where(opened => opened.ticket == ticket.id)
   replace(edit @all[at].fix, fix)
 }

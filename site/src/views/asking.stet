@@ -2,9 +2,9 @@
 import icons { Icon }
 import ../drawings/connectors { Connector }
 import ../drawings/diagram { Diagram, Flag }
-import ../links { link_to }
+import ../links { link_to, link_to_ticket }
 import ../rules/interview { Interview, Question }
-import ../rules/marks { Mark }
+import ../rules/ticket { Ticket }
 import ../words/questions
 import ./choices { Choices }
 
@@ -41,11 +41,11 @@ fn pointer(question: Question) -> List<Flag> {
 
 // The answers so far, of which there is at least one. Each is a link back to its question, which
 // clears the marks.
-pub view Trail(interview: Interview, marks: [Mark]) {
-  live back = if marks.is_empty() {
-    link_to(interview.address_at(interview.so_far.size - 1))
+pub view Trail(interview: Interview, ticket: Ticket?) {
+  live back = if ticket is some(it) and not it.marks.is_empty() {
+    link_to_ticket(it.with_marks(it.marks[..it.marks.size - 1]))
   } else {
-    link_to(interview.address(), marks: marks[..marks.size - 1])
+    link_to(interview.address_at(interview.so_far.size - 1))
   }
 
   <nav class="trail" aria-label="Your answers">

@@ -2,28 +2,26 @@
 import icons { Icon }
 import locale
 import ../rules/booking { Movements }
-import ../rules/first_fixes { ticket_id }
-import ../rules/marks { Mark }
-import ../ticket
+import ../rules/ticket { Ticket }
+import ../tickets
 import ../words/remedies
 
-// `answers` is the address of the interview, and `today` is the fix on show.
-pub view Closing(answers: Str, marks: [Mark], today: Movements) {
-  live id = ticket_id(answers, marks)
-  live first = ticket.first_fix(@id)
-  live last_closed = ticket.last_closed(answers)
+// `today` is the fix on show.
+pub view CloseTicket(ticket: Ticket, today: Movements) {
+  live first = tickets.first_fix(ticket)
+  live last_closed = tickets.last_closed(ticket)
 
   task note_the_opening {
-    restart on @id
+    restart on ticket.id
 
-    ticket.open(@id, today)
+    tickets.open(ticket, today)
   }
 
   // The first fix can be forgotten while the ticket is on show, here or in another tab.
   task note_the_next_fix {
     run while @first is none
 
-    ticket.note_fix(@id, today)
+    tickets.note_fix(ticket, today)
   }
 
   is_warned = @last_closed is not none
@@ -39,18 +37,18 @@ pub view Closing(answers: Str, marks: [Mark], today: Movements) {
     </p>
     <div class="fixes">
       <Choice id="first-fix" title="The first fix" moves={first}>
-        <CloseButton answers={answers} marks={marks} moves={first} is_warned={is_warned}>
+        <CloseButton ticket={ticket} moves={first} is_warned={is_warned}>
           {remedies.close_with("the first fix", is_warned)}
         </CloseButton>
       </Choice>
       <Choice id="todays-fix" title="Today's fix, shown above" moves={today}>
-        <CloseButton answers={answers} marks={marks} moves={today} is_warned={is_warned}>
+        <CloseButton ticket={ticket} moves={today} is_warned={is_warned}>
           {remedies.close_with("today's fix", is_warned)}
         </CloseButton>
       </Choice>
     </div>
   } else {
-    <CloseButton answers={answers} marks={marks} moves={today} is_warned={is_warned}>
+    <CloseButton ticket={ticket} moves={today} is_warned={is_warned}>
       if is_warned {
         "It's another desk, so update the cupboard"
       } else {
@@ -72,8 +70,8 @@ view Choice(title: Str, moves: Movements, children: view(), ...div) {
 
 // `moves` and `is_warned` are parameters, so that the handler has what's on show, and nothing
 // newer.
-view CloseButton(answers: Str, marks: [Mark], moves: Movements, is_warned: Bool, children: view()) {
-  <button class="primary" on.click={ticket.close(answers, marks, moves, is_warned)}>
+view CloseButton(ticket: Ticket, moves: Movements, is_warned: Bool, children: view()) {
+  <button class="primary" on.click={tickets.close(ticket, moves, is_warned)}>
     <Icon name={icons.check}/>
     children()
   </button>

@@ -4,15 +4,14 @@ import ../drawings/parts { PartDrawing }
 import ../rules/booking { put_away }
 import ../rules/desk { Desk, Piece }
 import ../rules/diagnosis { diagnose }
-import ../rules/first_fixes { ticket_id }
 import ../rules/marks { broken_pieces }
 import ../rules/plan { Plan }
 import ../rules/rewiring { steps }
-import ../ticket
+import ../rules/ticket { Ticket }
+import ../tickets
 import ../words/remedies
 
-// `answers` is the address of the interview.
-pub view Fix(answers: Str, present: Desk, plan: Plan, without_marks: Int?) {
+pub view Fix(ticket: Ticket, plan: Plan, without_marks: Int?) {
   <section id="fix" aria-label="The fix">
     <p class="eyebrow">"The fix"</p>
     <h2>{remedies.headline(plan)}</h2>
@@ -20,7 +19,7 @@ pub view Fix(answers: Str, present: Desk, plan: Plan, without_marks: Int?) {
     if without_marks is some(spent) {
       <p class="alert warning">{remedies.cost_of_marks(spent)}</p>
     }
-    <SizeLimits desk={present} has_fix={true}/>
+    <SizeLimits desk={plan.present} has_fix={true}/>
     <Diagram
       desk={plan.desk()}
       label="The desk once it's fixed"
@@ -32,12 +31,12 @@ pub view Fix(answers: Str, present: Desk, plan: Plan, without_marks: Int?) {
       <div class="panel">
         <h3>"Steps"</h3>
         <ol class="steps">
-          for at, step in steps(present, plan.desk()) key at {
+          for at, step in steps(plan.present, plan.desk()) key at {
             <li>{remedies.instruction(step)}</li>
           }
         </ol>
       </div>
-      <Parts answers={answers} plan={plan}/>
+      <Parts ticket={ticket} plan={plan}/>
     </div>
   </section>
 }
@@ -82,7 +81,7 @@ fn sources(plan: Plan) -> List<Flag> {
   })
 }
 
-view Parts(answers: Str, plan: Plan) {
+view Parts(ticket: Ticket, plan: Plan) {
   <div class="panel">
     <h3>"Parts"</h3>
     if plan.items.all(item => item.source == :desk) {
@@ -100,7 +99,7 @@ view Parts(answers: Str, plan: Plan) {
           <button
             class="small"
             aria-label="{piece.name()} isn't there"
-            on.click={ticket.report_missing(ticket_id(answers, plan.marks), piece.part, found)}
+            on.click={tickets.report_missing(ticket, piece.part, found)}
           >
             "It isn't there"
           </button>

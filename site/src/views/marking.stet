@@ -1,17 +1,16 @@
 // The boxes that set and clear a ticket's marks.
 import router
-import ../links { link_to }
-import ../rules/desk { Desk }
+import ../links { link_to_ticket }
 import ../rules/marks { Mark, offered, with_mark, without_mark }
+import ../rules/ticket { Ticket }
 import ../words/marked
 
-// `answers` is the address of the interview.
-pub view Marking(desk: Desk, marks: [Mark], answers: Str) {
-  live choices = offered(desk)
+pub view Marking(ticket: Ticket) {
+  live choices = offered(ticket.desk)
 
   fn set(mark: Mark, is_on: Bool) {
-    after = if is_on { with_mark(marks, mark) } else { without_mark(marks, mark) }
-    router.step(link_to(answers, marks: after))
+    marks = if is_on { with_mark(ticket.marks, mark) } else { without_mark(ticket.marks, mark) }
+    router.step(link_to_ticket(ticket.with_marks(marks)))
   }
 
   <section id="marks" aria-label="Marks">
@@ -29,7 +28,7 @@ pub view Marking(desk: Desk, marks: [Mark], answers: Str) {
                 <input
                   type="checkbox"
                   aria-label={marked.statement(mark)}
-                  checked={marks.has(mark)}
+                  checked={ticket.marks.has(mark)}
                   on.change={set(mark, checked)}
                 />
                 {marked.label(mark)}

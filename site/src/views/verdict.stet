@@ -1,27 +1,31 @@
 // Why the screens look as they do.
 import ../drawings/diagram { Diagram, Flag }
-import ../rules/desk { Desk }
-import ../rules/diagnosis { Finding, Symptom, diagnose }
-import ../rules/marks { Mark }
+import ../rules/diagnosis { Finding, diagnose }
 import ../rules/ports { Resolution }
+import ../rules/ticket { Ticket }
 import ../words/causes
 
 // The children go beside the headline.
-pub view Verdict(desk: Desk, marks: [Mark], reported: Symptom, children: view()) {
-  live findings = diagnose(desk, marks: marks)
+pub view Verdict(ticket: Ticket, children: view()) {
+  live findings = diagnose(ticket.desk, marks: ticket.marks)
 
   <section id="verdict" aria-label="Diagnosis">
     <header>
       <hgroup>
         <p class="eyebrow">"Diagnosis"</p>
-        <h1 tabindex="-1" autofocus>{causes.headline(@findings, reported)}</h1>
+        <h1 tabindex="-1" autofocus>{causes.headline(@findings, ticket.reported)}</h1>
       </hgroup>
       children()
     </header>
-    if causes.unexplained(@findings, reported) is some(doubt) {
+    if causes.unexplained(@findings, ticket.reported) is some(doubt) {
       <p class="alert warning">{doubt}</p>
     }
-    <Diagram desk={desk} label="The desk as it is" findings={@findings} flags={blame(@findings)}/>
+    <Diagram
+      desk={ticket.desk}
+      label="The desk as it is"
+      findings={@findings}
+      flags={blame(@findings)}
+    />
     <p class="legend">
       "Each colored strand is one picture. “5.6 of 8.1” means that a link's screens need 5.6 Gb/s, and it carries 8.1."
     </p>
@@ -30,7 +34,7 @@ pub view Verdict(desk: Desk, marks: [Mark], reported: Symptom, children: view())
         <Explanation
           number={number}
           finding={finding}
-          native={desk.screens[number].monitor.native}
+          native={ticket.desk.screens[number].monitor.native}
         />
       }
     </ul>

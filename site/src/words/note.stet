@@ -1,15 +1,17 @@
 // A diagnosis and its fix as plain text, to paste into a ticket.
 import ../rules/advice { Advice }
 import ../rules/desk { Desk }
-import ../rules/diagnosis { Symptom, diagnose }
+import ../rules/diagnosis { diagnose }
 import ../rules/marks { Mark, broken_pieces }
 import ../rules/plan { Plan }
 import ../rules/rewiring { steps }
+import ../rules/ticket { Ticket }
 import ./causes
 import ./marked
 import ./remedies
 
-pub fn write(desk: Desk, marks: [Mark], reported: Symptom, advice: Advice) -> Text {
+pub fn write(ticket: Ticket, advice: Advice) -> Text {
+  (desk, marks, reported) = (ticket.desk, ticket.marks, ticket.reported)
   findings = diagnose(desk, marks: marks)
   var lines: List<Text> = [
     "Reported: a {reported.name} screen on a desk with the {desk.laptop.title}.",

@@ -1,57 +1,57 @@
-// What's done with a finished diagnosis.
+// Opening and closing tickets, and what this browser remembers of them.
 import router
 import storage
 import widgets/toasts
-import ./links { link_to }
+import ./links { link_to_ticket }
 import ./rules/booking { Movements }
 import ./rules/catalog { Part }
 import ./rules/closings { Closing, Closings }
 import ./rules/cupboard { Refusal }
-import ./rules/first_fixes { FirstFixes, ticket_id }
-import ./rules/marks { Mark }
+import ./rules/first_fixes { FirstFixes }
+import ./rules/ticket { Ticket }
 import ./stock
 
 // These are kept apart from the cupboard, so that damage to one leaves the others.
-live saved = storage.slot("closings", Closings())
+live closings = storage.slot("closings", Closings())
 live first_fixes = storage.slot("first-fixes", FirstFixes())
 
-pub live are_closings_unreadable = @saved.is_unreadable
+pub live are_closings_unreadable = @closings.is_unreadable
 
-pub fn last_closed(answers: Str) -> Moment? { @saved.value.latest(answers) }
+pub fn last_closed(ticket: Ticket) -> Moment? { @closings.value.latest(ticket.answers) }
 
-pub fn first_fix(id: Str) -> Movements? { @first_fixes.value.of(id) }
+pub fn first_fix(ticket: Ticket) -> Movements? { @first_fixes.value.of(ticket) }
 
-pub fn open(id: Str, shown: Movements) {
+pub fn open(ticket: Ticket, shown: Movements) {
   if @first_fixes.is_unreadable {
     toasts.show("The tickets' first fixes couldn't be read, so they start afresh.", kind: :warning)
   }
 
-  @first_fixes.change(it => it.open(id, shown))
+  @first_fixes.change(it => it.open(ticket, shown))
 }
 
 // Makes this the first fix of a ticket that's open, unless it has one.
-pub fn note_fix(id: Str, shown: Movements) {
-  @first_fixes.change(it => if it.of(id) is none { _ = it.replace(id, copy shown) })
+pub fn note_fix(ticket: Ticket, shown: Movements) {
+  @first_fixes.change(it => if it.of(ticket) is none { _ = it.replace(ticket, copy shown) })
 }
 
 // The fix on show can't be carried out, so the next one counts as the first, unless that's undone.
-pub action report_missing(id: Text, part: Part, found: Size) {
+pub action report_missing(ticket: Ticket, part: Part, found: Size) {
   overlap if running
 
   // The count goes first, so that another tab with this ticket has the next fix when it hears.
   recount = stock.correct(part, found)
-  first = @first_fixes.change(it => it.replace(id, none))
+  first = @first_fixes.change(it => it.replace(ticket, none))
   if not await stock.offer_undo("{part.title}: {found} in the cupboard.", recount) { return }
 
   // A ticket that's been closed meanwhile stays forgotten.
-  @first_fixes.change(it => if it.of(id) is not none { _ = it.replace(id, first) })
+  @first_fixes.change(it => if it.of(ticket) is not none { _ = it.replace(ticket, first) })
 }
 
 // Books the spares out and the left-over parts in. The start page then takes the ticket's place in
 // the history, so that Back doesn't offer to book them again. `is_warned` says whether the page
 // shows that the ticket has been closed before.
-pub fn close(answers: Str, marks: [Mark], moves: Movements, is_warned: Bool) {
-  if not may_book(answers, is_warned) {
+pub fn close(ticket: Ticket, moves: Movements, is_warned: Bool) {
+  if not may_book(ticket, is_warned) {
     return toasts.show("A ticket with the same answers has just been closed.", kind: :warning)
   }
 
@@ -59,20 +59,20 @@ pub fn close(answers: Str, marks: [Mark], moves: Movements, is_warned: Bool) {
     return warn(refusal, "One of those spares has just been taken.")
   }
 
-  closing = Closing { answers, at: Clock.now() }
-  @saved.change(it => it.remember(closing))
-  first = @first_fixes.change(it => it.replace(ticket_id(answers, marks), none))
+  closing = Closing { answers: ticket.answers, at: Clock.now() }
+  @closings.change(it => it.remember(closing))
+  first = @first_fixes.change(it => it.replace(ticket, none))
   router.replace("/")
-  offer_to_reopen(closing, marks, moves, first)
+  offer_to_reopen(ticket, closing, moves, first)
 }
 
-pub fn may_book(answers: Str, is_warned: Bool) -> Bool {
+pub fn may_book(ticket: Ticket, is_warned: Bool) -> Bool {
   // This tab may not have heard yet of what another has closed.
-  @saved.read_again()
-  is_warned or last_closed(answers) is none
+  @closings.read_again()
+  is_warned or last_closed(ticket) is none
 }
 
-action offer_to_reopen(closing: Closing, marks: List<Mark>, moves: Movements, first: Movements?) {
+action offer_to_reopen(ticket: Ticket, closing: Closing, moves: Movements, first: Movements?) {
   overlap if running
 
   summary = "Ticket closed: {moves.taken.size} out of the cupboard, {moves.returned.size} in."
@@ -81,16 +81,15 @@ action offer_to_reopen(closing: Closing, marks: List<Mark>, moves: Movements, fi
     return warn(refusal, "That can't be undone, since a part that was put back has gone.")
   }
 
-  @saved.change(it => it.forget(closing))
+  @closings.change(it => it.forget(closing))
   if first is some(fix) {
-    id = ticket_id(closing.answers, marks)
     @first_fixes.change(it => {
-      it.open(id, fix)
-      _ = it.replace(id, copy fix)
+      it.open(ticket, fix)
+      _ = it.replace(ticket, copy fix)
     })
   }
 
-  router.push(link_to(closing.answers, marks: marks))
+  router.push(link_to_ticket(ticket))
 }
 
 fn warn(refusal: Refusal, if_missing: Str) {
