@@ -29,9 +29,8 @@ pub fn open(ticket: Ticket, shown: Movements) {
   @first_fixes.change(it => it.open(ticket, shown))
 }
 
-// Makes this the first fix of a ticket that's open, unless it has one.
-pub fn note_fix(ticket: Ticket, shown: Movements) {
-  @first_fixes.change(it => if it.of(ticket) is none { _ = it.replace(ticket, copy shown) })
+pub fn set_first_fix_if_forgotten(ticket: Ticket, shown: Movements) {
+  @first_fixes.change(it => it.set_if_forgotten(ticket, shown))
 }
 
 // The fix on show can't be carried out, so the next one counts as the first, unless that's undone.
@@ -40,11 +39,9 @@ pub action report_missing(ticket: Ticket, part: Part, found: Size) {
 
   // The count goes first, so that another tab with this ticket has the next fix when it hears.
   recount = stock.correct(part, found)
-  first = @first_fixes.change(it => it.replace(ticket, none))
+  first = @first_fixes.change(it => it.forget(ticket))
   if not await stock.offer_undo("{part.title}: {found} in the cupboard.", recount) { return }
-
-  // A ticket that's been closed meanwhile stays forgotten.
-  @first_fixes.change(it => if it.of(ticket) is not none { _ = it.replace(ticket, first) })
+  @first_fixes.change(it => it.restore_unless_closed(ticket, first))
 }
 
 // Books the spares out and the left-over parts in. The start page then takes the ticket's place in
@@ -61,7 +58,7 @@ pub fn close(ticket: Ticket, moves: Movements, is_warned: Bool) {
 
   closing = Closing { answers: ticket.answers, at: Clock.now() }
   @closings.change(it => it.remember(closing))
-  first = @first_fixes.change(it => it.replace(ticket, none))
+  first = @first_fixes.change(it => it.forget(ticket))
   router.replace("/")
   offer_to_reopen(ticket, closing, moves, first)
 }
@@ -82,13 +79,7 @@ action offer_to_reopen(ticket: Ticket, closing: Closing, moves: Movements, first
   }
 
   @closings.change(it => it.forget(closing))
-  if first is some(fix) {
-    @first_fixes.change(it => {
-      it.open(ticket, fix)
-      _ = it.replace(ticket, copy fix)
-    })
-  }
-
+  if first is some(fix) { @first_fixes.change(it => it.reopen(ticket, fix)) }
   router.push(link_to_ticket(ticket))
 }
 

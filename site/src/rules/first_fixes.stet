@@ -35,8 +35,38 @@ pub fn FirstFixes.open(edit self, ticket: Ticket, shown: Movements) {
   @all.remove_range(0, max(0, @all.size - remembered))
 }
 
+// Returns the fix that the ticket had, for an Undo to bring back.
+pub fn FirstFixes.forget(edit self, ticket: Ticket) -> Movements? {
+  claim result == (old self).of(ticket) and @of(ticket) is none
+
+  @replace(ticket, none)
+}
+
+// Unlike `open`, this doesn't count as opening the ticket, so it pushes no other out.
+pub fn FirstFixes.set_if_forgotten(edit self, ticket: Ticket, shown: Movements) {
+  if @of(ticket) is none { _ = @replace(ticket, shown) }
+}
+
+// Undoes `forget` for a ticket that stayed open, and so has been given its next fix. One that has
+// none has been closed meanwhile, and stays forgotten.
+pub fn FirstFixes.restore_unless_closed(edit self, ticket: Ticket, forgotten: Movements?) {
+  claim @of(ticket) == if (old self).of(ticket) is none { none } else { forgotten }
+
+  if @of(ticket) is not none { _ = @replace(ticket, forgotten) }
+}
+
+// Undoes `forget` for a ticket that was closed.
+pub fn FirstFixes.reopen(edit self, ticket: Ticket, forgotten: Movements) {
+  claim @of(ticket) == forgotten
+
+  // Opening gives the ticket a place again, if it has been pushed out. But it would keep a fix that
+  // another tab has set since the closing, so that's then replaced.
+  @open(ticket, forgotten)
+  _ = @replace(ticket, forgotten)
+}
+
 // Returns the fix that the ticket had. It does nothing for a ticket that isn't remembered.
-pub fn FirstFixes.replace(edit self, ticket: Ticket, fix: Movements?) -> Movements? {
+fn FirstFixes.replace(edit self, ticket: Ticket, take fix: Movements?) -> Movements? {
   claim result == (old self).of(ticket)
   claim if (old @all).any(opened => opened.ticket == ticket.id) { @of(ticket) == fix }
   claim @all.map(opened => opened.ticket) == (old @all).map(opened => opened.ticket)

@@ -11,17 +11,17 @@ pub view CloseTicket(ticket: Ticket, today: Movements) {
   live first = tickets.first_fix(ticket)
   live last_closed = tickets.last_closed(ticket)
 
-  task note_the_opening {
+  task remember_the_opening {
     restart on ticket.id
 
     tickets.open(ticket, today)
   }
 
   // The first fix can be forgotten while the ticket is on show, here or in another tab.
-  task note_the_next_fix {
+  task remember_the_next_fix {
     run while @first is none
 
-    tickets.note_fix(ticket, today)
+    tickets.set_first_fix_if_forgotten(ticket, today)
   }
 
   is_warned = @last_closed is not none
