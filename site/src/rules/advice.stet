@@ -7,30 +7,53 @@ import ./plan {
 import ./search { search }
 import ./splitters { has_no_lone_splitter }
 
-// `without_marks` is what the fix would spend if no dock had to stay and no socket were taken. It's
-// there just if that's less, or if only that fix exists.
-pub data Advice { plan: Plan?, without_marks: Int? = none }
+// The page and the note both say just this. `without_marks` is what the fix would spend if no dock
+// had to stay and no socket were taken. It's there just if that's less, or if only that fix exists.
+pub type Advice =
+  // The desk works, and every screen is sharp.
+  | fine
+  // The desk works as well as it ever can, with a screen that isn't sharp.
+  | left_alone
+  | fix(plan: Plan, without_marks: Int?)
+  | no_fix(without_marks: Int?)
 
 pub fn weigh(job: Job) -> Advice {
-  claim result.plan == advise(job)
+  claim match result {
+    :fine | :left_alone => advise(job) is some(plan) and plan.desk() == job.present
+    :fix(plan, _) => advise(job) == plan and plan.desk() != job.present
+    :no_fix(_) => advise(job) is none
+  }
 
-  claim match (result.plan, advise(job.without_restrictions())) {
-    (_, none) => result.without_marks is none
-    (none, some(free)) => result.without_marks == free.cost.spent
+  spec figure = quoted_without_marks(result)
+  claim match (advise(job), advise(job.without_restrictions())) {
+    (_, none) => figure is none
+    (none, some(free)) => figure == free.cost.spent
     (some(fix), some(free)) => if free.cost.spent < fix.cost.spent {
-      result.without_marks == free.cost.spent
+      figure == free.cost.spent
     } else {
-      result.without_marks is none
+      figure is none
     }
   }
 
-  plan = advise(job)
-  freer = job.without_restrictions()
-  if freer.marks == job.marks or plan?.cost.spent == 0 { return Advice { plan } }
+  plan = advise(job) else return :no_fix(spent_without_marks(job, none))
+  if plan.desk() != job.present { return :fix(plan, spent_without_marks(job, plan.cost.spent)) }
+  if job.present.lowered_monitors().is_empty() { :fine } else { :left_alone }
+}
 
-  other = advise(freer) else return Advice { plan }
-  if plan is some(fix) and fix.cost.spent <= other.cost.spent { return Advice { plan } }
-  Advice { plan, without_marks: other.cost.spent }
+spec fn quoted_without_marks(advice: Advice) -> Int? {
+  match advice {
+    :fine | :left_alone => none
+    :fix(_, without_marks) | :no_fix(without_marks) => without_marks
+  }
+}
+
+// `spent` is what the fix with the marks spends, if there is one.
+fn spent_without_marks(job: Job, spent: Int?) -> Int? {
+  freer = job.without_restrictions()
+  if freer.marks == job.marks or spent == 0 { return none }
+
+  other = try advise(freer)
+  if spent is some(with_marks) and with_marks <= other.cost.spent { none } else { other.cost.spent }
 }
 
 // Returns none if nothing that was tried works, even with new parts.

@@ -141,8 +141,11 @@ test "a desk that works is left alone, whatever has to stay or is taken" {
 // What the fix spends, and what's said of the one without the marks.
 fn weighed(answers: Str, words: Str, cupboard: Cupboard = Cupboard.usual()) -> (Int?, Int?) {
   present = Interview.read(answers).desk
-  advice = weigh(Job(present, cupboard, marks: read_marks(words, present)))
-  (advice.plan?.cost.spent, advice.without_marks)
+  match weigh(Job(present, cupboard, marks: read_marks(words, present))) {
+    :fix(plan, without_marks) => (plan.cost.spent, without_marks)
+    :no_fix(without_marks) => (none, without_marks)
+    :fine | :left_alone => panic("that desk works already")
+  }
 }
 
 test "the marks have a cost if the fix spends more, but not if it only takes dearer spares" {

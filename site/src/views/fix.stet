@@ -1,8 +1,9 @@
-// The arrangement that's advised, and how to get there.
+// What's advised: an arrangement and how to get there, or why there's none.
 import ../drawings/diagram { Diagram, Flag }
 import ../drawings/parts { PartDrawing }
+import ../rules/advice { Advice }
 import ../rules/booking { put_away }
-import ../rules/desk { Desk, Piece }
+import ../rules/desk { Piece }
 import ../rules/diagnosis { diagnose }
 import ../rules/marks { broken_pieces }
 import ../rules/plan { Plan }
@@ -11,57 +12,60 @@ import ../rules/ticket { Ticket }
 import ../tickets
 import ../words/remedies
 
-pub view Fix(ticket: Ticket, plan: Plan, without_marks: Int?) {
-  <section id="fix" aria-label="The fix">
-    <p class="eyebrow">"The fix"</p>
-    <h2>{remedies.headline(plan)}</h2>
-    <p class="why">{remedies.justification(plan, without_marks)}</p>
-    if without_marks is some(spent) {
-      <p class="alert warning">{remedies.cost_of_marks(spent)}</p>
-    }
-    <SizeLimits desk={plan.present} has_fix={true}/>
-    <Diagram
-      desk={plan.desk()}
-      label="The desk once it's fixed"
-      findings={diagnose(plan.desk())}
-      flags={sources(plan)}
-      is_fix={true}
+pub view Fix(ticket: Ticket, advice: Advice) {
+  live caveats = remedies.caveats(ticket.desk, advice)
+
+  match advice {
+    :fine => {}
+    :left_alone => <Section
+      headline={remedies.left_alone}
+      why={remedies.why_left_alone}
+      caveats={@caveats}
     />
-    <div class="details">
-      <div class="panel">
-        <h3>"Steps"</h3>
-        <ol class="steps">
-          for at, step in steps(plan.present, plan.desk()) key at {
-            <li>{remedies.instruction(step)}</li>
-          }
-        </ol>
-      </div>
-      <Parts ticket={ticket} plan={plan}/>
+    :fix(plan, without_marks) => <Section
+      headline={remedies.headline(plan)}
+      why={remedies.justification(plan, without_marks)}
+      caveats={@caveats}
+    >
+      <Work ticket={ticket} plan={plan}/>
+    </Section>
+    :no_fix(without_marks) => <Section
+      headline={remedies.no_fix(without_marks)}
+      why={remedies.why_no_fix(ticket.desk, without_marks)}
+      caveats={@caveats}
+    />
+  }
+}
+
+view Section(headline: Str, why: Str, caveats: [Text], children: view()) {
+  <section id="fix" aria-label="The fix">
+    <p class="eyebrow">"The fix"</p>
+    <h2>{headline}</h2>
+    <p class="why">{why}</p>
+    for caveat in caveats { <p class="alert warning">{caveat}</p> }
+    children()
+  </section>
+}
+
+view Work(ticket: Ticket, plan: Plan) {
+  <Diagram
+    desk={plan.desk()}
+    label="The desk once it's fixed"
+    findings={diagnose(plan.desk())}
+    flags={sources(plan)}
+    is_fix={true}
+  />
+  <div class="details">
+    <div class="panel">
+      <h3>"Steps"</h3>
+      <ol class="steps">
+        for at, step in steps(plan.present, plan.desk()) key at {
+          <li>{remedies.instruction(step)}</li>
+        }
+      </ol>
     </div>
-  </section>
-}
-
-pub view NoFix(present: Desk, without_marks: Int?) {
-  <section id="fix" aria-label="The fix">
-    <p class="eyebrow">"The fix"</p>
-    <h2>{remedies.no_fix(without_marks)}</h2>
-    <p class="why">{remedies.why_no_fix(present, without_marks)}</p>
-    <SizeLimits desk={present} has_fix={false}/>
-  </section>
-}
-
-// For a desk that works as well as it ever can, with a screen that isn't sharp.
-pub view LeftAlone(present: Desk) {
-  <section id="fix" aria-label="The fix">
-    <p class="eyebrow">"The fix"</p>
-    <h2>{remedies.left_alone}</h2>
-    <p class="why">"Every screen already gets the largest picture that it can."</p>
-    <SizeLimits desk={present} has_fix={true}/>
-  </section>
-}
-
-view SizeLimits(desk: Desk, has_fix: Bool) {
-  for limit in remedies.size_limits(desk, has_fix) { <p class="alert warning">{limit}</p> }
+    <Parts ticket={ticket} plan={plan}/>
+  </div>
 }
 
 fn sources(plan: Plan) -> List<Flag> {

@@ -1,6 +1,5 @@
 // A diagnosis and its fix as plain text, to paste into a ticket.
 import ../rules/advice { Advice }
-import ../rules/desk { Desk }
 import ../rules/diagnosis { diagnose }
 import ../rules/marks { Mark, broken_pieces }
 import ../rules/plan { Plan }
@@ -26,32 +25,33 @@ pub fn write(ticket: Ticket, advice: Advice) -> Text {
   }
 
   if causes.unexplained(findings, reported) is some(doubt) { lines.push(doubt) }
-  without_marks = advice.without_marks
-  match advice.plan {
-    some(plan) => if plan.desk() != desk {
-      lines += fix_lines(desk, plan, without_marks)
-    } else if not desk.lowered_monitors().is_empty() {
+  caveats = remedies.caveats(desk, advice)
+  match advice {
+    :fine => {}
+    :left_alone => {
       lines.push("{remedies.left_alone}.")
-      lines += remedies.size_limits(desk, true)
+      lines += caveats
     }
-    none => {
+    :fix(plan, _) => {
+      lines += ["", "Fix: {remedies.headline(plan)}."]
+      lines += caveats + work_lines(plan)
+    }
+    :no_fix(without_marks) => {
       lines.push("{remedies.no_fix(without_marks)}. {remedies.why_no_fix(desk, without_marks)}")
-      lines += remedies.size_limits(desk, false)
-      lines += throw_away_lines(marks)
+      lines += caveats + throw_away_lines(marks)
     }
   }
 
   lines.join("\n")
 }
 
-fn fix_lines(present: Desk, plan: Plan, without_marks: Int?) -> List<Text> {
-  var lines: List<Text> = ["", "Fix: {remedies.headline(plan)}."]
-  if without_marks is some(spent) { lines.push(remedies.cost_of_marks(spent)) }
-  lines += remedies.size_limits(present, true)
+// The parts to fetch and throw away, and then the steps.
+fn work_lines(plan: Plan) -> List<Text> {
+  var lines = List<Text>()
   for piece in plan.pieces_from(:shop) { lines.push("- Buy: {piece.name()}, ${piece.part.price}") }
   for piece in plan.pieces_from(:cupboard) { lines.push("- From the cupboard: {piece.name()}") }
   lines += throw_away_lines(plan.marks)
-  for at, step in steps(present, plan.desk()) {
+  for at, step in steps(plan.present, plan.desk()) {
     lines.push("{at + 1}. {remedies.instruction(step)}")
   }
 

@@ -30,7 +30,7 @@ test "the note names the weaker end of every red link, and says what it lacks" {
   set_time_limit(120s)
   var red = 0
   for desk in List.filled_by(1000, seed => u16(seed)).flat_map(desks_from) {
-    note = write(Ticket("", :blank, desk), Advice { plan: none })
+    note = write(Ticket("", :blank, desk), :no_fix(none))
     for link in desk.links() {
       (rate, pictures) = (link.rate(), link.pictures())
       is_crowded = desk.screens_on(link) > pictures

@@ -1,5 +1,7 @@
 // The wording of a fix.
+import ../rules/advice { Advice }
 import ../rules/booking { Movements }
+import ../rules/catalog { Monitor }
 import ../rules/desk { Desk, Jack, Link, Piece }
 import ../rules/plan { Plan }
 import ../rules/rewiring { Step }
@@ -7,6 +9,7 @@ import ../rules/sizes { planned_size }
 import ./names { full_name, the }
 
 pub const left_alone = "No rewiring would do better"
+pub const why_left_alone = "Every screen already gets the largest picture that it can."
 
 pub fn headline(plan: Plan) -> Text {
   spares = plan.pieces_from(:cupboard)
@@ -34,10 +37,6 @@ pub fn justification(plan: Plan, without_marks: Int?) -> Str {
   }
 }
 
-pub fn cost_of_marks(without_marks: Int) -> Text {
-  "Without the marks, it would spend ${without_marks}."
-}
-
 pub fn no_fix(without_marks: Int?) -> Str {
   if without_marks is none {
     "No arrangement was found that works"
@@ -60,26 +59,33 @@ pub fn why_no_fix(desk: Desk, without_marks: Int?) -> Text {
   }
 }
 
-// A paragraph for each model of monitor that can never be sharp on this laptop.
-pub fn size_limits(desk: Desk, has_fix: Bool) -> List<Text> {
-  laptop = desk.laptop.title
-  desk.lowered_monitors().map(monitor => {
-    numbers = List
-      .filled_by(desk.screens.size, number => number)
-      .filter(number => desk.screens[number].monitor == monitor)
-      .map(number => "{number + 1}")
-    last = numbers.size - 1
-    (screens, gets, it) = if last == 0 {
-      ("Screen {numbers[0]}", "gets", "it")
-    } else {
-      ("Screens {numbers[..last].join(", ")} and {numbers[last]}", "get", "them")
-    }
+// What the marks add to a fix's price, and then the monitors that can never be sharp.
+pub fn caveats(desk: Desk, advice: Advice) -> List<Text> {
+  var paragraphs = List<Text>()
+  if advice is :fix(_, some(spent)) {
+    paragraphs.push("Without the marks, it would spend ${spent}.")
+  }
 
-    size = planned_size(desk.laptop, monitor).label
-    "{screens} {if has_fix { gets } else { "can get" }} only {size}, the most that the {laptop} can give {it}. "
-      + "Nothing in the catalog gets a {monitor.native.label} picture from the {laptop} to a {monitor.title}, "
-      + "so a sharp picture needs another monitor or laptop. Swap that monitor for a smaller one, or replace the laptop."
-  })
+  paragraphs + desk.lowered_monitors().map(monitor => size_limit(desk, monitor, advice))
+}
+
+fn size_limit(desk: Desk, monitor: Monitor, advice: Advice) -> Text {
+  numbers = List
+    .filled_by(desk.screens.size, number => number)
+    .filter(number => desk.screens[number].monitor == monitor)
+    .map(number => "{number + 1}")
+  last = numbers.size - 1
+  (screens, gets, it) = if last == 0 {
+    ("Screen {numbers[0]}", "gets", "it")
+  } else {
+    ("Screens {numbers[..last].join(", ")} and {numbers[last]}", "get", "them")
+  }
+
+  verb = if advice is :no_fix(_) { "can get" } else { gets }
+  (laptop, size) = (desk.laptop.title, planned_size(desk.laptop, monitor).label)
+  "{screens} {verb} only {size}, the most that the {laptop} can give {it}. "
+    + "Nothing in the catalog gets a {monitor.native.label} picture from the {laptop} to a {monitor.title}, "
+    + "so a sharp picture needs another monitor or laptop. Swap that monitor for a smaller one, or replace the laptop."
 }
 
 // A line for each part that a fix moves.
