@@ -4,7 +4,7 @@ import locale
 import ../rules/booking { Movements }
 import ../rules/ticket { Ticket }
 import ../tickets
-import ../words/remedies
+import ../words/closing { Offer, button_label, parts_moved }
 
 // `today` is the fix on show.
 pub view CloseTicket(ticket: Ticket, today: Movements) {
@@ -37,24 +37,14 @@ pub view CloseTicket(ticket: Ticket, today: Movements) {
     </p>
     <div class="fixes">
       <Choice id="first-fix" title="The first fix" moves={first}>
-        <CloseButton ticket={ticket} moves={first} is_warned={is_warned}>
-          {remedies.close_with("the first fix", is_warned)}
-        </CloseButton>
+        <CloseButton ticket={ticket} offer={:first_fix} moves={first} is_warned={is_warned}/>
       </Choice>
       <Choice id="todays-fix" title="Today's fix, shown above" moves={today}>
-        <CloseButton ticket={ticket} moves={today} is_warned={is_warned}>
-          {remedies.close_with("today's fix", is_warned)}
-        </CloseButton>
+        <CloseButton ticket={ticket} offer={:todays_fix} moves={today} is_warned={is_warned}/>
       </Choice>
     </div>
   } else {
-    <CloseButton ticket={ticket} moves={today} is_warned={is_warned}>
-      if is_warned {
-        "It's another desk, so update the cupboard"
-      } else {
-        "It's fixed, so update the cupboard"
-      }
-    </CloseButton>
+    <CloseButton ticket={ticket} offer={:only_fix} moves={today} is_warned={is_warned}/>
   }
 }
 
@@ -62,7 +52,7 @@ view Choice(title: Str, moves: Movements, children: view(), ...div) {
   <div class="fix" ...>
     <h3>{title}</h3>
     <ul>
-      for at, line in remedies.parts_moved(moves) key at { <li>{line}</li> }
+      for at, line in parts_moved(moves) key at { <li>{line}</li> }
     </ul>
     children()
   </div>
@@ -70,9 +60,8 @@ view Choice(title: Str, moves: Movements, children: view(), ...div) {
 
 // `moves` and `is_warned` are parameters, so that the handler has what's on show, and nothing
 // newer.
-view CloseButton(ticket: Ticket, moves: Movements, is_warned: Bool, children: view()) {
+view CloseButton(ticket: Ticket, offer: Offer, moves: Movements, is_warned: Bool) {
   <button class="primary" on.click={tickets.close(ticket, moves, is_warned)}>
-    <Icon name={icons.check}/>
-    children()
+    <Icon name={icons.check}/>{button_label(offer, is_warned)}
   </button>
 }

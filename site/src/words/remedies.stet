@@ -1,6 +1,5 @@
 // The wording of a fix.
 import ../rules/advice { Advice }
-import ../rules/booking { Movements }
 import ../rules/catalog { Monitor }
 import ../rules/desk { Desk, Jack, Link, Piece }
 import ../rules/plan { Plan }
@@ -86,18 +85,6 @@ fn size_limit(desk: Desk, monitor: Monitor, advice: Advice) -> Text {
   "{screens} {verb} only {size}, the most that the {laptop} can give {it}. "
     + "Nothing in the catalog gets a {monitor.native.label} picture from the {laptop} to a {monitor.title}, "
     + "so a sharp picture needs another monitor or laptop. Swap that monitor for a smaller one, or replace the laptop."
-}
-
-// A line for each part that a fix moves.
-pub fn parts_moved(moves: Movements) -> List<Text> {
-  lines = moves.bought.map(part => "Buy: {part.title}")
-    + moves.taken.map(part => "From the cupboard: {part.title}")
-    + moves.returned.map(part => "Into the cupboard: {part.title}")
-  if lines.is_empty() { ["No part is taken, bought or put back."] } else { lines }
-}
-
-pub fn close_with(fix: Str, is_warned: Bool) -> Text {
-  if is_warned { "It's another desk, so close with {fix}" } else { "Close with {fix}" }
 }
 
 pub fn instruction(step: Step) -> Text {
