@@ -2,6 +2,7 @@
 import ../rules/desk { Desk, Device, Link }
 import ../rules/diagnosis { Finding }
 import ../rules/ports { gigabits }
+import ../rules/sizes { Sizing, lack_on, need_on }
 import ./layout { Node, Wire, lay_out }
 import ./machines { Face, LaptopDrawing, MonitorDrawing }
 import ./parts { PartDrawing }
@@ -12,13 +13,13 @@ pub type Tone = asked | fault | warning | stock | shop | stays
 pub data Flag { device: Device, text: Text, tone: Tone }
 
 // Without `findings`, the screens are off and the wires have no figures. A device gets the
-// first of its flags. A fix's figures are for the sizes that it plans, and not the native ones.
+// first of its flags. `sizing` says which sizes the figures are for.
 pub view Diagram(
   desk: Desk,
   label: Str,
+  sizing: Sizing,
   findings: [Finding] = [],
   flags: [Flag] = [],
-  is_fix: Bool = false,
 ) {
   live layout = lay_out(desk)
 
@@ -43,8 +44,7 @@ pub view Diagram(
       }
       for at, wire in @layout.wires key at {
         has_figures = not findings.is_empty() and desk.screens_on(wire.link) > 0
-        need = if is_fix { desk.planned_need_on(wire.link) } else { desk.need_on(wire.link) }
-        <Joint wire={wire} desk={desk} need={need} has_figures={has_figures}/>
+        <Joint wire={wire} desk={desk} sizing={sizing} has_figures={has_figures}/>
       }
     </div>
   </figure>
@@ -111,11 +111,12 @@ fn outcome(finding: Finding) -> Text {
 }
 
 // Names the socket where two devices meet, and compares what's needed there with what it carries.
-view Joint(wire: Wire, desk: Desk, need: Int, has_figures: Bool) {
+view Joint(wire: Wire, desk: Desk, sizing: Sizing, has_figures: Bool) {
   live (column, lane) = wire.label_place()
   live socket = if wire.link.from.port().fitting == :socket { wire.link.from } else { wire.link.to }
   live rate = wire.link.rate()
-  live lack = desk.lack_for(wire.link, need)
+  live need = need_on(desk, wire.link, sizing)
+  live lack = lack_on(desk, wire.link, sizing)
 
   <div
     class="joint"
@@ -125,14 +126,14 @@ view Joint(wire: Wire, desk: Desk, need: Int, has_figures: Bool) {
   >
     <span>{@socket.port().label}</span>
     if has_figures {
-      <span class="meter" style.--filled="{min(100, 100 * need / max(1, @rate))}%"></span>
+      <span class="meter" style.--filled="{min(100, 100 * @need / max(1, @rate))}%"></span>
       <span class="figures">
         if @lack == :video {
           "No video"
         } else if @lack == :pictures {
           {wire.link.pictures().with_noun("picture", "pictures")}
         } else {
-          "{gigabits(need)} of {gigabits(@rate)}"
+          "{gigabits(@need)} of {gigabits(@rate)}"
         }
       </span>
     }

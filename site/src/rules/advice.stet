@@ -5,6 +5,7 @@ import ./plan {
   uses_the_cupboard_first, uses_the_desk_first,
 }
 import ./search { search }
+import ./sizes { lowered_monitors }
 import ./splitters { has_no_lone_splitter }
 
 // The page and the note both say just this. `without_marks` is what the fix would spend if no dock
@@ -37,7 +38,7 @@ pub fn weigh(job: Job) -> Advice {
 
   plan = advise(job) else return :no_fix(spent_without_marks(job, none))
   if plan.desk() != job.present { return :fix(plan, spent_without_marks(job, plan.cost.spent)) }
-  if job.present.lowered_monitors().is_empty() { :fine } else { :left_alone }
+  if lowered_monitors(job.present).is_empty() { :fine } else { :left_alone }
 }
 
 spec fn quoted_without_marks(advice: Advice) -> Int? {

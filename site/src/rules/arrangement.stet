@@ -3,7 +3,7 @@
 // only `Jack.port`, `Desk.links` and `planned_size`, which have their own claims, so that one slip
 // can't change both.
 import ./desk { Desk, Jack, Link, Piece, draws_its_own_pictures, is_drawn_by_laptop, max_pieces }
-import ./sizes { planned_size }
+import ./sizes { need_on, planned_size }
 
 // A desk on which every screen shows a picture of its own, which is sharp unless it never could be.
 pub type Arrangement { pub readonly desk: Desk }
@@ -86,7 +86,7 @@ fn is_contested(links: [Link], link: Link) -> Bool {
 fn has_bandwidth(desk: Desk) -> Bool {
   claim result == no_link_is_overloaded(desk)
 
-  desk.screens.all(screen => screen.chain.all(link => desk.planned_need_on(link) <= link.rate()))
+  desk.screens.all(screen => screen.chain.all(link => need_on(desk, link, :planned) <= link.rate()))
 }
 
 fn has_pictures(desk: Desk) -> Bool {

@@ -1,7 +1,6 @@
 // What is plugged into what. A Desk can describe any wiring, including one that doesn't work.
 import ./catalog { Laptop, Monitor, Part }
 import ./ports { Port }
-import ./sizes { planned_size }
 
 pub const max_screens = 3
 
@@ -138,8 +137,6 @@ pub fn Link.pictures(self) -> Int {
 // instead. Screens that share a dock have the same links in their chains, as far as that dock.
 pub data Screen { monitor: Monitor, chain: List<Link> = [] }
 
-pub fn Screen.need(self) -> Int { @monitor.native.rate }
-
 pub fn Screen.uses_laptop_chip(self) -> Bool {
   claim result == is_drawn_by_laptop(self)
 
@@ -252,40 +249,7 @@ fn swap_in(edit chain: List<Link>, piece: Piece, twin: Piece) {
   }
 }
 
-// What the screens that share a link need of it, at their native resolutions.
-pub fn Desk.need_on(self, link: Link) -> Int {
-  @screens.sum(screen => if screen.chain.has(link) { screen.need() } else { 0 })
-}
-
-// What they need of it in a fix, which plans a lower size for a monitor that can never be sharp.
-pub fn Desk.planned_need_on(self, link: Link) -> Int {
-  @screens.sum(screen => if screen.chain.has(link) { @planned_need(screen.monitor) } else { 0 })
-}
-
-pub fn Desk.planned_need(self, monitor: Monitor) -> Int { planned_size(@laptop, monitor).rate }
-
-// The monitors that can never be sharp on this laptop, each model once.
-pub fn Desk.lowered_monitors(self) -> List<Monitor> {
-  Monitor.all.filter(monitor => {
-    planned_size(@laptop, monitor) != monitor.native and @screens.any(it => it.monitor == monitor)
-  })
-}
-
 pub fn Desk.screens_on(self, link: Link) -> Int { @screens.count(screen => screen.chain.has(link)) }
-
-pub type Lack = video | pictures | bandwidth
-
-// The gravest thing that a link lacks, if it can't give all of its screens their own sharp picture.
-// A diagram draws such a link red.
-pub fn Desk.lack_on(self, link: Link) -> Lack? { @lack_for(link, @need_on(link)) }
-
-// The same, if its screens need this much.
-pub fn Desk.lack_for(self, link: Link, need: Int) -> Lack? {
-  if @screens_on(link) == 0 { return none }
-  if link.rate() == 0 { return :video }
-  if @screens_on(link) > link.pictures() { return :pictures }
-  if need > link.rate() { :bandwidth } else { none }
-}
 
 pub fn Desk.is_in_use(self, jack: Jack) -> Bool {
   claim result == any link in @links() { link.from == jack or link.to == jack }

@@ -1,9 +1,10 @@
 // Works out what each screen shows, and what holds it back. Screens are served in order, so an
 // earlier one keeps its picture and its bandwidth when there isn't enough for a later one.
 import ./catalog { Laptop }
-import ./desk { Desk, Device, Jack, Lack, Link, Piece, Screen }
+import ./desk { Desk, Device, Jack, Link, Piece, Screen }
 import ./marks { Mark }
 import ./ports { Resolution }
+import ./sizes { Lack, lack_on }
 
 pub table Symptom | label: Str {
   blank           | "Blank"
@@ -131,7 +132,7 @@ spec fn load_on(link: Link, desk: Desk, earlier: [Finding]) -> Int {
 
 // If the link is red, some limit tells of what it lacks, at an end that has no more than it does.
 spec fn is_explained(desk: Desk, link: Link, findings: [Finding]) -> Bool {
-  lack = desk.lack_on(link) else return true
+  lack = lack_on(desk, link, :native) else return true
   any finding in findings {
     any limit in finding.limits {
       any end in [link.from, link.to] {
@@ -199,6 +200,7 @@ fn examine(desk: Desk, marks: [Mark], number: Int, streams: [Stream]) -> Finding
     return Finding { showing: :nothing, limits: [:no_cable(:screen(number, screen.monitor))] }
   }
 
+  native = screen.monitor.native
   ends = video_ends(screen.chain, streams)
   broken = broken_in(screen.chain, marks)
   breaks = breaks_in(screen.chain)
@@ -206,7 +208,7 @@ fn examine(desk: Desk, marks: [Mark], number: Int, streams: [Stream]) -> Finding
   full = ends.reversed().filter(end => end.is_full())
   chip = chip_limits(desk, screen, streams)
   slow = ends
-    .filter(end => end.rate() > 0 and not end.is_full() and end.spare() < screen.need())
+    .filter(end => end.rate() > 0 and not end.is_full() and end.spare() < native.rate)
     .sorted_by(end => end.spare())
 
   is_cut_off = not broken.is_empty() or not breaks.is_empty()
@@ -227,7 +229,7 @@ fn examine(desk: Desk, marks: [Mark], number: Int, streams: [Stream]) -> Finding
   } else if not chip.is_empty() {
     :nothing
   } else {
-    best_picture(slow.first()?.spare() else screen.need())
+    best_picture(slow.first()?.spare() else native.rate)
   }
 
   limits = breaks
@@ -235,7 +237,7 @@ fn examine(desk: Desk, marks: [Mark], number: Int, streams: [Stream]) -> Finding
       Limit.too_few_pictures(full[at].jack, if at == 0 { bottleneck } else { none })
     })
     + chip
-    + slow.map(end => Limit.too_slow(end.jack, end.taken(), screen.monitor.native))
+    + slow.map(end => Limit.too_slow(end.jack, end.taken(), native))
     + analog_limits(screen.chain)
 
   // A broken piece keeps its other fault, since another of its model would have that too.
@@ -354,7 +356,7 @@ fn explain_if_red(desk: Desk, link: Link, edit findings: List<Finding>) {
       and every limit in before.limits { findings[number].limits.has(limit) }
   }
 
-  lack = desk.lack_on(link) else return
+  lack = lack_on(desk, link, :native) else return
   weaker = weaker_ends(link, lack)
   if findings.any(it => it.limits.any(limit => weaker.any(end => limit.tells_of(end, lack)))) {
     return

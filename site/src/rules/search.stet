@@ -6,6 +6,7 @@ import ./catalog { Monitor, Part }
 import ./desk { Desk, Device, Jack, Link, Piece, Screen, max_pieces }
 import ./plan { Cost, Job, uses_the_desk_first }
 import ./ports { Port }
+import ./sizes { need_on, planned_size }
 import ./splitters { has_no_lone_splitter, without_lone_splitters }
 
 pub type Scope = existing_parts | whole_catalog
@@ -52,7 +53,7 @@ pub fn search(job: Job, scope: Scope) -> List<Desk> {
 // with it finds dead ends early.
 fn hardest_first(desk: Desk) -> List<Int> {
   numbers = List.filled_by(desk.screens.size, number => number)
-  numbers.sorted_by(number => -desk.planned_need(desk.screens[number].monitor))
+  numbers.sorted_by(number => -planned_size(desk.laptop, desk.screens[number].monitor).rate)
 }
 
 // A port by which a picture can enter a part.
@@ -94,7 +95,7 @@ fn can_keep_its_plug(job: Job, screen: Screen) -> Bool {
     and job.pieces.has(piece)
     and link.from.port().flow != :input
     and link.from.port().shape != :vga
-    and link.rate() >= job.present.planned_need(screen.monitor)
+    and link.rate() >= planned_size(job.present.laptop, screen.monitor).rate
 }
 
 // Adds one more of a model, of which `used` are in use already.
@@ -315,8 +316,8 @@ fn Search.can_add(self, link: Link) -> Bool {
 
 // Whether the next screen's picture can pass, beside those that already do.
 fn Search.has_room(self, link: Link) -> Bool {
-  need = @desk.planned_need(@next_monitor())
-  @desk.planned_need_on(link) + need <= link.rate() and @desk.screens_on(link) < link.pictures()
+  need = need_on(@desk, link, :planned) + planned_size(@desk.laptop, @next_monitor()).rate
+  need <= link.rate() and @desk.screens_on(link) < link.pictures()
 }
 
 // Whether the piece between these links is only worth trying if another screen branches off there.

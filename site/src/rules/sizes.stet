@@ -1,7 +1,44 @@
-// The size that a fix gives each monitor.
+// The size of each monitor's picture, and what that asks of a link.
 import ./catalog { Laptop, Monitor, Part }
-import ./desk { Device, Jack, Link, Piece, max_pieces }
+import ./desk { Desk, Device, Jack, Link, Piece, max_pieces }
 import ./ports { Resolution }
+
+// A diagnosis goes by the monitors' native sizes, and a fix by their planned ones. The two differ
+// only for a monitor that can never be sharp on its laptop.
+pub type Sizing = native | planned
+
+fn size_of(laptop: Laptop, monitor: Monitor, sizing: Sizing) -> Resolution {
+  match sizing {
+    :native => monitor.native
+    :planned => planned_size(laptop, monitor)
+  }
+}
+
+// What the screens that share a link need of it.
+pub fn need_on(desk: Desk, link: Link, sizing: Sizing) -> Int {
+  desk.screens.sum(screen => {
+    if screen.chain.has(link) { size_of(desk.laptop, screen.monitor, sizing).rate } else { 0 }
+  })
+}
+
+pub type Lack = video | pictures | bandwidth
+
+// The gravest thing that a link lacks, if it can't give each of its screens a picture of its own. A
+// diagram draws such a link red.
+pub fn lack_on(desk: Desk, link: Link, sizing: Sizing) -> Lack? {
+  if desk.screens_on(link) == 0 { return none }
+  if link.rate() == 0 { return :video }
+  if desk.screens_on(link) > link.pictures() { return :pictures }
+  if need_on(desk, link, sizing) > link.rate() { :bandwidth } else { none }
+}
+
+// The monitors that can never be sharp on this desk's laptop, each model once.
+pub fn lowered_monitors(desk: Desk) -> List<Monitor> {
+  Monitor.all.filter(monitor => {
+    planned_size(desk.laptop, monitor) != monitor.native
+      and desk.screens.any(it => it.monitor == monitor)
+  })
+}
 
 const planned_sizes =
   Laptop.all.map(laptop => Monitor.all.map(monitor => largest_size(laptop, monitor)))

@@ -23,7 +23,12 @@ pub view Asking(interview: Interview) {
       <Choices interview={interview}/>
     </section>
     if interview.question != :laptop {
-      <Diagram desk={interview.desk} label="The desk so far" flags={pointer(interview.question)}/>
+      <Diagram
+        desk={interview.desk}
+        label="The desk so far"
+        sizing={:native}
+        flags={pointer(interview.question)}
+      />
     }
   </div>
 }

@@ -51,9 +51,9 @@ view Work(ticket: Ticket, plan: Plan) {
   <Diagram
     desk={plan.desk()}
     label="The desk once it's fixed"
+    sizing={:planned}
     findings={diagnose(plan.desk())}
     flags={sources(plan)}
-    is_fix={true}
   />
   <div class="details">
     <div class="panel">

@@ -29,6 +29,7 @@ pub view Home(interview: Interview) {
       <Diagram
         desk={@example}
         label="An example of a traced desk"
+        sizing={:native}
         findings={@findings}
         flags={blame(@findings)}
       />

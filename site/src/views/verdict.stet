@@ -23,6 +23,7 @@ pub view Verdict(ticket: Ticket, children: view()) {
     <Diagram
       desk={ticket.desk}
       label="The desk as it is"
+      sizing={:native}
       findings={@findings}
       flags={blame(@findings)}
     />

@@ -1,6 +1,7 @@
 import ../rules/desk { Jack }
 import ../rules/diagnosis { desks_from }
 import ../rules/ports { gigabits }
+import ../rules/sizes { need_on }
 
 // A piece is named for both ends of a cable or an adapter, and for a dock's lead.
 fn subject(end: Jack) -> Text {
@@ -34,7 +35,7 @@ test "the note names the weaker end of every red link, and says what it lacks" {
     for link in desk.links() {
       (rate, pictures) = (link.rate(), link.pictures())
       is_crowded = desk.screens_on(link) > pictures
-      if desk.need_on(link) <= rate and not is_crowded { continue }
+      if need_on(desk, link, :native) <= rate and not is_crowded { continue }
       expect [link.from, link.to].any(end => is_told(note, end, rate, pictures, is_crowded))
       red += 1
     }

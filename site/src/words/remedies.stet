@@ -4,7 +4,7 @@ import ../rules/catalog { Monitor }
 import ../rules/desk { Desk, Jack, Link, Piece }
 import ../rules/plan { Plan }
 import ../rules/rewiring { Step }
-import ../rules/sizes { planned_size }
+import ../rules/sizes { lowered_monitors, planned_size }
 import ./names { full_name, the }
 
 pub const left_alone = "No rewiring would do better"
@@ -29,7 +29,7 @@ pub fn justification(plan: Plan, without_marks: Int?) -> Str {
     "Of the arrangements that were tried, this was the cheapest that works and respects the marks."
   } else if plan.buys() {
     "No arrangement that was tried works with just the parts on the desk and in the cupboard. This was the cheapest that does."
-  } else if plan.desk().lowered_monitors().is_empty() {
+  } else if lowered_monitors(plan.desk()).is_empty() {
     "Every screen gets a sharp picture of its own, and there's nothing to buy."
   } else {
     "Every screen gets the largest picture of its own that it can, and there's nothing to buy."
@@ -50,7 +50,7 @@ pub fn why_no_fix(desk: Desk, without_marks: Int?) -> Text {
   }
 
   laptop = desk.laptop.title
-  if desk.lowered_monitors().first() is some(monitor) {
+  if lowered_monitors(desk).first() is some(monitor) {
     size = planned_size(desk.laptop, monitor).label
     "Even with the {monitor.title} at {size}, the {laptop} can't drive all of these monitors together. Do without one, or replace the laptop."
   } else {
@@ -65,7 +65,7 @@ pub fn caveats(desk: Desk, advice: Advice) -> List<Text> {
     paragraphs.push("Without the marks, it would spend ${spent}.")
   }
 
-  paragraphs + desk.lowered_monitors().map(monitor => size_limit(desk, monitor, advice))
+  paragraphs + lowered_monitors(desk).map(monitor => size_limit(desk, monitor, advice))
 }
 
 fn size_limit(desk: Desk, monitor: Monitor, advice: Advice) -> Text {
