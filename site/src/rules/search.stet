@@ -4,6 +4,7 @@
 // finds.
 import ./catalog { Monitor, Part }
 import ./desk { Desk, Device, Jack, Link, Piece, Screen, max_pieces }
+import ./passes { PartPricing, Pass, PlugCounting }
 import ./plan { Cost, Job, uses_the_desk_first }
 import ./ports { Port }
 import ./sizes { need_on, planned_size }
@@ -17,36 +18,45 @@ pub fn search(job: Job, scope: Scope) -> List<Desk> {
     uses_the_desk_first(job, desk) and has_no_lone_splitter(desk)
   }
 
+  setup = set_up(job, scope)
+  empty = Desk { laptop: job.present.laptop }
+
+  var pricing = Search { job, setup, pass: PartPricing(), desk: empty }
+  pricing.try_every_wiring()
+  priced = pricing.pass.cheapest else return []
+
+  var counting = Search { job, setup, pass: PlugCounting(priced, job.present.links()), desk: empty }
+  while not counting.pass.is_over() {
+    counting.try_every_wiring()
+    counting.pass.allow_another_plug()
+  }
+
+  counting.found
+}
+
+// What's worked out once, for both passes. The screens are wired in `order`, and `needs_a_plug`
+// says, in that order, which of them are sure to get a new one.
+data Setup {
+  scope: Scope,
+  staying: List<Piece>,
+  order: List<Int>,
+  needs_a_plug: List<Bool>,
+  entries: List<Entry>,
+  present_pieces: List<Piece>,
+  graphics_outlays: List<Cost>,
+}
+
+fn set_up(job: Job, scope: Scope) -> Setup {
   order = hardest_first(job.present)
-  var state = Search {
-    job,
+  Setup {
     scope,
     staying: job.pieces.filter(piece => job.marks.has(:stays(piece))),
     order,
+    needs_a_plug: order.map(number => not can_keep_its_plug(job, job.present.screens[number])),
     entries: entries(job, scope),
     present_pieces: job.present.pieces(),
     graphics_outlays: graphics_outlays(job),
-    needs_a_plug: order.map(number => not can_keep_its_plug(job, job.present.screens[number])),
-    desk: Desk { laptop: job.present.laptop },
   }
-
-  // What the parts cost doesn't depend on where the plugs are today, or on which twin goes where.
-  // So that's settled first, with far fewer wirings to try.
-  state.seat_next_dock(Cost {})
-  parts = state.best else return []
-
-  // Then the fewest new plugs are found, by allowing one more each time. A splitter or hub with one
-  // screen only comes out once a wiring is finished, so that its socket goes to that screen. That
-  // takes another plug, so the first wiring that's found may yet be beaten.
-  state.present_links = job.present.links()
-  state.found.clear()
-  for new_links in 0..=parts.new_links {
-    state.allowed = Cost { ..parts, new_links }
-    state.seat_next_dock(Cost {})
-    if not state.could_take_fewer_plugs(new_links + 1) { break }
-  }
-
-  state.found
 }
 
 // The screens' numbers. The one that needs the most has the fewest ways to be wired, so beginning
@@ -108,26 +118,17 @@ fn with_part(job: Job, cost: Cost, part: Part, used: Int) -> Cost {
   Cost { ..cost, spent: cost.spent + part.price }
 }
 
-// `desk` has the screens that are wired so far, in `order`, and `chain` is what's built of the next
-// one's. `in_use` has the pieces of both. The docks that are `staying` count as parked until the
-// desk is finished, even once they have screens. `needs_a_plug` says, in `order`, which screens are
-// sure to get a new one.
-type Search {
+// One pass through the wirings. `desk` has the screens that are wired so far, and `chain` is what's
+// built of the next one's. `in_use` has the pieces of both. The docks that have to stay count as
+// parked until the desk is finished, even once they have screens. `found` has each finished desk
+// that the pass has accepted.
+type Search<P: Pass> {
   job: Job,
-  scope: Scope,
-  staying: List<Piece>,
-  order: List<Int>,
-  entries: List<Entry>,
-  present_pieces: List<Piece>,
-  graphics_outlays: List<Cost>,
-  needs_a_plug: List<Bool>,
+  setup: Setup,
+  pass: P,
   desk: Desk,
   chain: List<Link> = [],
   in_use: List<Piece> = [],
-  best: Cost? = none,
-  // These are set once the cost of the parts is known.
-  present_links: List<Link> = [],
-  allowed: Cost? = none,
   found: List<Desk> = [],
 }
   claim every desk in @found {
@@ -135,8 +136,10 @@ type Search {
   }
   claim every method { identical(@job, old @job) }
 
+fn Search.try_every_wiring(edit self) { @seat_next_dock(Cost {}) }
+
 fn Search.seat_next_dock(edit self, cost: Cost) {
-  dock = @staying.get(@desk.parked.size) else return @wire_next_screen(cost)
+  dock = @setup.staying.get(@desk.parked.size) else return @wire_next_screen(cost)
   inlet = Jack { device: :piece(dock), index: 0 }
   for socket in @free_outputs() {
     if socket.port().shape != :usb_c { continue }
@@ -168,17 +171,7 @@ fn Search.try_seat(edit self, pieces: [Piece], chain: [Link], cost: Cost) {
 }
 
 fn Search.wire_next_screen(edit self, cost: Cost) {
-  if @desk.screens.size == @job.present.screens.size {
-    desk = without_lone_splitters(@finished_desk())
-    new_links = desk.links().count(link => not link.is_seated_in(@present_links))
-    if @allowed is not none and not @could_take_fewer_plugs(new_links) { return }
-
-    // `finished_desk` isn't trusted to have used every idle twin.
-    if @job.would_idle_a_twin(desk) { return }
-    @best = Cost { ..cost, new_links }
-    @found.push(desk)
-    return
-  }
+  if @desk.screens.size == @job.present.screens.size { return @finish(cost) }
 
   waiting = @waiting_for_a_branch()
   for jack in @free_outputs() {
@@ -190,18 +183,27 @@ fn Search.wire_next_screen(edit self, cost: Cost) {
   }
 }
 
+fn Search.finish(edit self, cost: Cost) {
+  desk = without_lone_splitters(@finished_desk())
+
+  // `finished_desk` isn't trusted to have used every idle twin.
+  if @job.would_idle_a_twin(desk) { return }
+  new_links = desk.links().count(link => not @pass.is_seated(link))
+  if @pass.accept(Cost { ..cost, new_links }) { @found.push(desk) }
+}
+
 fn Search.free_outputs(self) -> List<Jack> {
   @desk.free_outputs().filter(jack => not @job.marks.has(:taken(jack)))
 }
 
-fn Search.next_number(self) -> Int { @order[@desk.screens.size] }
+fn Search.next_number(self) -> Int { @setup.order[@desk.screens.size] }
 fn Search.next_monitor(self) -> Monitor { @job.present.screens[@next_number()].monitor }
-fn Search.later_screens(self) -> Int { @order.size - @desk.screens.size - 1 }
+fn Search.later_screens(self) -> Int { @setup.order.size - @desk.screens.size - 1 }
 
 // Puts the screens back in their order, and the desk's idle pieces in the place of stand-ins.
 fn Search.finished_desk(self) -> Desk {
   var desk = copy @desk
-  for at, number in @order { desk.screens[number] = @desk.screens[at] }
+  for at, number in @setup.order { desk.screens[number] = @desk.screens[at] }
   desk.parked.retain(chain => @desk.screens_on(chain[0]) == 0)
 
   var stand_ins = @in_use.filter(piece => not @job.pieces.has(piece))
@@ -220,9 +222,9 @@ fn Search.go_on_from(edit self, open: Jack, cost: Cost) {
   }
 
   if @chain.size >= max_pieces { return }
-  for at in 0..@entries.size {
-    if not @entries[at].port.fits(open.port()) { continue }
-    (part, index) = (@entries[at].part, @entries[at].index)
+  for at in 0..@setup.entries.size {
+    if not @setup.entries[at].port.fits(open.port()) { continue }
+    (part, index) = (@setup.entries[at].part, @setup.entries[at].index)
     for piece in @unused(part) {
       @try_piece(piece, Link { from: open, to: Jack { device: :piece(piece), index } }, cost)
     }
@@ -255,15 +257,17 @@ fn Search.try_piece(edit self, piece: Piece, link: Link, cost: Cost) {
   _ = @chain.pop()
 }
 
-// Once plugs are counted, each such piece on the desk is worth trying, since one may be plugged in
-// where it's needed. The last is a stand-in for any other: one of those that's still idle at the
+// Where twins are told apart, each such piece on the desk is worth trying, since one may be plugged
+// in where it's needed. The last is a stand-in for any other: one of those that's still idle at the
 // end, or else a new one.
 fn Search.unused(self, part: Part) -> List<Piece> {
   on_desk = @job.pieces.filter(piece => piece.part == part)
   fetched = @in_use.count(piece => piece.part == part and not on_desk.has(piece))
-  serial = @present_pieces.count(piece => piece.part == part) + fetched
-  idle = if @allowed is none { [] } else { on_desk.filter(piece => not @in_use.has(piece)) }
-  idle + [Piece { part, serial }]
+  serial = @setup.present_pieces.count(piece => piece.part == part) + fetched
+  stand_in = Piece { part, serial }
+  if not @pass.tells_twins_apart() { return [stand_in] }
+  idle = on_desk.filter(piece => not @in_use.has(piece))
+  idle + [stand_in]
 }
 
 fn Search.with_piece(self, cost: Cost, piece: Piece) -> Cost {
@@ -272,14 +276,18 @@ fn Search.with_piece(self, cost: Cost, piece: Piece) -> Cost {
 
 // Adds a link to the cost, and returns none if the branch is then too dear to go on with.
 fn Search.within_budget(self, cost: Cost, link: Link) -> Cost? {
-  total = Cost { ..cost, new_links: cost.new_links + Int(not link.is_seated_in(@present_links)) }
+  total = Cost { ..cost, new_links: cost.new_links + Int(not @pass.is_seated(link)) }
   wired = @desk.screens.size + Int(link.to.device is :screen(_, _))
-  least = Cost { ..total, new_links: total.new_links + @needs_a_plug[wired..].count(it => it) }
+  least = Cost {
+    ..total,
+    new_links: total.new_links + @setup.needs_a_plug[wired..].count(it => it),
+  }
+
   has_graphics = link.to.device.is_usb_graphics() or @in_use.any(it => it.part.kind == :graphics)
   is_affordable = if has_graphics {
     @can_afford(least, Cost {})
   } else {
-    @graphics_outlays.any(outlay => @can_afford(least, outlay))
+    @setup.graphics_outlays.any(outlay => @can_afford(least, outlay))
   }
 
   if is_affordable { total } else { none }
@@ -287,20 +295,8 @@ fn Search.within_budget(self, cost: Cost, link: Link) -> Cost? {
 
 fn Search.can_afford(self, cost: Cost, outlay: Cost) -> Bool {
   (spent, from_stock) = (cost.spent + outlay.spent, cost.from_stock + outlay.from_stock)
-  if @scope == :existing_parts and spent > 0 { return false }
-  if @allowed is some(most) {
-    return @could_take_fewer_plugs(most.new_links)
-      and spent <= most.spent
-      and from_stock <= most.from_stock
-      and cost.new_links <= most.new_links
-  }
-
-  best = @best else return true
-  (spent, from_stock) < (best.spent, best.from_stock)
-}
-
-fn Search.could_take_fewer_plugs(self, new_links: Int) -> Bool {
-  @found.is_empty() or (@best is some(best) and new_links < best.new_links)
+  if @setup.scope == :existing_parts and spent > 0 { return false }
+  @pass.can_afford(Cost { ..cost, spent, from_stock })
 }
 
 fn Search.can_add(self, link: Link) -> Bool {
@@ -323,8 +319,8 @@ fn Search.has_room(self, link: Link) -> Bool {
 // Whether the piece between these links is only worth trying if another screen branches off there.
 // If none does, some other wiring that's tried costs no more.
 fn Search.needs_a_branch(self, into: Link, out: Link) -> Bool {
-  if into.to.device is :piece(dock) and @staying.has(dock) { return false }
-  kept = Int(into.is_seated_in(@present_links)) + Int(out.is_seated_in(@present_links))
+  if into.to.device is :piece(dock) and @setup.staying.has(dock) { return false }
+  kept = Int(@pass.is_seated(into)) + Int(@pass.is_seated(out))
 
   // It could be left out, since its neighbors fit each other, as they do around a splitter.
   is_detour = into.from.port().fits(out.to.port()) and not into.to.device.is_usb_graphics()
