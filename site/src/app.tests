@@ -1,8 +1,8 @@
 import test_tabs { css, open_tab, wait }
 import ./rules/desk { Desk }
-import ./rules/marks { marks_from, write_marks }
-import ./rules/traced { interview_from }
+import ./rules/marks { write_marks }
 import ./samples { Sample }
+import ./testing/generators { interview_from, marks_from }
 
 with test_tabs
 

@@ -1,7 +1,7 @@
 import test_tabs { BoundingBox, BrowserTab, css, open_tab }
-import ../rules/marks { marks_from, write_marks }
-import ../rules/traced { interview_from }
+import ../rules/marks { write_marks }
 import ../samples { Sample }
+import ../testing/generators { interview_from, marks_from }
 
 with test_tabs
 

@@ -1,6 +1,5 @@
-import ../rules/diagnosis { desks_from }
-import ../rules/traced { desk_from }
-import ../rules/wiring { one_screen, park, via, wire }
+import ../testing/generators { desk_from, desks_from }
+import ../testing/wiring { one_screen, park, via, wire }
 
 test "screens that share a dock are side by side, with the dock between them" {
   var desk = one_screen(:osprey, "USB-C", [via(:harbor), via(:dp)], :clerk, "DisplayPort")

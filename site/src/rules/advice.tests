@@ -1,11 +1,11 @@
+import ../testing/generators { desk_from }
+import ../testing/wiring { backward, docked, one_screen, via, wire }
 import ./catalog { Part }
 import ./cupboard { Cupboard }
 import ./desk { Piece }
 import ./interview { Interview }
 import ./marks { read_marks }
 import ./plan { Cost }
-import ./traced { desk_from }
-import ./wiring { backward, docked, one_screen, via, wire }
 
 // The models that are taken from the cupboard, and those that are bought.
 fn advised(present: Desk, spares: [Part]) -> (List<Part>, List<Part>)? {

@@ -1,4 +1,4 @@
-import ./wiring { Hop, backward, docked, one_screen, park, via, wire }
+import ../testing/wiring { Hop, backward, docked, one_screen, park, via, wire }
 
 fn is_accepted(desk: Desk) -> Bool { Arrangement.of(desk) is not none }
 

@@ -1,7 +1,7 @@
+import ../testing/wiring { docked, one_screen, via, wire }
 import ./cupboard { Refusal }
 import ./marks { read_marks }
 import ./plan { Job }
-import ./wiring { docked, one_screen, via, wire }
 
 // The adapter is bought, the DisplayPort cable is a spare, and the charging cable is left over.
 fn with_three_kinds_of_part() -> Plan {

@@ -1,10 +1,9 @@
+import ../testing/generators { crowded_desk, desk_from, desks_from, marks_from }
+import ../testing/ledger { diagnose_by_ledger }
+import ../testing/pictures { is_at_its_best }
+import ../testing/wiring { backward, docked, one_screen, via, wire }
 import ./arrangement { Arrangement }
-import ./crowded { crowded_desk }
-import ./ledger { diagnose_by_ledger }
-import ./marks { marks_from, read_marks }
-import ./tangled { tangled_desk }
-import ./traced { desk_from }
-import ./wiring { backward, docked, one_screen, via, wire }
+import ./marks { read_marks }
 
 // What the last screen shows, and the names of the devices that hold it back.
 fn last_screen(desk: Desk) -> (Showing, List<Text>) {
@@ -91,18 +90,6 @@ test "a VGA cable is named even if it isn't the piece at the screen" {
   expect diagnose(desk) == diagnose_by_ledger(desk)
 }
 
-// Whether every screen is sharp, but for a Vista on the Dodo, which has to have its own at 1440p.
-pub fn is_at_its_best(desk: Desk) -> Bool {
-  findings = diagnose(desk)
-  List.filled_by(findings.size, number => number).all(number => {
-    if desk.laptop == :dodo and desk.screens[number].monitor == :vista {
-      findings[number].showing == :own(:quad_hd)
-    } else {
-      findings[number].symptom() is none
-    }
-  })
-}
-
 test "the diagnosis finds fault with just those desks that break a proved rule" (seed: u16) {
   desk = each(desk_from(seed), crowded_desk(seed))
   findings = diagnose(desk)
@@ -132,11 +119,6 @@ test "they agree on 2,000 crowded desks, among which are the hard cases" {
   expect seen.any(it => it.limits.first() is some(:chip_is_busy(_)))
   expect seen.any(it => it.limits.first() is some(:too_few_pictures(_, some(_))))
   expect seen.any(it => it.limits.last() is some(:overloaded(_, _)))
-}
-
-// Desks of each kind that the tests can generate.
-pub fn desks_from(seed: u16) -> List<Desk> {
-  [desk_from(seed), crowded_desk(seed), tangled_desk(seed, 1 + Int(seed) % 6)]
 }
 
 test "no link is said to pass more pictures, own or copied, than it can carry" {

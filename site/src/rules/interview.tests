@@ -1,5 +1,5 @@
-import ./traced { interview_from }
-import ./wiring { backward, docked, one_screen, via }
+import ../testing/generators { interview_from }
+import ../testing/wiring { backward, docked, one_screen, via }
 
 fn offered(address: Str) -> List<Text> { Interview.read(address).choices().map(it => it.word()) }
 

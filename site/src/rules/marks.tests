@@ -1,16 +1,5 @@
-import random
-import ./diagnosis { desks_from }
-import ./wiring { docked, one_screen, via, wire }
-
-// Each mark that's offered has a chance of one in `odds` to be set.
-pub fn marks_from(seed: u16, desk: Desk, odds: Int = 4) -> List<Mark> {
-  var rng = random.new(Int(seed) + 140_000), marks = List<Mark>()
-  for mark in offered(desk) {
-    if rng.below(odds) == 0 { marks = with_mark(marks, mark) }
-  }
-
-  marks
-}
+import ../testing/generators { desks_from, marks_from }
+import ../testing/wiring { docked, one_screen, via, wire }
 
 fn reread(words: Str) -> Text {
   write_marks(read_marks(words, docked(:heron, "left USB-C", :draft, :draft)))

@@ -1,4 +1,4 @@
-import ./wiring { docked, one_screen, via, wire }
+import ../testing/wiring { docked, one_screen, via, wire }
 
 fn starved() -> Desk {
   one_screen(:osprey, "HDMI", [via(:thin_hdmi)], :clerk, "HDMI")

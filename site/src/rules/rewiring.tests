@@ -1,11 +1,9 @@
+import ../testing/generators { crowded_desk, desk_from, marked_job }
 import ./advice { advise }
-import ./crowded { crowded_desk }
 import ./cupboard { Cupboard }
 import ./desk { Device, Jack }
 import ./plan { Job }
 import ./ports { Shape }
-import ./search { marked_job }
-import ./traced { desk_from }
 
 // What someone at the desk sees of a link: whose plug is in which socket.
 data Seated { plug: Device, socket: Jack }

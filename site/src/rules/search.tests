@@ -1,16 +1,15 @@
 // Compares the search with a slow one that skips nothing, on generated desks.
 import random
+import ../testing/generators { crowded_desk, desk_from, marked_job, tangled_desk }
+import ../testing/ledger { diagnose_by_ledger }
+import ../testing/pictures { is_at_its_best }
 import ./advice { advise }
 import ./arrangement { Arrangement }
 import ./catalog { Laptop }
-import ./crowded { crowded_desk }
 import ./cupboard { Cupboard }
-import ./diagnosis { Showing, is_at_its_best }
-import ./ledger { diagnose_by_ledger }
-import ./marks { marks_from, offered, read_marks, with_mark }
+import ./diagnosis { Showing }
+import ./marks { read_marks }
 import ./ports { Resolution }
-import ./tangled { tangled_desk }
-import ./traced { desk_from }
 
 fn job_from(seed: u16) -> Job {
   var rng = random.new(Int(seed) + 70_000)
@@ -106,18 +105,6 @@ test "it does so on desks with docks, hubs and twins, where it skips the most" {
       expect job.cheapest(search(job, :existing_parts))?.cost == lowest_cost(job)
     }
   }
-}
-
-// Marks at random, and in half of the jobs, every dock that isn't broken has to stay.
-pub fn marked_job(seed: u16, present: Desk, cupboard: Cupboard) -> Job {
-  var marks = marks_from(seed, present, odds: 5)
-  for mark in offered(present) {
-    if seed % 2 == 0 and mark is :stays(dock) and not marks.has(:broken(dock)) {
-      marks = with_mark(marks, mark)
-    }
-  }
-
-  Job(present, cupboard, marks: marks)
 }
 
 test "it does so with marks, and with docks that are left with no screen" {

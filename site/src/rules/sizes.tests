@@ -1,4 +1,4 @@
-import ./wiring { one_screen, via }
+import ../testing/wiring { one_screen, via }
 
 test "a Vista on the Dodo overloads its link at the native size, but not at the planned one" {
   desk = one_screen(:dodo, "DisplayPort", [via(:dp)], :vista, "DisplayPort")

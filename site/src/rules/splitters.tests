@@ -1,9 +1,8 @@
+import ../testing/generators { crowded_desk, tangled_desk }
+import ../testing/wiring { one_screen, via, wire }
 import ./arrangement { Arrangement }
 import ./catalog { Part }
-import ./crowded { crowded_desk }
 import ./desk { Piece }
-import ./tangled { tangled_desk }
-import ./wiring { one_screen, via, wire }
 
 test "a hub and a row of splitters all come out, and the adapter between them stays" {
   hops = [

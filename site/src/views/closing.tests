@@ -3,9 +3,9 @@ import random
 import test_tabs { BrowserTab, css, open_blank_tab, open_tab }
 import ../rules/catalog { Part }
 import ../rules/cupboard { Cupboard }
-import ../rules/marks { marks_from, write_marks }
-import ../rules/traced { interview_from }
+import ../rules/marks { write_marks }
 import ../samples { Sample }
+import ../testing/generators { interview_from, marks_from }
 import ./marking { close_button, saved_counts }
 
 with test_tabs

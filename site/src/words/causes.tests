@@ -1,6 +1,6 @@
-import ../rules/crowded { crowded_desk }
 import ../rules/desk { Desk }
 import ../rules/diagnosis { diagnose }
+import ../testing/generators { crowded_desk }
 
 test "what's too slow to share is fast enough once the other screens are gone" {
   var seen = 0

@@ -1,7 +1,7 @@
 import ../rules/desk { Jack }
-import ../rules/diagnosis { desks_from }
 import ../rules/ports { gigabits }
 import ../rules/sizes { need_on }
+import ../testing/generators { desks_from }
 
 // A piece is named for both ends of a cable or an adapter, and for a dock's lead.
 fn subject(end: Jack) -> Text {

@@ -1,10 +1,10 @@
 // A slow diagnosis to compare with the real one. It writes each picture that's sent in a ledger,
 // port by port, and uses none of the real one's helpers.
-import ./catalog { Laptop }
-import ./desk { Desk, Device, Jack, Link, Screen }
-import ./diagnosis { Bottleneck, Finding, Limit, Showing }
-import ./marks { Mark }
-import ./ports { Resolution }
+import ../rules/catalog { Laptop }
+import ../rules/desk { Desk, Device, Jack, Link, Screen }
+import ../rules/diagnosis { Bottleneck, Finding, Limit, Showing }
+import ../rules/marks { Mark }
+import ../rules/ports { Resolution }
 
 // `screen` is the one that the picture is drawn for, even where only a copy of it passes.
 data Entry { jack: Jack, screen: Int, size: Resolution, is_copy: Bool = false }

@@ -1,6 +1,6 @@
 // Helpers with which the tests write down a desk.
-import ./catalog { Laptop, Monitor, Part }
-import ./desk { Desk, Device, Jack, Link, Piece, Screen }
+import ../rules/catalog { Laptop, Monitor, Part }
+import ../rules/desk { Desk, Device, Jack, Link, Piece, Screen }
 
 // A piece on the way to a screen, with the indexes of the ports that the picture uses.
 pub data Hop { piece: Piece, enters: Int, leaves: Int }
