@@ -3,6 +3,7 @@ import ./rules/desk { Desk }
 import ./rules/marks { write_marks }
 import ./samples { Sample }
 import ./testing/generators { interview_from, marks_from }
+import ./testing/page { close_button }
 
 with test_tabs
 
@@ -90,12 +91,7 @@ test "on a phone, everything fits, and each new heading is in sight" {
   set_time_limit(120s)
   tab = open_tab("/")
   tab.resize(360, 700)
-  clicks = [
-    "Ticket from Walt, Facilities",
-    "Back",
-    "HDMI splitter",
-    "It's fixed, so update the cupboard",
-  ]
+  clicks = ["Ticket from Walt, Facilities", "Back", "HDMI splitter", close_button]
   for target in clicks {
     tab.click(target)
     expect not tab.overflows_horizontally(css("html"))

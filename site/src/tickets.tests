@@ -1,27 +1,21 @@
 import json
-import test_tabs { css, open_blank_tab, open_tab, wait }
+import test_tabs { BrowserTab, css, open_blank_tab, open_tab, wait }
 import ./rules/catalog { Part }
 import ./rules/cupboard { Cupboard }
 import ./samples { Sample }
-import ./views/shelves { confirm_reset }
+import ./testing/page {
+  close_again_button, close_button, closing_buttons, confirm_reset, copied_note,
+  needs_an_hdmi_cable, saved_counts,
+}
 
 with test_tabs
 
-// The fix takes an HDMI cable from the cupboard, and leaves a DisplayPort-to-HDMI cable over.
-const backward_cable = "/?answers=blank.heron.clerk.2.dp_to_hdmi.laptop.none"
-const close_button = "It's fixed, so update the cupboard"
-const close_again_button = "It's another desk, so update the cupboard"
 const largest_count = 72057594037927936
 
-fn saved_count(tab: test_tabs.BrowserTab, part: Part) -> Int? {
-  json.try_decode<Cupboard>(try tab.stored(:local, "cupboard"))?.count(part)
-}
-
 // The date that's given beside the closing button, whose label has to agree.
-fn warned_of(tab: test_tabs.BrowserTab) -> Text? {
+fn warned_of(tab: BrowserTab) -> Text? {
   warning = tab.texts(css("footer .alert")).first()
-  expect tab.texts(css("footer .primary"))
-    == [if warning is none { close_button } else { close_again_button }]
+  expect closing_buttons(tab) == [if warning is none { close_button } else { close_again_button }]
   (try warning).replace("A ticket with the same answers was closed in this browser on ", "")
 }
 
@@ -30,7 +24,7 @@ test "closing a ticket books the spare out and the old cable in, once" {
   tab.click("No more screens")
   tab.click(close_button)
   expect tab.is_visible("Ticket closed: 1 out of the cupboard, 1 in.") and tab.address() == "/"
-  expect saved_count(tab, :hdmi) == 2 and saved_count(tab, :dp_to_hdmi) == 2
+  expect saved_counts(tab, [:hdmi, :dp_to_hdmi]) == [2, 2]
   tab.back()
   expect tab.is_visible("No more screens") and not tab.is_visible(close_button)
 }
@@ -43,35 +37,34 @@ test "a part that's bought isn't taken from the cupboard" {
 }
 
 test "Undo puts the stock back and reopens the ticket" {
-  tab = open_tab(backward_cable)
+  tab = open_tab(needs_an_hdmi_cable)
   tab.click(close_button)
   tab.click("Undo")
-  expect saved_count(tab, :hdmi) == 3 and saved_count(tab, :dp_to_hdmi) == 1
-  expect tab.address() == backward_cable and warned_of(tab) is none
+  expect saved_counts(tab, [:hdmi, :dp_to_hdmi]) == [3, 1]
+  expect tab.address() == needs_an_hdmi_cable and warned_of(tab) is none
 }
 
 test "Undo is refused once another tab has used what was put back" {
-  tab = open_tab(backward_cable)
+  tab = open_tab(needs_an_hdmi_cable)
   tab.click(close_button)
   tab.store(:local, "cupboard", json.encode(Cupboard.holding([:hdmi])))
   tab.click("Undo")
   expect tab.is_visible("That can't be undone, since a part that was put back has gone.")
-  expect saved_count(tab, :hdmi) == 1
-  tab.visit(backward_cable)
+  expect saved_counts(tab, [:hdmi]) == [1]
+  tab.visit(needs_an_hdmi_cable)
   expect warned_of(tab) is not none
 }
 
 test "two tabs can't both take the last spare" {
-  (first, second) = (open_tab(backward_cable), open_tab(backward_cable))
+  (first, second) = (open_tab(needs_an_hdmi_cable), open_tab(needs_an_hdmi_cable))
   first.store(:local, "cupboard", json.encode(Cupboard.holding([:hdmi])))
   first.click(close_button)
   expect second.texts(css("#fix h2")) == ["Buy one HDMI cable, for $8"]
 }
 
 test "the note has the diagnosis, the parts and the steps" {
-  tab = open_tab(backward_cable)
-  tab.click("Copy a note for the ticket")
-  expect tab.copied() == """
+  tab = open_tab(needs_an_hdmi_cable)
+  expect copied_note(tab) == """
     Reported: a blank screen on a desk with the Heron 14.
     Screen 1 (Clerk 24) stays blank.
     - The DisplayPort-to-HDMI cable is the wrong way round. It turns DisplayPort into HDMI, and can't do the reverse. Here its HDMI end faces the laptop.
@@ -85,9 +78,9 @@ test "the note has the diagnosis, the parts and the steps" {
 }
 
 test "a double click closes the ticket once" {
-  tab = open_tab(backward_cable)
+  tab = open_tab(needs_an_hdmi_cable)
   tab.double_click(close_button)
-  expect saved_count(tab, :hdmi) == 2
+  expect saved_counts(tab, [:hdmi]) == [2]
 }
 
 // How many of these cards are for this model. A second one's name ends in "#2".
@@ -104,66 +97,66 @@ test "the two diagrams and the saved cupboard account for every part" {
   tab.click(close_button)
   for part in Part.all {
     spare = cards_for(part, old_desk + bought) - cards_for(part, new_desk)
-    expect saved_count(tab, part) == Cupboard.usual().count(part) + spare
+    expect saved_counts(tab, [part]) == [Cupboard.usual().count(part) + spare]
   }
 
   tab.click("Undo")
   for part in Part.all {
-    expect saved_count(tab, part) == Cupboard.usual().count(part)
+    expect saved_counts(tab, [part]) == [Cupboard.usual().count(part)]
   }
 }
 
 test "a ticket that puts back a part whose count can't go up stays open until that's retyped" {
-  tab = open_tab(backward_cable)
+  tab = open_tab(needs_an_hdmi_cable)
   tab.store(:local, "cupboard", `{"counts":[["dp_to_hdmi",72057594037927936],["hdmi",3]]}`)
   tab.click(close_button)
   expect tab.is_visible(
     "DisplayPort-to-HDMI cable: the count is too large to add to. Retype it in the cupboard."
   )
-  expect tab.address() == backward_cable
-  expect saved_count(tab, :hdmi) == 3 and saved_count(tab, :dp_to_hdmi) == largest_count
+  expect tab.address() == needs_an_hdmi_cable
+  expect saved_counts(tab, [:hdmi, :dp_to_hdmi]) == [3, largest_count]
 
   tab.click("Cupboard")
   tab.type("DisplayPort-to-HDMI cable in stock", "1")
   tab.click("Close")
   expect warned_of(tab) is none
   tab.click(close_button)
-  expect saved_count(tab, :hdmi) == 2 and saved_count(tab, :dp_to_hdmi) == 2
+  expect saved_counts(tab, [:hdmi, :dp_to_hdmi]) == [2, 2]
 }
 
 test "Undo is refused if the spare's count can't go up again" {
-  tab = open_tab(backward_cable)
+  tab = open_tab(needs_an_hdmi_cable)
   tab.click(close_button)
   tab.store(:local, "cupboard", `{"counts":[["dp_to_hdmi",2],["hdmi",72057594037927936]]}`)
   tab.click("Undo")
   expect tab.is_visible("HDMI cable: the count is too large to add to. Retype it in the cupboard.")
   expect tab.address() == "/"
-  expect saved_count(tab, :hdmi) == largest_count and saved_count(tab, :dp_to_hdmi) == 2
-  tab.visit(backward_cable)
+  expect saved_counts(tab, [:hdmi, :dp_to_hdmi]) == [largest_count, 2]
+  tab.visit(needs_an_hdmi_cable)
   expect warned_of(tab) is not none
 }
 
 test "a ticket that was closed in another tab gives the date, and can be closed for another desk" {
-  (first, second) = (open_tab(backward_cable), open_tab(backward_cable))
+  (first, second) = (open_tab(needs_an_hdmi_cable), open_tab(needs_an_hdmi_cable))
   expect warned_of(second) is none
   first.click(close_button)
-  expect saved_count(first, :hdmi) == 2 and saved_count(first, :dp_to_hdmi) == 2
+  expect saved_counts(first, [:hdmi, :dp_to_hdmi]) == [2, 2]
   expect warned_of(second) == "Mar 1, 2027."
   second.reload()
   expect warned_of(second) == "Mar 1, 2027."
   second.click(close_again_button)
-  expect saved_count(second, :hdmi) == 1 and saved_count(second, :dp_to_hdmi) == 3
+  expect saved_counts(second, [:hdmi, :dp_to_hdmi]) == [1, 3]
   second.click("Undo")
-  expect saved_count(second, :hdmi) == 2 and saved_count(second, :dp_to_hdmi) == 2
-  expect second.address() == backward_cable and warned_of(second) == "Mar 1, 2027."
+  expect saved_counts(second, [:hdmi, :dp_to_hdmi]) == [2, 2]
+  expect second.address() == needs_an_hdmi_cable and warned_of(second) == "Mar 1, 2027."
 
   expect warned_of(open_tab("/?answers={Sample.backward_cable.answers}")) is none
-  expect warned_of(open_tab(backward_cable, browser: "another")) is none
-  expect warned_of(open_tab("{backward_cable}.toaster")) is not none
+  expect warned_of(open_tab(needs_an_hdmi_cable, browser: "another")) is none
+  expect warned_of(open_tab("{needs_an_hdmi_cable}.toaster")) is not none
 }
 
 test "the same wiring with another complaint gets no warning about closing twice" {
-  tab = open_tab(backward_cable)
+  tab = open_tab(needs_an_hdmi_cable)
   tab.click(close_button)
   tab.visit("/?answers=blurry.heron.clerk.2.dp_to_hdmi.laptop.none")
   expect warned_of(tab) is none
@@ -172,21 +165,21 @@ test "the same wiring with another complaint gets no warning about closing twice
 test "the date is that of the latest closing, where the reader is" {
   tab = open_blank_tab()
   tab.set_time_zone("Pacific/Honolulu")
-  tab.visit(backward_cable)
+  tab.visit(needs_an_hdmi_cable)
   tab.click(close_button)
   wait(48h)
-  tab.visit(backward_cable)
+  tab.visit(needs_an_hdmi_cable)
   expect warned_of(tab) == "Feb 28, 2027."
   tab.click(close_again_button)
-  expect warned_of(open_tab(backward_cable)) == "Mar 2, 2027."
+  expect warned_of(open_tab(needs_an_hdmi_cable)) == "Mar 2, 2027."
   tab.click("Undo")
   expect warned_of(tab) == "Feb 28, 2027."
 }
 
 test "a tab that hasn't heard of a closing warns at the first press, and books nothing" {
-  elsewhere = open_tab(backward_cable, browser: "another")
+  elsewhere = open_tab(needs_an_hdmi_cable, browser: "another")
   elsewhere.click(close_button)
-  tab = open_tab(backward_cable)
+  tab = open_tab(needs_an_hdmi_cable)
   for key in ["cupboard", "closings"] {
     tab.store(:local, key, elsewhere.stored(:local, key), is_heard: false)
   }
@@ -194,13 +187,13 @@ test "a tab that hasn't heard of a closing warns at the first press, and books n
   expect warned_of(tab) is none
   tab.click(close_button)
   expect tab.is_visible("A ticket with the same answers has just been closed.")
-  expect saved_count(tab, :hdmi) == 2 and warned_of(tab) is not none
+  expect saved_counts(tab, [:hdmi]) == [2] and warned_of(tab) is not none
   tab.click(close_again_button)
-  expect saved_count(tab, :hdmi) == 1
+  expect saved_counts(tab, [:hdmi]) == [1]
 }
 
 test "a closing that's refused for a missing spare isn't remembered" {
-  tab = open_tab(backward_cable)
+  tab = open_tab(needs_an_hdmi_cable)
   tab.store(:local, "cupboard", json.encode(Cupboard.holding([])), is_heard: false)
   tab.click(close_button)
   expect tab.is_visible("One of those spares has just been taken.")
@@ -209,21 +202,21 @@ test "a closing that's refused for a missing spare isn't remembered" {
 }
 
 test "a reset of the stock forgets no closing" {
-  tab = open_tab(backward_cable)
+  tab = open_tab(needs_an_hdmi_cable)
   tab.click(close_button)
   tab.click("Cupboard")
   tab.click("Reset the stock")
   tab.click(confirm_reset)
-  tab.visit(backward_cable)
-  expect saved_count(tab, :hdmi) == 3 and warned_of(tab) is not none
+  tab.visit(needs_an_hdmi_cable)
+  expect saved_counts(tab, [:hdmi]) == [3] and warned_of(tab) is not none
 }
 
 test "closings that can't be read are reported, and the cupboard keeps its counts" {
-  tab = open_tab(backward_cable)
+  tab = open_tab(needs_an_hdmi_cable)
   tab.store(:local, "cupboard", `{"counts":[["hdmi",7]]}`)
   tab.store(:local, "closings", "damaged")
   expect tab.texts(css(".alert"))
     == ["The list of closed tickets couldn't be read, so there's no warning about those."]
   tab.click(close_button)
-  expect saved_count(tab, :hdmi) == 6 and tab.count(css(".alert")) == 0
+  expect saved_counts(tab, [:hdmi]) == [6] and tab.count(css(".alert")) == 0
 }

@@ -6,12 +6,11 @@ import ../rules/cupboard { Cupboard }
 import ../rules/marks { write_marks }
 import ../samples { Sample }
 import ../testing/generators { interview_from, marks_from }
-import ./marking { close_button, saved_counts }
+import ../testing/page {
+  close_button, close_first, close_today, closing_buttons, needs_an_hdmi_cable, saved_counts,
+}
 
 with test_tabs
-
-const close_first = "Close with the first fix"
-pub const close_today = "Close with today's fix"
 
 // Its fix takes the USB-C-to-DisplayPort cable, and leaves a DisplayPort cable over.
 const loose_cable = "/?answers=blank.heron.clerk.1.hdmi.laptop.clerk.2.dp.none.none"
@@ -21,8 +20,6 @@ const frees_an_adapter =
   "/?answers=blank.heron.clerk.2.dp.c_dp_adapter.laptop.1.none&marks=broken-dp"
 
 const cable_adapter_and_dp: List<Part> = [:c_to_dp, :c_dp_adapter, :dp]
-
-fn closing_buttons(tab: BrowserTab) -> List<Text> { tab.texts(css("footer .primary")) }
 
 fn expect_both_fixes(tab: BrowserTab) {
   expect tab.texts(css("#fix h2")) == ["Take one USB-C-to-DisplayPort adapter from the cupboard"]
@@ -70,7 +67,7 @@ fn expect_one_fix(tab: BrowserTab, headline: Str) {
 
 test "a closing that leaves the fix as it was isn't mentioned, and nor is a missing spare" {
   tab = open_tab(loose_cable)
-  open_tab("/?answers=blank.heron.clerk.2.dp_to_hdmi.laptop.none").click(close_button)
+  open_tab(needs_an_hdmi_cable).click(close_button)
   expect_one_fix(tab, "Take one USB-C-to-DisplayPort cable from the cupboard")
   twin = open_tab(loose_cable)
   tab.click("USB-C-to-DisplayPort cable isn't there")
@@ -112,7 +109,7 @@ test "a first fix whose spare has gone is listed, but can't be booked" {
 }
 
 test "a fix that was shown between the first and today's isn't offered" {
-  tab = open_tab("/?answers=blank.heron.clerk.2.dp_to_hdmi.laptop.none")
+  tab = open_tab(needs_an_hdmi_cable)
   type_count(tab, :hdmi, 0)
   expect tab.texts(css("#fix h2")) == ["Take one USB-C-to-DisplayPort cable from the cupboard"]
   type_count(tab, :c_to_dp, 0)

@@ -1,8 +1,7 @@
 import test_tabs { css, open_tab }
 import ../rules/catalog { Part }
 import ../samples { Sample }
-import ./closing { close_today }
-import ./marking { close_button, copy_note, saved_counts }
+import ../testing/page { close_button, close_today, copied_note, needs_an_hdmi_cable, saved_counts }
 
 with test_tabs
 
@@ -21,7 +20,7 @@ test "a fix that needs no parts says which plug to move" {
 }
 
 test "a spare takes the place of a backward cable" {
-  tab = open_tab("/?answers=blank.heron.clerk.2.dp_to_hdmi.laptop.none")
+  tab = open_tab(needs_an_hdmi_cable)
   expect tab.texts(css("#fix h2")) == ["Take one HDMI cable from the cupboard"]
   expect tab.texts(css(".steps li")) == [
     "Take out the DisplayPort-to-HDMI cable.",
@@ -41,8 +40,7 @@ test "what has to be bought is priced and added up" {
   expect tab.texts(css("#fix [data-tone=shop] .flag")) == ["Buy for $139", "Buy for $14"]
   expect tab.texts(css(".parts small"))[..2] == ["Buy for $139", "Buy for $14"]
   expect tab.texts(css(".total strong")) == ["$153"]
-  tab.click("Copy a note for the ticket")
-  note = tab.copied() else panic("nothing was copied")
+  note = copied_note(tab)
   expect note.contains("- Buy: Beacon graphics dock, $139\n- Buy: Premium HDMI cable, $14\n")
 }
 
@@ -147,7 +145,7 @@ test "a sharp screen's splitter comes out too, on the page and in the note" {
     "Plug the USB-C-to-DisplayPort cable into the Heron 14's left USB-C socket.",
   ]
   numbered = List.filled_by(4, at => "{at + 1}. {steps[at]}").join("\n")
-  expect copy_note(tab).ends_with("Fix: Replug what's already on the desk.\n{numbered}")
+  expect copied_note(tab).ends_with("Fix: Replug what's already on the desk.\n{numbered}")
 }
 
 test "two splitters in a row both come out" {
@@ -197,7 +195,7 @@ test "a hub comes out of a dock, and the dock is left where it is with one scree
 }
 
 test "Priya's and Sofia's notes leave their docks with one screen" {
-  expect copy_note(open_tab("/?answers={Sample.shared_dock.answers}")) == """
+  expect copied_note(open_tab("/?answers={Sample.shared_dock.answers}")) == """
     Reported: a blurry screen on a desk with the Heron 14.
     Screen 1 (Draft 27) is sharp at 1440p.
     Screen 2 (Draft 27) drops from 1440p to 1080p.
@@ -207,7 +205,7 @@ test "Priya's and Sofia's notes leave their docks with one screen" {
     1. Unplug the HDMI cable from the Harbor dock's HDMI socket.
     2. Plug the HDMI cable into the Heron 14's HDMI socket.
     """
-  expect copy_note(open_tab("/?answers={Sample.thin_laptop.answers}")) == """
+  expect copied_note(open_tab("/?answers={Sample.thin_laptop.answers}")) == """
     Reported: a copying screen on a desk with the Finch Air.
     Screen 1 (Clerk 24) is sharp at 1080p.
     Screen 2 (Clerk 24) copies screen 1.
@@ -223,7 +221,7 @@ test "Priya's and Sofia's notes leave their docks with one screen" {
 }
 
 test "the other samples' notes are as they should be, word for word" {
-  expect copy_note(open_tab("/?answers={Sample.backward_cable.answers}")) == """
+  expect copied_note(open_tab("/?answers={Sample.backward_cable.answers}")) == """
     Reported: a blank screen on a desk with the Heron 14.
     Screen 1 (Clerk 24) is sharp at 1080p.
     Screen 2 (Clerk 24) stays blank.
@@ -235,7 +233,7 @@ test "the other samples' notes are as they should be, word for word" {
     2. Plug the HDMI cable into the Heron 14's HDMI socket.
     3. Plug the HDMI cable into screen 2's HDMI socket.
     """
-  expect copy_note(open_tab("/?answers={Sample.travel_hub.answers}")) == """
+  expect copied_note(open_tab("/?answers={Sample.travel_hub.answers}")) == """
     Reported: a copying screen on a desk with the Kestrel Pro.
     Screen 1 (Draft 27) is sharp at 1440p.
     Screen 2 (Draft 27) copies screen 1.
@@ -246,7 +244,7 @@ test "the other samples' notes are as they should be, word for word" {
     1. Unplug the HDMI cable #2 from the Pebble travel hub's HDMI 2 socket.
     2. Plug the HDMI cable #2 into the Kestrel Pro's HDMI socket.
     """
-  expect copy_note(open_tab("/?answers={Sample.wrong_lead.answers}")) == """
+  expect copied_note(open_tab("/?answers={Sample.wrong_lead.answers}")) == """
     Reported: a blank screen on a desk with the Osprey 16.
     Screen 1 (Vista 32) stays blank.
     - The USB-C charging cable carries no video. The plug fits, but it's only for power and data.
@@ -259,7 +257,7 @@ test "the other samples' notes are as they should be, word for word" {
     2. Plug the USB-C video cable into the Osprey 16's USB-C socket.
     3. Plug the USB-C video cable into the Anchor Pro dock's USB-C socket.
     """
-  expect copy_note(open_tab("/?answers={Sample.third_screen.answers}")) == """
+  expect copied_note(open_tab("/?answers={Sample.third_screen.answers}")) == """
     Reported: a copying screen on a desk with the Osprey 16.
     Screen 1 (Clerk 24) is sharp at 1080p.
     Screen 2 (Clerk 24) is sharp at 1080p.

@@ -1,6 +1,6 @@
 // Desks with a monitor that can never be sharp on their laptop.
 import test_tabs { BrowserTab, css, open_blank_tab, open_tab }
-import ./marking { close_button, copy_note, saved_counts }
+import ../testing/page { close_button, closing_buttons, copied_note, saved_counts }
 
 with test_tabs
 
@@ -12,7 +12,7 @@ const swap_it = "Nothing in the catalog gets a 4K picture from the Dodo 15 to a 
 
 // The page and the note both give screen 1's size and the advice to swap it, and promise no more.
 fn expect_the_limit_is_told(tab: BrowserTab) {
-  for said in [tab.texts(css("#fix"))[0], copy_note(tab)] {
+  for said in [tab.texts(css("#fix"))[0], copied_note(tab)] {
     expect said.contains(only_1440p) and said.contains(swap_it)
     expect not said.replace(swap_it, "").contains("sharp")
   }
@@ -66,11 +66,11 @@ test "a desk that works at that size is left alone, with nothing to close" {
 test "a desk that's left alone gets a fix once its cable is broken, still at the lower size" {
   tab = open_tab("/?answers=blurry.dodo.vista.3.dp.laptop.none&marks=taken-2.taken-4")
   expect tab.texts(css("#fix h2")) == ["No rewiring would do better"]
-  expect not tab.is_visible("See the fix") and tab.count(css("footer .primary")) == 0
+  expect not tab.is_visible("See the fix") and closing_buttons(tab).is_empty()
   tab.click("DisplayPort cable is broken")
   expect tab.texts(css("#fix h2")) == ["Take one DisplayPort cable from the cupboard"]
   expect_the_limit_is_told(tab)
-  expect copy_note(tab)
+  expect copied_note(tab)
     .contains("\n- From the cupboard: DisplayPort cable #2\n- Throw away: DisplayPort cable\n")
   tab.click(close_button)
   expect saved_counts(tab, [:dp]) == [1]
@@ -79,7 +79,7 @@ test "a desk that's left alone gets a fix once its cable is broken, still at the
 test "two screens that can never be sharp are named in one sentence" {
   tab = open_tab("/?answers=blank.dodo.vista.none.clerk.none.vista.none")
   expect tab.texts(css("#fix h2")) == ["Buy one Spark graphics adapter, for $49"]
-  for said in [tab.texts(css("#fix"))[0], copy_note(tab)] {
+  for said in [tab.texts(css("#fix"))[0], copied_note(tab)] {
     expect said.contains("Screens 1 and 3 get only 1440p, the most that the Dodo 15 can give them.")
   }
 
@@ -101,8 +101,8 @@ test "no size is lowered to make room for other screens" {
     "Even with the Vista 32 at 1440p, the Dodo 15 can't drive all of these monitors together. Do without one, or replace the laptop.",
     "Screens 1, 2 and 3 can get only 1440p, the most that the Dodo 15 can give them. {swap_it}",
   ]
-  expect copy_note(vistas).ends_with("{said[0]}. {said[1]}\n{said[2]}")
-  expect vistas.count(css("footer .primary")) == 0
+  expect copied_note(vistas).ends_with("{said[0]}. {said[1]}\n{said[2]}")
+  expect closing_buttons(vistas).is_empty()
 }
 
 test "nor is it lowered further for a mark" {
@@ -118,8 +118,8 @@ test "nor is it lowered further for a mark" {
 
 test "when the marks rule out every fix, the note still gives the size and what to throw away" {
   tab = open_tab("/?answers=blank.dodo.vista.1.hdmi.laptop.none&marks=broken-hdmi.taken-1.taken-4")
-  expect tab.is_visible("See the fix") and tab.count(css("footer .primary")) == 0
-  lines = copy_note(tab).lines().map(line => Text(line))
+  expect tab.is_visible("See the fix") and closing_buttons(tab).is_empty()
+  lines = copied_note(tab).lines().map(line => Text(line))
   expect lines[lines.size - 3..] == [
     "The marks rule out every fix. Without them, there's one for $0. See whether a dock can go, or a socket can be freed.",
     "Screen 1 can get only 1440p, the most that the Dodo 15 can give it. {swap_it}",

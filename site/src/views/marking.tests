@@ -1,33 +1,20 @@
-import json
 import test_tabs { BrowserTab, css, open_blank_tab, open_tab }
 import ../rules/catalog { Part }
-import ../rules/cupboard { Cupboard }
 import ../samples { Sample }
+import ../testing/page { close_button, copied_note, saved_counts }
 
 with test_tabs
 
-pub const close_button = "It's fixed, so update the cupboard"
 const fine_wiring = "/?answers=blank.heron.clerk.1.hdmi.laptop.none"
 const slow_dock = "/?answers=blurry.heron.vista.3.dp.harbor.laptop.1.clerk.1.hdmi.harbor.none"
 const charging_lead = "/?answers=blank.heron.vista.3.dp.anchor.2.charging.laptop.2.none"
 
-pub fn saved_counts(tab: BrowserTab, parts: [Part]) -> List<Int> {
-  saved = tab.stored(:local, "cupboard") else panic("nothing was saved")
-  cupboard = json.try_decode<Cupboard>(saved) else panic("it can't be read")
-  parts.map(part => Int(cupboard.count(part)))
-}
-
 fn ticked(tab: BrowserTab) -> List<Text> { tab.texts(css("#marks label:has(:checked)")) }
-
-pub fn copy_note(tab: BrowserTab) -> Text {
-  tab.click("Copy a note for the ticket")
-  tab.copied() else panic("nothing was copied")
-}
 
 // What the page says that the marks cost. The note has to say the same.
 fn cost_of_marks(tab: BrowserTab) -> List<Text> {
   said = tab.texts(css("#fix .alert"))
-  note = copy_note(tab)
+  note = copied_note(tab)
   expect note.lines().filter(line => line.contains("the marks")).join("\n") == said.join("\n")
   said
 }
@@ -143,7 +130,7 @@ test "marks that rule out every fix are blamed, and the laptop isn't" {
   why = "Without them, there's one for $0. See whether a dock can go, or a socket can be freed."
   for _ in 0..2 {
     expect tab.texts(css("#fix :is(h2, .why)")) == ["The marks rule out every fix", why]
-    expect copy_note(tab).lines().last() == "The marks rule out every fix. {why}"
+    expect copied_note(tab).lines().last() == "The marks rule out every fix. {why}"
     expect not tab.is_visible(close_button)
     tab.reload()
   }
@@ -159,7 +146,7 @@ test "they aren't blamed if there's no fix without them either" {
   expect tab.texts(css("#fix")) == fix
   expect tab.has_text(css("#fix"), "Nothing in the catalog gets a 4K picture from the Dodo 15")
   tab.click("HDMI cable is broken")
-  expect copy_note(tab).ends_with("or replace the laptop.\n- Throw away: HDMI cable")
+  expect copied_note(tab).ends_with("or replace the laptop.\n- Throw away: HDMI cable")
 }
 
 test "a dock that has to stay can cost money, and the warning about closing disregards marks" {
@@ -214,7 +201,7 @@ test "the note lists every mark, what's thrown away, and what the marks cost" {
   tab = open_tab(
     "/?answers=blank.osprey.vista.3.dp.harbor.laptop.none&marks=stays-harbor.broken-dp.taken-4"
   )
-  expect copy_note(tab) == """
+  expect copied_note(tab) == """
     Reported: a blank screen on a desk with the Osprey 16.
     Marked: Harbor dock has to stay.
     Marked: DisplayPort cable is broken.

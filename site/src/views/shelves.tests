@@ -2,12 +2,11 @@ import json
 import random
 import test_tabs { BrowserTab, becomes_true, css, open_tab, role, wait }
 import ../rules/cupboard { Cupboard }
-import ./marking { saved_counts }
+import ../testing/page {
+  close_button, closing_buttons, confirm_reset, needs_an_hdmi_cable, saved_counts,
+}
 
 with test_tabs
-
-pub const confirm_reset = "Replace every count"
-const backward_cable = "/?answers=blank.heron.clerk.2.dp_to_hdmi.laptop.none"
 
 test "a part's row gives its rate, its price and its stock" {
   tab = open_tab("/")
@@ -51,7 +50,7 @@ test "a count that isn't a whole number of parts is refused" {
 }
 
 test "as spares turn out to be missing, the fix moves on to others, and only then to the shop" {
-  tab = open_tab(backward_cable)
+  tab = open_tab(needs_an_hdmi_cable)
   tab.click("HDMI cable isn't there")
   expect tab.texts(css("#fix h2")) == ["Take one USB-C-to-DisplayPort cable from the cupboard"]
   tab.click("USB-C-to-DisplayPort cable isn't there")
@@ -59,7 +58,7 @@ test "as spares turn out to be missing, the fix moves on to others, and only the
 }
 
 test "marking a spare as missing can be undone" {
-  tab = open_tab(backward_cable)
+  tab = open_tab(needs_an_hdmi_cable)
   tab.click("HDMI cable isn't there")
   expect tab.texts(css(".top .badge")) == ["17"]
   tab.click("Undo")
@@ -81,7 +80,7 @@ test "when the first of two like spares is missing, both are written off" {
   expect tab.is_visible("HDMI cable: 0 in the cupboard.")
     and tab.texts(css(".top .badge")) == ["17"]
   expect tab.texts(css("#fix h2")) == ["Buy 2 parts, for $16"]
-  expect tab.count(css("footer .primary")) == 1
+  expect closing_buttons(tab).size == 1
 }
 
 test "a fix follows the stock that another tab enters" {
@@ -95,7 +94,7 @@ test "a fix follows the stock that another tab enters" {
 }
 
 test "absurdly large counts don't break the page" {
-  tab = open_tab(backward_cable)
+  tab = open_tab(needs_an_hdmi_cable)
   var cupboard = Cupboard.usual()
   for part in [Part.hdmi, :thin_hdmi] { cupboard.set(part, 72057594037927936) }
   tab.store(:local, "cupboard", json.encode(cupboard))
@@ -119,7 +118,7 @@ test "undoing a reset keeps a count that another tab has entered since" {
 }
 
 test "undoing a missing spare keeps a count that has been entered since" {
-  tab = open_tab(backward_cable)
+  tab = open_tab(needs_an_hdmi_cable)
   tab.click("HDMI cable isn't there")
   tab.click("Cupboard")
   tab.type("HDMI cable in stock", "12")
@@ -149,14 +148,14 @@ test "a typed count is kept, however the cupboard is closed" {
 
 test "parts can be put in, whatever count was typed" {
   set_time_limit(120s)
-  tab = open_tab(backward_cable)
+  tab = open_tab(needs_an_hdmi_cable)
   tab.click("Cupboard")
   typed = each(0, 1_000_000, 1_000_001, 2.pow(53), 2.pow(56) - 1, 2.pow(56), Int.max_value())
   tab.type("DisplayPort-to-HDMI cable in stock", "{typed}")
   tab.press("enter")
   tab.click("One more DisplayPort-to-HDMI cable")
   tab.click("Close")
-  tab.click("It's fixed, so update the cupboard")
+  tab.click(close_button)
   expect tab.is_visible("Ticket closed: 1 out of the cupboard, 1 in.")
 }
 

@@ -1,5 +1,6 @@
 import test_tabs { css, open_tab }
 import ../samples { Sample }
+import ../testing/page { copied_note, needs_an_hdmi_cable }
 
 with test_tabs
 
@@ -38,7 +39,7 @@ test "a copy is drawn with the first screen's picture and strand" {
 }
 
 test "a backward cable is named, and no picture is drawn through it" {
-  tab = open_tab("/?answers=blank.heron.clerk.2.dp_to_hdmi.laptop.none")
+  tab = open_tab(needs_an_hdmi_cable)
   expect tab.texts(css("h1")) == ["The DisplayPort-to-HDMI cable is the wrong way round"]
   expect tab.has_text(
     css(".findings"),
@@ -126,8 +127,7 @@ test "a dock that's out of pictures is said to be, beside its other fault" {
     "The Harbor dock passes only 2 pictures.",
   ]
   expect tab.texts(css(".findings li:nth-child(3) h3 ~ p b")) == also_in_the_way
-  tab.click("Copy a note for the ticket")
-  note = tab.copied() else panic("nothing was copied")
+  note = copied_note(tab)
   expect also_in_the_way.all(sentence => note.contains("\n- {sentence}"))
 }
 
