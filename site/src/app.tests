@@ -65,7 +65,7 @@ test "any traced desk is drawn whole, and its fix has no link in the red" {
   expect_no_soft_screen_but_the_dodos_vistas(tab, desk)
 }
 
-test "so is one with marks, and its fix draws each dock that has to stay" {
+test "any marked desk's fix has no link in the red, and draws each dock that has to stay" {
   set_time_limit(120s)
   seed = u16(each(0..40))
   interview = interview_from(seed)

@@ -162,7 +162,7 @@ test "the same wiring with another complaint gets no warning about closing twice
   expect warned_of(tab) is none
 }
 
-test "the date is that of the latest closing, where the reader is" {
+test "the warning about closing twice gives the latest date, in the reader's time zone" {
   tab = open_blank_tab()
   tab.set_time_zone("Pacific/Honolulu")
   tab.visit(needs_an_hdmi_cable)

@@ -102,7 +102,7 @@ test "each picture and each piece that's named agree with a slow diagnosis" (see
   expect diagnose(desk) == diagnose_by_ledger(desk)
 }
 
-test "they agree on 2,000 crowded desks, among which are the hard cases" {
+test "the diagnosis agrees with the slow one on 2,000 crowded desks, which have the hard cases" {
   set_time_limit(120s)
   var seen = List<Finding>()
   for seed in 0..2000 {
@@ -168,7 +168,7 @@ test "a screen behind a broken piece is blank, and leaves its bandwidth to the n
   expect findings[1].limits.is_empty()
 }
 
-test "it leaves its picture too, so the next is no longer a copy" {
+test "a screen behind a broken piece leaves its picture to the next, which is no longer a copy" {
   findings = marked(docked(:finch, "rear USB-C", :clerk, :clerk), "broken-dp")
   expect findings.map(it => it.showing) == [:nothing, :own(:full_hd)]
 }

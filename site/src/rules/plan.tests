@@ -47,7 +47,7 @@ test "an arrangement that leaves a screen out is no answer" {
   expect Job(present, Cupboard.usual()).cheapest([by_hdmi()]) is none
 }
 
-test "nor is one for another laptop, or another monitor" {
+test "an arrangement for another laptop, or another monitor, is no answer" {
   job = Job(starved(), Cupboard.usual())
   expect job.plan(one_screen(:heron, "HDMI", [via(:hdmi)], :clerk, "HDMI")) is none
   expect job.plan(one_screen(:osprey, "HDMI", [via(:hdmi)], :draft, "HDMI")) is none

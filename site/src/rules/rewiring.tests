@@ -51,7 +51,7 @@ test "the steps lead to the advised desk, use no port that's taken, and redo no 
   follow_the_steps(Job(desk_from(seed), Cupboard.usual()))
 }
 
-test "so do those for 300 desks with a cable in a backward adapter" {
+test "the steps lead to the advised desk, on 300 desks with a cable in a backward adapter" {
   set_time_limit(120s)
   var left = 300
   for seed in 0..=u16.max_value() {
@@ -69,7 +69,7 @@ test "so do those for 300 desks with a cable in a backward adapter" {
   expect left == 0
 }
 
-test "so do those for 300 desks with marks" {
+test "the steps lead to the advised desk, on 300 desks with marks" {
   set_time_limit(120s)
   for seed in 0..300 {
     follow_the_steps(marked_job(u16(seed), crowded_desk(u16(seed)), Cupboard.usual()))

@@ -95,7 +95,7 @@ test "the search finds the cheapest wiring of the existing parts, if there is on
   expect job.cheapest(search(job, :existing_parts))?.cost == lowest_cost(job)
 }
 
-test "it does so on desks with docks, hubs and twins, where it skips the most" {
+test "the search finds the cheapest wiring among docks, hubs and twins, where it skips the most" {
   set_time_limit(480s)
   for seed in 0..400 {
     for present in [tangled_desk(u16(seed), 3), crowded_desk(u16(seed))] {
@@ -107,7 +107,7 @@ test "it does so on desks with docks, hubs and twins, where it skips the most" {
   }
 }
 
-test "it does so with marks, and with docks that are left with no screen" {
+test "the search finds the cheapest wiring with marks, and with docks that are left with no screen" {
   set_time_limit(480s)
   var parked = List<List<Link>>()
   for seed in 0..600 {
@@ -238,7 +238,7 @@ test "however tangled a desk is, the search is soon done" {
   }
 }
 
-test "and so it is with marks" {
+test "however tangled a desk with marks is, the search is soon done" {
   var fixed = 0
   for seed in 0..300 {
     cupboard = if seed % 3 == 0 { Cupboard.holding([]) } else { Cupboard.usual() }

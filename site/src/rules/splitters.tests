@@ -38,7 +38,7 @@ test "the parts that come out are just those whose neighbors always fit each oth
   }
 }
 
-test "a wiring that works still does, and gains no piece" {
+test "a wiring that works still does without its lone splitters, and gains no piece" {
   set_time_limit(120s)
   var changed = 0
   for seed in 0..1000 {

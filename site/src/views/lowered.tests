@@ -38,7 +38,7 @@ test "a blank screen is mended, though the one beside it can never be sharp" {
   expect saved_counts(tab, [:hdmi, :dp_to_hdmi]) == [2, 2]
 }
 
-test "with an empty cupboard, its cable is bought" {
+test "with an empty cupboard, a cable is bought for the screen beside one that can never be sharp" {
   tab = open_blank_tab()
   tab.store(:local, "cupboard", `{"counts":[]}`)
   tab.visit(vista_and_blank_clerk)
@@ -56,7 +56,7 @@ test "a blank screen that can never be sharp is mended at the largest size that 
   expect_the_limit_is_told(tab)
 }
 
-test "a desk that works at that size is left alone, with nothing to close" {
+test "a desk that works at its planned sizes is left alone, with nothing to close" {
   tab = open_tab("/?answers=blurry.dodo.vista.3.dp.laptop.none")
   expect tab.texts(css("#fix h2")) == ["No rewiring would do better"]
   expect tab.count(css(".steps, footer .primary")) == 0
@@ -105,7 +105,7 @@ test "no size is lowered to make room for other screens" {
   expect closing_buttons(vistas).is_empty()
 }
 
-test "nor is it lowered further for a mark" {
+test "a planned size isn't lowered further for a mark" {
   tab = open_tab("/?answers=blurry.dodo.vista.1.hdmi.laptop.none")
   tab.click("DisplayPort socket is taken")
   expect tab.texts(css("#fix h2")) == ["Buy one Spark graphics adapter, for $49"]

@@ -47,7 +47,7 @@ test "a broken cable is the limit, is replaced, and never reaches the cupboard" 
   expect tab.address() == "{fine_wiring}&marks=broken-hdmi"
 }
 
-test "with an empty cupboard, its replacement is bought" {
+test "with an empty cupboard, a broken cable's replacement is bought" {
   tab = open_blank_tab()
   tab.store(:local, "cupboard", `{"counts":[]}`)
   tab.visit("{fine_wiring}&marks=broken-hdmi")
@@ -139,7 +139,7 @@ test "marks that rule out every fix are blamed, and the laptop isn't" {
   expect tab.texts(css("#fix")) == fix and tab.is_visible(close_button)
 }
 
-test "they aren't blamed if there's no fix without them either" {
+test "the marks aren't blamed if there's no fix without them either" {
   tab = open_tab("/?answers=blurry.dodo.vista.1.hdmi.laptop.vista.none.vista.none")
   fix = tab.texts(css("#fix"))
   tab.click("DisplayPort socket is taken")
