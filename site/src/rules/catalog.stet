@@ -70,35 +70,46 @@ pub fn Monitor.ports(self) -> List<Port> {
 // data, so it needs neither a video port nor the laptop's graphics chip.
 pub type Kind = cable | adapter | dock | graphics
 
+// What the rules make of a part, beyond its kind and its ports.
+pub type Role =
+  | plain
+  // A dock that may hold a keyboard, say, and so can be marked to stay.
+  | can_stay
+  // A USB-C cable, which can join a dock that has no lead of its own to the laptop.
+  | dock_lead
+  // A splitter or hub, which comes out if it's left with one screen. The Pebble isn't one, since
+  // what's plugged into it wouldn't fit the socket that it's in.
+  | only_splits
+
 pub type Dollars = Int where 1 <= it <= 1000
 
 // `mark` is how someone who is holding the part can tell it from the others.
-pub table Part     | title: Str                     | kind: Kind | price: Dollars | mark: Str {
-  thin_hdmi        | "Thin HDMI cable"              | :cable     | 5              | "Marked Standard"
-  hdmi             | "HDMI cable"                   | :cable     | 8              | "Marked High Speed"
-  premium_hdmi     | "Premium HDMI cable"           | :cable     | 14             | "Braided, marked Premium"
-  dp               | "DisplayPort cable"            | :cable     | 11             | "Both plugs have a latch"
-  charging         | "USB-C charging cable"         | :cable     | 7              | "Thin and white"
-  usb_c            | "USB-C video cable"            | :cable     | 24             | "Thick, with a screen symbol"
-  dvi              | "DVI cable"                    | :cable     | 9              | "White plugs"
-  vga              | "VGA cable"                    | :cable     | 6              | "Blue plugs"
-  hdmi_dvi         | "HDMI–DVI cable"               | :cable     | 10             | "One white plug"
-  mini_dp          | "Mini DisplayPort cable"       | :cable     | 13             | "One small plug"
-  dp_to_hdmi       | "DisplayPort-to-HDMI cable"    | :cable     | 12             | "Plain, with slim plugs"
-  hdmi_to_dp       | "HDMI-to-DisplayPort cable"    | :cable     | 34             | "Bulky plug, marked Active"
-  c_to_hdmi        | "USB-C-to-HDMI cable"          | :cable     | 22             | "Metal plugs"
-  c_to_dp          | "USB-C-to-DisplayPort cable"   | :cable     | 19             | "Metal plugs"
-  c_hdmi_adapter   | "USB-C-to-HDMI adapter"        | :adapter   | 15             | "On a short lead"
-  c_dp_adapter     | "USB-C-to-DisplayPort adapter" | :adapter   | 17             | "On a short lead"
-  dp_hdmi_adapter  | "DisplayPort-to-HDMI adapter"  | :adapter   | 7              | "Its plug has a latch"
-  hdmi_vga_adapter | "HDMI-to-VGA adapter"          | :adapter   | 9              | "Has a blue socket"
-  splitter         | "HDMI splitter"                | :dock      | 13             | "Marked 1 in, 2 out"
-  dp_hub           | "DisplayPort hub"              | :dock      | 45             | "Marked Multi-Stream"
-  pebble           | "Pebble travel hub"            | :dock      | 29             | "Fits in a pocket"
-  harbor           | "Harbor dock"                  | :dock      | 89             | "Its lead is fixed on"
-  anchor           | "Anchor Pro dock"              | :dock      | 179            | "Its lead comes out"
-  spark            | "Spark graphics adapter"       | :graphics  | 49             | "Has a blue light"
-  beacon           | "Beacon graphics dock"         | :graphics  | 139            | "Has a blue light"
+pub table Part     | title: Str                     | kind: Kind | role: Role   | price: Dollars | mark: Str {
+  thin_hdmi        | "Thin HDMI cable"              | :cable     | :plain       | 5              | "Marked Standard"
+  hdmi             | "HDMI cable"                   | :cable     | :plain       | 8              | "Marked High Speed"
+  premium_hdmi     | "Premium HDMI cable"           | :cable     | :plain       | 14             | "Braided, marked Premium"
+  dp               | "DisplayPort cable"            | :cable     | :plain       | 11             | "Both plugs have a latch"
+  charging         | "USB-C charging cable"         | :cable     | :dock_lead   | 7              | "Thin and white"
+  usb_c            | "USB-C video cable"            | :cable     | :dock_lead   | 24             | "Thick, with a screen symbol"
+  dvi              | "DVI cable"                    | :cable     | :plain       | 9              | "White plugs"
+  vga              | "VGA cable"                    | :cable     | :plain       | 6              | "Blue plugs"
+  hdmi_dvi         | "HDMI–DVI cable"               | :cable     | :plain       | 10             | "One white plug"
+  mini_dp          | "Mini DisplayPort cable"       | :cable     | :plain       | 13             | "One small plug"
+  dp_to_hdmi       | "DisplayPort-to-HDMI cable"    | :cable     | :plain       | 12             | "Plain, with slim plugs"
+  hdmi_to_dp       | "HDMI-to-DisplayPort cable"    | :cable     | :plain       | 34             | "Bulky plug, marked Active"
+  c_to_hdmi        | "USB-C-to-HDMI cable"          | :cable     | :plain       | 22             | "Metal plugs"
+  c_to_dp          | "USB-C-to-DisplayPort cable"   | :cable     | :plain       | 19             | "Metal plugs"
+  c_hdmi_adapter   | "USB-C-to-HDMI adapter"        | :adapter   | :plain       | 15             | "On a short lead"
+  c_dp_adapter     | "USB-C-to-DisplayPort adapter" | :adapter   | :plain       | 17             | "On a short lead"
+  dp_hdmi_adapter  | "DisplayPort-to-HDMI adapter"  | :adapter   | :plain       | 7              | "Its plug has a latch"
+  hdmi_vga_adapter | "HDMI-to-VGA adapter"          | :adapter   | :plain       | 9              | "Has a blue socket"
+  splitter         | "HDMI splitter"                | :dock      | :only_splits | 13             | "Marked 1 in, 2 out"
+  dp_hub           | "DisplayPort hub"              | :dock      | :only_splits | 45             | "Marked Multi-Stream"
+  pebble           | "Pebble travel hub"            | :dock      | :can_stay    | 29             | "Fits in a pocket"
+  harbor           | "Harbor dock"                  | :dock      | :can_stay    | 89             | "Its lead is fixed on"
+  anchor           | "Anchor Pro dock"              | :dock      | :can_stay    | 179            | "Its lead comes out"
+  spark            | "Spark graphics adapter"       | :graphics  | :plain       | 49             | "Has a blue light"
+  beacon           | "Beacon graphics dock"         | :graphics  | :can_stay    | 139            | "Has a blue light"
 }
 
 pub Part is Json

@@ -6,6 +6,8 @@ import ./desk { Desk, Device, Jack, Link, Piece, a_piece_has_a_link }
 // `taken` has one of the laptop's sockets.
 pub type Mark = broken(Piece) | stays(Piece) | taken(Jack)
 
+// The claims name the docks and cables themselves, so that a slip in the catalog's roles can't
+// change the rule too.
 pub spec fn fits(desk: Desk, mark: Mark) -> Bool {
   match mark {
     :broken(piece) => desk.pieces().has(piece)
@@ -20,7 +22,7 @@ pub fn offered(desk: Desk) -> List<Mark> {
   claim every mark: Mark { result.has(mark) == fits(desk, mark) }
 
   pieces = desk.pieces()
-  docks = pieces.filter(piece => piece.part is :pebble | :harbor | :anchor | :beacon)
+  docks = pieces.filter(piece => piece.part.role == :can_stay)
   sockets = Device.laptop(desk.laptop).jacks().filter(jack => not desk.is_in_use(jack))
 
   pieces.map(piece => Mark.broken(piece))
@@ -104,7 +106,7 @@ pub fn are_respected(marks: [Mark], desk: Desk) -> Bool {
 
 fn leads_to(device: Device, dock: Piece, links: [Link]) -> Bool {
   if device == :piece(dock) { return true }
-  is_cable = device is :piece(piece) and piece.part is :charging | :usb_c
+  is_cable = device is :piece(piece) and piece.part.role == :dock_lead
   is_cable and links.any(link => link.from.device == device and link.to.device == :piece(dock))
 }
 

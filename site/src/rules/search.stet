@@ -10,6 +10,8 @@ import ./ports { Port }
 import ./sizes { need_on, planned_size }
 import ./splitters { has_no_lone_splitter, without_lone_splitters }
 
+const dock_leads = Part.all.filter(part => part.role == :dock_lead)
+
 pub type Scope = existing_parts | whole_catalog
 
 // Returns the arrangements that looked cheapest when they were found, if any were.
@@ -148,7 +150,7 @@ fn Search.seat_next_dock(edit self, cost: Cost) {
       continue
     }
 
-    for cable in @unused(:charging) + @unused(:usb_c) {
+    for cable in dock_leads.flat_map(part => @unused(part)) {
       ends = Device.piece(cable).jacks()
       chain = [Link { from: socket, to: ends[0] }, Link { from: ends[1], to: inlet }]
       @try_seat([cable, dock], chain, cost)

@@ -15,15 +15,11 @@ pub spec fn has_no_lone_splitter(desk: Desk) -> Bool {
   every device: Device { not has_nothing_to_split(desk, device) }
 }
 
-// The Pebble isn't one of these, since what's plugged into it wouldn't fit the socket that it's in.
-fn only_splits(device: Device) -> Bool {
-  device is :piece(piece) and piece.part is :splitter | :dp_hub
-}
-
 fn is_lone_splitter(desk: Desk, device: Device) -> Bool {
   claim result == has_nothing_to_split(desk, device)
 
-  only_splits(device)
+  device is :piece(piece)
+    and piece.part.role == :only_splits
     and desk.screens.count(screen => screen.chain.any(link => link.from.device == device)) == 1
 }
 

@@ -2,7 +2,6 @@ import ../testing/generators { crowded_desk, tangled_desk }
 import ../testing/wiring { one_screen, via, wire }
 import ./arrangement { Arrangement }
 import ./catalog { Part }
-import ./desk { Piece }
 
 test "a hub and a row of splitters all come out, and the adapter between them stays" {
   hops = [
@@ -34,7 +33,7 @@ test "a dock stays with one screen, and so does the Pebble" {
 test "the parts that come out are just those whose neighbors always fit each other" {
   for part in Part.all {
     ports = part.ports()
-    expect only_splits(:piece(Piece { part })) == ports[1..].all(port => port.fits(ports[0]))
+    expect (part.role == :only_splits) == ports[1..].all(port => port.fits(ports[0]))
   }
 }
 
