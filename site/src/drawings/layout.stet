@@ -75,7 +75,7 @@ fn place(desk: Desk, device: Device, order: [Int], last: Int) -> Node {
     screen = desk.screens[number]
     at = position(screen, device) else continue
     column = min(column, last - (screen.chain.size - at))
-    is_turned = screen.chain[at].from.index == 0
+    is_turned = screen.chain[at].from.is_inlet()
     lanes.push(lane)
   }
 

@@ -114,7 +114,12 @@ pub table Part     | title: Str                     | kind: Kind | role: Role   
 
 pub Part is Json
 
-// A part's first port is the one that's meant to face the laptop.
+// A part's first port is its inlet, which is meant to face the laptop. The rest are its outlets.
+pub const inlet_index = 0
+
+pub fn Part.inlet(self) -> Port { @ports()[inlet_index] }
+pub fn Part.outlets(self) -> List<Port> { @ports()[inlet_index + 1..] }
+
 pub fn Part.ports(self) -> List<Port> {
   match self {
     :thin_hdmi => two_way(:hdmi, :hdmi, 18)

@@ -37,17 +37,16 @@ test "the sockets of one device can be told apart by their labels" {
 // This is what notices a new part that has been given no role.
 test "every USB-C box with several outputs can stay, and every USB-C cable can be a dock's lead" {
   for part in Part.all {
-    ends = part.ports()
-    expect (part.role == :can_stay) == (ends.size > 2 and ends[0].shape == :usb_c)
+    expect (part.role == :can_stay) == (part.outlets().size > 1 and part.inlet().shape == :usb_c)
     expect (part.role == :dock_lead)
-      == ends.all(end => end.shape == :usb_c and end.fitting == :plug)
+      == part.ports().all(end => end.shape == :usb_c and end.fitting == :plug)
   }
 }
 
 // The search and the rule about a link's rate both count on this.
 test "USB graphics fits no socket but a laptop's" {
-  sockets = Part.all.flat_map(part => part.ports()[1..])
+  sockets = Part.all.flat_map(part => part.outlets())
   for part in Part.all.filter(it => it.kind == :graphics) {
-    expect not sockets.any(socket => socket.fits(part.ports()[0]))
+    expect not sockets.any(socket => socket.fits(part.inlet()))
   }
 }

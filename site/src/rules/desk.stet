@@ -1,5 +1,5 @@
 // What is plugged into what. A Desk can describe any wiring, including one that doesn't work.
-import ./catalog { Laptop, Monitor, Part }
+import ./catalog { Laptop, Monitor, Part, inlet_index }
 import ./ports { Port }
 
 pub const max_screens = 3
@@ -18,6 +18,9 @@ pub fn Piece.name(self) -> Text {
 pub fn Piece.word(self) -> Text {
   if @serial == 0 { @part.name } else { "{@part.name}-{@serial + 1}" }
 }
+
+pub fn Piece.inlet(self) -> Jack { Jack { device: :piece(self), index: inlet_index } }
+pub fn Piece.outlets(self) -> List<Jack> { Device.piece(self).jacks()[inlet_index + 1..] }
 
 // A screen's number is its place on the desk, counting from 0.
 pub type Device = laptop(Laptop) | piece(Piece) | screen(number: Int, monitor: Monitor)
@@ -81,14 +84,18 @@ pub fn Jack.port(self) -> read Port {
   @device.ports()[@index]
 }
 
+pub fn Jack.is_inlet(self) -> Bool { @device is :piece(_) and @index == inlet_index }
+
 // The port by which a picture enters this piece, if it leaves by this one.
 pub fn Jack.upstream_end(self) -> Jack {
-  Jack { device: @device, index: if @index == 0 { 1 } else { 0 } }
+  Jack { device: @device, index: if @is_inlet() { inlet_index + 1 } else { inlet_index } }
 }
 
 // Whether this is the end of a cable whose two ends are alike, by which no picture need ever enter,
 // since turning the cable round would change nothing.
-pub fn Jack.is_twin_end(self) -> Bool { @index == 1 and @port() == @device.ports()[0] }
+pub fn Jack.is_twin_end(self) -> Bool {
+  @device is :piece(piece) and not @is_inlet() and @port() == piece.inlet().port()
+}
 
 // A plug in a socket. `from` is the side that's nearer to the laptop.
 pub data Link { from: Jack, to: Jack }

@@ -80,10 +80,9 @@ pub fn Interview.choices(self) -> List<Answer> {
   }
 }
 
-// Whether this piece, as the answer to the present question, would face the screen by its first
-// port.
+// Whether this piece, as the answer to the present question, would face the screen by its inlet.
 pub fn Interview.would_turn(self, piece: Piece) -> Bool {
-  @question is :next_device(open) and @mates_on(:piece(piece), open).any(jack => jack.index == 0)
+  @question is :next_device(open) and @mates_on(:piece(piece), open).any(jack => jack.is_inlet())
 }
 
 fn monitors() -> List<Answer> { Monitor.all.map(monitor => Answer.monitor(monitor)) }
@@ -159,13 +158,13 @@ fn pieces_up_to(device: Device, desk: Desk) -> Int {
   desk.chain_to(device).count(link => link.from.device is :piece(_)) + Int(device is :piece(_))
 }
 
-fn Interview.new_piece(self, part: Part) -> Device {
-  :piece(Piece { part, serial: @desk.pieces().count(piece => piece.part == part) })
+fn Interview.new_piece(self, part: Part) -> Piece {
+  Piece { part, serial: @desk.pieces().count(piece => piece.part == part) }
 }
 
 // The ports by which a piece may face the screen. People do plug cables and adapters in backward,
 // so those may be either way round.
-fn exits(device: Device) -> List<Jack> {
-  jacks = device.jacks()
-  if device.has_branches() or jacks[1].is_twin_end() { jacks[1..] } else { jacks }
+fn exits(piece: Piece) -> List<Jack> {
+  outlets = piece.outlets()
+  if outlets is [only] and not only.is_twin_end() { [piece.inlet(), only] } else { outlets }
 }

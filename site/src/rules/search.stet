@@ -94,7 +94,7 @@ fn graphics_outlays(job: Job) -> List<Cost> {
   sent = free.sum(jack => if jack.port().rate > 0 { jack.port().pictures } else { 0 })
   if job.present.screens.size <= min(laptop.pictures, sent) { return [Cost {}] }
   fitting = Part.all.filter(part => {
-    part.kind == :graphics and free.any(jack => jack.port().fits(part.ports()[0]))
+    part.kind == :graphics and free.any(jack => jack.port().fits(part.inlet()))
   })
 
   fitting.map(part => with_part(job, Cost {}, part, 0))
@@ -142,7 +142,7 @@ fn Search.try_every_wiring(edit self) { @seat_next_dock(Cost {}) }
 
 fn Search.seat_next_dock(edit self, cost: Cost) {
   dock = @setup.staying.get(@desk.parked.size) else return @wire_next_screen(cost)
-  inlet = Jack { device: :piece(dock), index: 0 }
+  inlet = dock.inlet()
   for socket in @free_outputs() {
     if socket.port().shape != :usb_c { continue }
     if socket.port().fits(inlet.port()) {
@@ -151,8 +151,10 @@ fn Search.seat_next_dock(edit self, cost: Cost) {
     }
 
     for cable in dock_leads.flat_map(part => @unused(part)) {
-      ends = Device.piece(cable).jacks()
-      chain = [Link { from: socket, to: ends[0] }, Link { from: ends[1], to: inlet }]
+      chain = [
+        Link { from: socket, to: cable.inlet() },
+        Link { from: cable.outlets()[0], to: inlet },
+      ]
       @try_seat([cable, dock], chain, cost)
     }
   }

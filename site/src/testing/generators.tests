@@ -75,17 +75,16 @@ fn next_crowded_screen(desk: Desk, edit rng: random.Rng) -> Screen? {
     }
 
     if chain.size >= max_pieces { return none }
-    fitting = Part.all.filter(part => part.ports()[0].fits(open.port()))
+    fitting = Part.all.filter(part => part.inlet().fits(open.port()))
     docks = fitting.filter(part => part.ports().size > 2)
     part = try pick(
       if docks.is_empty() or rng.below(chain.size + 2) > 0 { fitting } else { docks },
       edit rng,
     )
     piece = Piece { part, serial: used.count(it => it.part == part) }
-    jacks = Device.piece(piece).jacks()
     used.push(piece)
-    chain.push(Link { from: open, to: jacks[0] })
-    open = try pick(jacks[1..], edit rng)
+    chain.push(Link { from: open, to: piece.inlet() })
+    open = try pick(piece.outlets(), edit rng)
   }
 }
 
@@ -112,15 +111,14 @@ fn next_tangled_screen(desk: Desk, most_boxes: Int, edit rng: random.Rng) -> Scr
     has_room = chain.size < max_pieces - 1 and used.count(it => is_box(it.part)) < most_boxes
     wants_box = has_room and rng.below(6) > 0
     fitting = Part.all.filter(part => {
-      is_box(part) == wants_box and (open.map(jack => part.ports()[0].fits(jack.port())) else true)
+      is_box(part) == wants_box and (open.map(jack => part.inlet().fits(jack.port())) else true)
     })
 
     part = try pick(fitting, edit rng)
     piece = Piece { part, serial: used.count(it => it.part == part) }
-    jacks = Device.piece(piece).jacks()
     used.push(piece)
-    if open is some(from) { chain.push(Link { from, to: jacks[0] }) }
-    exit = try pick(jacks[1..], edit rng)
+    if open is some(from) { chain.push(Link { from, to: piece.inlet() }) }
+    exit = try pick(piece.outlets(), edit rng)
     open = exit
     if wants_box { continue }
 

@@ -8,12 +8,12 @@ import ../rules/catalog { Part }
 import ../rules/ports { gigabits }
 import ../stock
 
-// `rate` and `pictures` are those of the port that faces the laptop. `count` is only for sorting.
+// `rate` and `pictures` are those of the part's inlet. `count` is only for sorting.
 data Row { part: Part, title: Text, rate: Int, pictures: Int, price: Int, count: Size }
 Row is fields.Fields
 
 fn row_for(part: Part, count: Size) -> Row {
-  inlet = part.ports()[0]
+  inlet = part.inlet()
   Row {
     part,
     title: part.title,
@@ -99,7 +99,7 @@ fn habit(row: Row) -> Text {
   match row.part.kind {
     :dock => "Passes {pictures}"
     :graphics => "Draws {pictures} from USB data"
-    :cable | :adapter => if row.part.ports()[0].flow == :either {
+    :cable | :adapter => if row.part.inlet().flow == :either {
       "Works either way round"
     } else {
       "One-way"

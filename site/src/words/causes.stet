@@ -36,7 +36,7 @@ fn too_slow(jack: Jack, wanted: [Resolution]) -> Text {
 
 // A whole part is blamed, unless another socket of the same device might do better.
 fn culprit(jack: Jack) -> Text {
-  is_whole_part = jack.device is :piece(_) and (jack.index == 0 or not jack.device.has_branches())
+  is_whole_part = jack.is_inlet() or (jack.device is :piece(_) and not jack.device.has_branches())
   if is_whole_part { the(jack.device) } else { full_name(jack) }
 }
 
