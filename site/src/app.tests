@@ -3,9 +3,36 @@ import ./rules/desk { Desk }
 import ./rules/marks { write_marks }
 import ./samples { Sample }
 import ./testing/generators { interview_from, marks_from }
-import ./testing/page { close_button }
+import ./testing/page { close_button, needs_an_hdmi_cable }
 
 with test_tabs
+
+test "the ticket in README.md goes from complaint to closing as it's shown there" {
+  tab = open_tab("/")
+  answers = [
+    "Blank",
+    "Heron 14",
+    "Clerk 24",
+    "DisplayPort",
+    "DisplayPort-to-HDMI cable",
+    "Heron 14",
+    "No more screens",
+  ]
+  for answer in answers { tab.click(answer) }
+  expect tab.address() == needs_an_hdmi_cable
+  expect tab.texts(css("h1, #fix h2, .steps li")) == [
+    "The DisplayPort-to-HDMI cable is the wrong way round",
+    "Take one HDMI cable from the cupboard",
+    "Take out the DisplayPort-to-HDMI cable.",
+    "Plug the HDMI cable into the Heron 14's HDMI socket.",
+    "Plug the HDMI cable into screen 1's HDMI socket.",
+  ]
+  tab.click(close_button)
+  expect tab.is_visible("Ticket closed: 1 out of the cupboard, 1 in.")
+  tab.click("Cupboard")
+  expect tab.value("HDMI cable in stock") == "2"
+  expect tab.value("DisplayPort-to-HDMI cable in stock") == "2"
+}
 
 test "the questions follow a cable from the screen to the laptop" {
   tab = open_tab("/")
