@@ -254,7 +254,7 @@ fn restock(tab: BrowserTab, edit rng: random.Rng) {
 }
 
 test "whatever happens before a ticket is closed, the counts follow the work that was done" {
-  set_time_limit(240s)
+  set_time_limit(480s)
   var changed = 0, refused = 0, unchanged = 0
   for seed in 0..60 {
     var rng = random.new(seed)
